@@ -1,0 +1,102 @@
+// The restrictions of OCPI 2.2.1, and whether each holds at one moment of a session.
+
+pub const seconds_per_day = 86_400
+
+// OCPI's numbers have four decimal places, so kWh, kW and amperes are counted in ten-thousandths.
+pub const amount_places = 4
+
+pub type SecondOfDay = Int where 0 <= it < seconds_per_day
+
+pub table Weekday | title: Str {
+  monday          | "Monday"
+  tuesday         | "Tuesday"
+  wednesday       | "Wednesday"
+  thursday        | "Thursday"
+  friday          | "Friday"
+  saturday        | "Saturday"
+  sunday          | "Sunday"
+}
+
+// What a tariff can put a lower or an upper limit on, with OCPI's names for the two limits.
+pub table Quantity | lower_name: Str | upper_name: Str {
+  date             | "start_date"    | "end_date"
+  energy           | "min_kwh"       | "max_kwh"
+  duration         | "min_duration"  | "max_duration"
+  power            | "min_power"     | "max_power"
+  current          | "min_current"   | "max_current"
+}
+
+pub type Restriction =
+  | hours(start: SecondOfDay, end: SecondOfDay)  // An end of 00:00 is the end of the day.
+  | weekdays(List<Weekday>)
+  | at_least(Quantity, limit: Int)
+  | below(Quantity, limit: Int)
+  | reservation  // The element prices a reservation.
+  | unsupported(name: Text)
+
+// All that a restriction can ask about one moment. Each number is rounded down to a whole unit,
+// which changes no comparison, since the limits are whole units too.
+pub data Facts {
+  clock: Int,     // seconds since 1970-01-01 00:00, as the local clock shows them
+  duration: Int,  // seconds since the session began
+  energy: Int,    // used since the session began
+  power: Int,
+  current: Int?,  // none if the timeline doesn't say
+}
+
+pub type Verdict = met | unmet | unknown
+
+fn Facts.day(self) -> Int { @clock.floor_div(seconds_per_day) }
+
+fn Facts.second_of_day(self) -> SecondOfDay { @clock.floor_mod(seconds_per_day) }
+
+// 1970-01-01 was a Thursday.
+fn Facts.weekday(self) -> Weekday { Weekday.all[(@day() + 3).floor_mod(7)] }
+
+fn Facts.value(self, quantity: Quantity) -> Int? {
+  match quantity {
+    :date => @day()
+    :energy => @energy
+    :duration => @duration
+    :power => @power
+    :current => @current
+  }
+}
+
+fn is_within_hours(now: SecondOfDay, start: SecondOfDay, end: SecondOfDay) -> Bool {
+  // Going forward on the clock from the start, we reach `now` before we reach the end.
+  claim if start != end {
+    result == ((now - start).floor_mod(seconds_per_day) < (end - start).floor_mod(seconds_per_day))
+  }
+
+  claim if start == end { result == (end == 0) }
+
+  if end == 0 { return start <= now }
+  if end < start { start <= now or now < end } else { start <= now < end }
+}
+
+pub fn Restriction.verdict(self, facts: Facts) -> Verdict {
+  is_met = match self {
+    :hours(start, end) => is_within_hours(facts.second_of_day(), start, end)
+    :weekdays(days) => days.has(facts.weekday())
+    :at_least(quantity, limit) => (facts.value(quantity) else return :unknown) >= limit
+    :below(quantity, limit) => (facts.value(quantity) else return :unknown) < limit
+    :reservation => false  // A reservation is over by the time that a session begins.
+    :unsupported(_) => return :unknown
+  }
+
+  if is_met { :met } else { :unmet }
+}
+
+// Two tiers that share a limit leave no gap and don't overlap.
+pub proof fn tiers_meet(quantity: Quantity, limit: Int, facts: Facts) {
+  claim (Restriction.below(quantity, limit).verdict(facts) == :met)
+    == (Restriction.at_least(quantity, limit).verdict(facts) == :unmet)
+}
+
+// Nor do a day rate and a night rate that share their times.
+pub proof fn day_and_night_meet(morning: SecondOfDay, evening: SecondOfDay, facts: Facts) {
+  require morning != evening
+  claim Restriction.hours(morning, evening).verdict(facts)
+    != Restriction.hours(evening, morning).verdict(facts)
+}

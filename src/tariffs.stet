@@ -1,0 +1,97 @@
+// A tariff, and the rule that chooses its price for one dimension at one moment.
+
+import ./restrictions { Facts, Restriction, Verdict }
+
+pub table Dimension | ocpi_name: Str | title: Str      | unit: Str {
+  energy            | "ENERGY"       | "Energy"        | "per kWh"
+  charging_time     | "TIME"         | "Charging time" | "per hour"
+  parking_time      | "PARKING_TIME" | "Parking time"  | "per hour"
+  flat_fee          | "FLAT"         | "Flat fee"      | "per session"
+}
+
+// A price is only ever shown, so it's kept as the tariff wrote it, with all of its digits.
+pub data Component { dimension: Dimension, price: Text }
+
+pub data Element { components: List<Component>, restrictions: List<Restriction> = [] }
+
+pub data Tariff { currency: Text, elements: List<Element> }
+
+// The numbers are positions in the tariff's list of elements, from 0.
+pub type Outcome =
+  | priced(element: Size)
+  | undecided(element: Size)  // It wins if a restriction that can't be tested holds.
+  | unpriced
+
+pub fn Element.component(self, dimension: Dimension) -> read Component? {
+  claim (result is not none) == prices(self, dimension)
+  claim if result is some(found) { found.dimension == dimension and @components.has(found) }
+
+  @components.first_where(component => component.dimension == dimension)
+}
+
+// One unmet restriction rules an element out, even if another can't be tested.
+pub fn Element.verdict(self, facts: Facts) -> Verdict {
+  claim (result == :met) == all_hold(self, facts)
+  claim (result == :unmet) == is_ruled_out(self, facts)
+
+  if @restrictions.any(each => each.verdict(facts) == :unmet) { return :unmet }
+  if @restrictions.any(each => each.verdict(facts) == :unknown) { :unknown } else { :met }
+}
+
+pub fn Tariff.winner(self, dimension: Dimension, facts: Facts) -> Outcome {
+  claim is_right(self, dimension, facts, result)
+
+  for position, element in @elements {
+    if element.component(dimension) is none { continue }
+    match element.verdict(facts) {
+      :met => return :priced(position)
+      :unknown => return :undecided(position)
+      :unmet => {}
+    }
+  }
+
+  :unpriced
+}
+
+spec fn prices(element: Element, dimension: Dimension) -> Bool {
+  any component in element.components { component.dimension == dimension }
+}
+
+spec fn all_hold(element: Element, facts: Facts) -> Bool {
+  every restriction in element.restrictions { restriction.verdict(facts) == :met }
+}
+
+spec fn is_ruled_out(element: Element, facts: Facts) -> Bool {
+  any restriction in element.restrictions { restriction.verdict(facts) == :unmet }
+}
+
+spec fn is_candidate(element: Element, dimension: Dimension, facts: Facts) -> Bool {
+  prices(element, dimension) and not is_ruled_out(element, facts)
+}
+
+// The spec's rule: the first element that prices the dimension and whose restrictions all hold
+// wins.
+pub spec fn is_right(tariff: Tariff, dimension: Dimension, facts: Facts, outcome: Outcome) -> Bool {
+  elements = tariff.elements
+  match outcome {
+    :priced(first) | :undecided(first) => first < elements.size
+      and is_candidate(elements[first], dimension, facts)
+      and (outcome is :priced(_)) == all_hold(elements[first], facts)
+      and every earlier in 0..first { not is_candidate(elements[earlier], dimension, facts) }
+    :unpriced => every element in elements { not is_candidate(element, dimension, facts) }
+  }
+}
+
+// Whatever the earlier elements say about other dimensions, they can't hide this one's price.
+pub proof fn other_dimensions_hide_nothing(
+  tariff: Tariff,
+  dimension: Dimension,
+  facts: Facts,
+  position: Size,
+) {
+  require position < tariff.elements.size
+  require prices(tariff.elements[position], dimension), all_hold(tariff.elements[position], facts)
+  require every earlier in 0..position { not prices(tariff.elements[earlier], dimension) }
+
+  claim tariff.winner(dimension, facts) == :priced(position)
+}

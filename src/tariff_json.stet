@@ -1,0 +1,89 @@
+// Reads an OCPI 2.2.1 Tariff object. Only the fields that bear on the explanation are required.
+
+import json { Node }
+import time
+import ./restrictions { Quantity, Restriction, SecondOfDay, Weekday, amount_places, max_amount }
+import ./tariffs { Component, Dimension, Element, Tariff }
+
+pub fn parse(source: [u8]) -> Tariff {
+  document = json.parse(source)
+  elements = document.at("elements").list(min_items: 1, f: element => read_element(element))
+  Tariff { currency: document.at("currency").text(3, 3), elements }
+}
+
+fn read_element(node: Node) -> Element {
+  Element {
+    components: node.at("price_components").list(min_items: 1, f: each => read_component(each)),
+    restrictions: read_restrictions(node.at("restrictions")),
+  }
+}
+
+fn read_component(node: Node) -> Component {
+  name = node.at("type").text()
+  dimension = Dimension.all.first_where(each => each.ocpi_name == name)
+    else fail node.at("type").error("must be ENERGY, TIME, PARKING_TIME or FLAT")
+  :number(price) = node.at("price").value() else fail node.at("price").error("must be a number")
+  Component { dimension, price }
+}
+
+fn read_restrictions(node: Node) -> List<Restriction> {
+  var found = List<Restriction>()
+  if not node.has_value() { return found }
+
+  start = node.at("start_time")
+  end = node.at("end_time")
+  if start.has_value() or end.has_value() {
+    found.push(:hours(read_time_of_day(start), read_time_of_day(end)))
+  }
+
+  for member in node.entries() {
+    if not member.value.has_value() { continue }
+    if read_restriction(member.name, member.value) is some(restriction) { found.push(restriction) }
+  }
+
+  found
+}
+
+// Returns none for a member that isn't a restriction by itself.
+fn read_restriction(name: Str, node: Node) -> Restriction? {
+  for quantity in Quantity.all {
+    if name == quantity.lower_name { return :at_least(quantity, read_limit(quantity, node)) }
+    if name == quantity.upper_name { return :below(quantity, read_limit(quantity, node)) }
+  }
+
+  match name {
+    "start_time" | "end_time" => none
+    "day_of_week" => {
+      days = node.list(f: day => read_weekday(day))
+      if days.is_empty() { none } else { :weekdays(days) }
+    }
+    "reservation" => :reservation
+    else => :unsupported(name)
+  }
+}
+
+// A missing start is the start of the day, and a missing end is its end. Both are 00:00.
+fn read_time_of_day(node: Node) -> SecondOfDay {
+  if not node.has_value() { return 0 }
+  text = node.text()
+  parsed = if text.size == "HH:MM".size { time.TimeOfDay.parse(text) } else { none }
+  clock = parsed else fail node.error("must be a time from 00:00 to 23:59")
+  clock.hour * 3600 + clock.minute * 60
+}
+
+fn read_weekday(node: Node) -> Weekday {
+  name = node.text()
+  Weekday.all.first_where(day => day.name.upper_ascii() == name)
+    else fail node.error("must be a day in capitals, such as MONDAY")
+}
+
+fn read_limit(quantity: Quantity, node: Node) -> Int {
+  match quantity {
+    :date => {
+      date = time.Date.parse(node.text()) else fail node.error("must be a date, such as 2027-01-08")
+      date.day_number()
+    }
+    :duration => node.decimal(0, Int.max_value(), 0)
+    :energy | :power | :current => node.decimal(0, max_amount, amount_places)
+  }
+}

@@ -1,0 +1,84 @@
+fn with_element(element: Str) -> Text { `{"currency": "EUR", "elements": [` + element + "]}" }
+
+fn with_restrictions(members: Str) -> Text {
+  with_element(
+    `{"price_components": [{"type": "FLAT", "price": 1}], "restrictions": ` + members + "}"
+  )
+}
+
+fn restrictions_of(members: Str) -> List<Restriction> {
+  parse(with_restrictions(members)).elements[0].restrictions
+}
+
+fn refusal(source: Str) -> Text {
+  _ = parse(source) catch e { return "{e.path}: {e.reason}" }
+  "accepted"
+}
+
+test "each dimension is read, and its price keeps its digits" {
+  tariff = parse(
+    with_element(
+      `{"price_components": [`
+        + `{"type": "ENERGY", "price": 0.20661157, "vat": 21, "step_size": 1},`
+        + `{"type": "TIME", "price": 2.50}, {"type": "PARKING_TIME", "price": 0},`
+        + `{"type": "FLAT", "price": -1}]}`
+    )
+  )
+
+  expect tariff.currency == "EUR"
+  expect tariff.elements[0].components.map(each => (each.dimension, each.price))
+    == [(:energy, "0.20661157"), (:charging_time, "2.50"), (:parking_time, "0"), (:flat_fee, "-1")]
+}
+
+test "each restriction is read" {
+  expect restrictions_of(`{"end_time": "06:00", "start_time": "22:30"}`) == [:hours(81_000, 21_600)]
+  expect restrictions_of(`{"start_time": "01:00"}`) == [:hours(3600, 0)]
+  expect restrictions_of(`{"end_time": "01:00"}`) == [:hours(0, 3600)]
+  expect restrictions_of(`{"day_of_week": ["SUNDAY", "MONDAY"]}`) == [:weekdays([:sunday, :monday])]
+  expect restrictions_of(`{"start_date": "1970-01-02", "end_date": "1970-02-01"}`)
+    == [:at_least(:date, 1), :below(:date, 31)]
+  expect restrictions_of(`{"min_kwh": 0.0001, "max_kwh": 2e1}`)
+    == [:at_least(:energy, 1), :below(:energy, 200_000)]
+  expect restrictions_of(`{"min_duration": 0, "max_duration": 1800.0}`)
+    == [:at_least(:duration, 0), :below(:duration, 1800)]
+  expect restrictions_of(`{"min_power": 3.7, "max_power": 22}`)
+    == [:at_least(:power, 37_000), :below(:power, 220_000)]
+  expect restrictions_of(`{"min_current": 6, "max_current": 32.00}`)
+    == [:at_least(:current, 60_000), :below(:current, 320_000)]
+  expect restrictions_of(`{"reservation": "RESERVATION_EXPIRES"}`) == [:reservation]
+}
+
+test "a restriction that OCPI 2.2.1 doesn't have is kept by its name" {
+  expect restrictions_of(`{"min_soc": 80}`) == [:unsupported("min_soc")]
+}
+
+test "null and an empty list of days restrict nothing" {
+  members = each("null", `{}`, `{"day_of_week": []}`, `{"start_time": null, "reservation": null}`)
+  expect restrictions_of(members).is_empty()
+}
+
+test "a bad restriction is refused, with its place" {
+  bad_amount = "must be a number from 0.0000 to 100000000000.0000, with at most 4 decimal places"
+  (members, reason) = each(
+    (`{"start_time": "9:00"}`, ".start_time: must be a time from 00:00 to 23:59"),
+    (`{"end_time": "24:00"}`, ".end_time: must be a time from 00:00 to 23:59"),
+    (`{"end_time": "10:00:30"}`, ".end_time: must be a time from 00:00 to 23:59"),
+    (`{"end_date": "2027-02-30"}`, ".end_date: must be a date, such as 2027-01-08"),
+    (`{"day_of_week": ["Mon"]}`, ".day_of_week[0]: must be a day in capitals, such as MONDAY"),
+    (`{"max_kwh": -1}`, ".max_kwh: {bad_amount}"),
+    (`{"max_kwh": 1.00001}`, ".max_kwh: {bad_amount}"),
+    (`{"max_duration": 1.5}`, ".max_duration: must be a whole number, 0 or more"),
+    (`[]`, ": must be an object"),
+  )
+
+  expect refusal(with_restrictions(members)) == "elements[0].restrictions{reason}"
+}
+
+test "a bad tariff is refused, with its place" {
+  expect refusal(`{"currency": "EUR"}`) == "elements: is needed"
+  expect refusal(with_element("")) == "elements: must have 1 or more items"
+  expect refusal(with_element(`{"price_components": [{"type": "IDLE", "price": 1}]}`))
+    == "elements[0].price_components[0].type: must be ENERGY, TIME, PARKING_TIME or FLAT"
+  expect refusal(with_element(`{"price_components": [{"type": "TIME", "price": "1"}]}`))
+    == "elements[0].price_components[0].price: must be a number"
+}

@@ -1,0 +1,109 @@
+// A charging session, and what is true at each moment between its meter readings.
+
+import zone { Zone }
+import ./restrictions { Amount, Facts }
+
+// Seconds since the session began. The range is wider than the years 0 to 9999.
+pub type Elapsed = Int where 0 <= it <= 1 << 40
+
+type ClockSeconds = Int where -(1 << 40) <= it <= 1 << 40
+
+pub type Activity = charging | parking
+
+// A point on the energy curve. Both numbers are counted from the start of the session.
+pub data Point { second: Elapsed, energy: Amount }
+
+// The time from one meter reading to the next. Energy is taken to flow at a steady rate.
+pub data Interval { from: Point, to: Point, activity: Activity, power: Int, current: Int? }
+  where from.second < to.second, from.energy <= to.energy
+
+// A part of an interval in which the clocks don't change. Most intervals are one leg.
+pub data Leg {
+  interval: Interval,
+  start: Elapsed,
+  end: Elapsed,
+  clock_origin: ClockSeconds,  // The local clock shows this plus the seconds that have elapsed.
+} where interval.from.second <= start < end <= interval.to.second
+
+pub data Session { zone: Zone, began: Moment, legs: List<Leg> } where legs.size > 0
+
+// An energy limit is usually reached partway through a second, so a moment is counted in ticks from
+// the start of its interval. An interval of S seconds and E units of energy has S * E ticks. Each
+// second and each unit then begins on a tick, and no break is rounded, however close it is to
+// another.
+pub type Tick = i128 where 0 <= it <= 1 << 100
+
+pub fn Interval.ticks_per_second(self) -> i128 { max(@to.energy - @from.energy, 1) }
+
+pub fn Interval.ticks_per_energy_unit(self) -> i128 { @to.second - @from.second }
+
+pub fn Leg.first_tick(self) -> Tick {
+  i128(@start - @interval.from.second) * @interval.ticks_per_second()
+}
+
+pub fn Leg.end_tick(self) -> Tick {
+  i128(@end - @interval.from.second) * @interval.ticks_per_second()
+}
+
+// The last whole second and the last whole unit of energy that have been reached at this tick.
+pub fn Leg.point_at(self, tick: Tick) -> Point {
+  require tick <= @end_tick()
+  claim @interval.from.second <= result.second <= @interval.to.second
+  claim @interval.from.energy <= result.energy <= @interval.to.energy
+
+  from = @interval.from
+  is_flowing = from.energy < @interval.to.energy
+  gained = if is_flowing { Int(tick / @interval.ticks_per_energy_unit()) } else { 0 }
+  Point {
+    second: from.second + Int(tick / @interval.ticks_per_second()),
+    energy: from.energy + gained,
+  }
+}
+
+pub fn Leg.facts_at(self, tick: Tick) -> Facts {
+  require tick <= @end_tick()
+
+  point = @point_at(tick)
+  Facts {
+    clock: @clock_origin + point.second,
+    duration: point.second,
+    energy: point.energy,
+    power: @interval.power,
+    current: @interval.current,
+  }
+}
+
+pub fn average_power(from: Point, to: Point) -> Int {
+  require from.second < to.second
+
+  (to.energy - from.energy) * 3600 / (to.second - from.second)
+}
+
+pub fn Session.new(take zone: Zone, began: Moment, intervals: [Interval]) -> Session {
+  require intervals.size > 0
+
+  legs = intervals.flat_map(interval => split_at_clock_changes(interval, zone, began))
+  Session { zone, began, legs }
+}
+
+fn split_at_clock_changes(interval: Interval, zone: Zone, began: Moment) -> List<Leg> {
+  var legs = List<Leg>(), start = interval.from.second
+  while start < interval.to.second {
+    now = began + Duration.from_seconds(start)
+    end = match zone.next_change(now) {
+      some(change) => min(change.seconds() - began.seconds(), interval.to.second)
+      none => interval.to.second
+    }
+
+    legs.push(Leg {
+      interval,
+      start,
+      end,
+      clock_origin: began.seconds() + zone.offset_at(now).seconds,
+    })
+
+    start = end
+  }
+
+  legs
+}

@@ -1,0 +1,112 @@
+// Reads a session's timeline. README.md describes the format.
+
+import json { Node }
+import time
+import tzdata
+import zone { Zone }
+import ./restrictions { Amount, amount_places, max_amount }
+import ./sessions { Activity, Interval, Point, Session }
+
+// The activity, the power and the current last until the next reading.
+data Reading {
+  at: Moment,
+  meter: Amount,
+  activity: Activity?,  // none once the session has ended
+  power: Amount?,
+  current: Amount?,
+}
+
+pub fn parse(source: [u8]) -> Session {
+  document = json.parse(source)
+  document.root().deny_unknown_names(["time_zone", "readings"])
+  local_zone = tzdata.load(document.at("time_zone").text())
+    else fail document.at("time_zone").error("must name a time zone, such as Europe/Amsterdam")
+
+  var readings = List<Reading>()
+  for node in document.at("readings").items() {
+    reading = read_reading(node, local_zone)
+    if readings.last() is some(previous) { check_order(previous, reading, node) }
+    readings.push(reading)
+  }
+
+  if readings.size < 2 or readings[readings.size - 1].activity is not none {
+    fail document.at("readings").error("must have two or more, and the last one's state is ended")
+  }
+
+  first = readings[0]
+  intervals = List.filled_by(readings.size - 1, i => interval(first, readings[i], readings[i + 1]))
+  Session(local_zone, first.at, intervals)
+}
+
+fn read_reading(node: Node, local_zone: Zone) -> Reading {
+  node.deny_unknown_names(["at", "kwh", "state", "kw", "amps"])
+  Reading {
+    at: read_moment(node.at("at"), local_zone),
+    meter: read_amount(node.at("kwh")),
+    activity: read_state(node.at("state")),
+    power: if node.at("kw").has_value() { read_amount(node.at("kw")) } else { none },
+    current: if node.at("amps").has_value() { read_amount(node.at("amps")) } else { none },
+  }
+}
+
+fn read_amount(node: Node) -> Amount { node.decimal(0, max_amount, amount_places) }
+
+fn read_state(node: Node) -> Activity? {
+  state = node.text()
+  if state == "ended" { return none }
+  Activity.from_name(state) else fail node.error("must be charging, parking or ended")
+}
+
+fn read_moment(node: Node, local_zone: Zone) -> Moment {
+  text = node.text()
+
+  // The parser would take a date by itself for midnight.
+  parsed = (if text.has(':') { zone.parse_iso8601(text) } else { none })
+    else fail node.error("must be a date and a time, such as 2027-01-08 17:30")
+  if parsed.local_time().time.ms != 0 or parsed.extra_nanos != 0 {
+    fail node.error("can't have a fraction of a second")
+  }
+
+  moment = match parsed.moment_in(local_zone) {
+    :unique(only) => only
+    :ambiguous(_, _) =>
+      fail node.error("happens twice as the clocks go back, so add its offset, such as +01:00")
+    :skipped(_, _) => fail node.error("doesn't exist, because the clocks skip it")
+  }
+
+  local_ms = moment.ms() + local_zone.offset_at(moment).seconds * 1000
+  if not time.min_millis <= local_ms <= time.max_millis {
+    fail node.error("must be in the years 0 to 9999")
+  }
+
+  moment
+}
+
+// `node` is where `reading` came from.
+fn check_order(previous: Reading, reading: Reading, node: Node) {
+  if previous.activity is none { fail node.error("comes after the session has ended") }
+  if reading.at <= previous.at {
+    fail node.at("at").error("must be after the previous reading")
+  }
+
+  if reading.meter < previous.meter {
+    fail node.at("kwh").error("can't be less than the previous reading")
+  }
+
+  if previous.activity == :parking and reading.meter > previous.meter {
+    fail node.at("kwh").error("can't rise while the state is parking")
+  }
+}
+
+fn Reading.since(self, first: Reading) -> Point {
+  Point { second: @at.seconds() - first.at.seconds(), energy: @meter - first.meter }
+}
+
+fn interval(first: Reading, opening: Reading, closing: Reading) -> Interval {
+  from = opening.since(first)
+  to = closing.since(first)
+  activity = opening.activity else panic("only the last reading ends the session")
+  power = opening.power else sessions.average_power(from, to)
+  current = if opening.current is none and activity == :parking { 0 } else { opening.current }
+  Interval { from, to, activity, power, current }
+}

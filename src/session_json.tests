@@ -1,0 +1,83 @@
+fn reading(at: Str, kwh: Str, state: Str, more: Str = "") -> Text {
+  "\{\"at\": \"{at}\", \"kwh\": {kwh}, \"state\": \"{state}\"{more}}"
+}
+
+fn timeline(readings: [Text]) -> Text {
+  `{"time_zone": "Europe/Amsterdam", "readings": [` + readings.join(", ") + "]}"
+}
+
+fn refusal(source: Str) -> Text {
+  _ = parse(source) catch e { return "{e.path}: {e.reason}" }
+  "accepted"
+}
+
+// The refusal of a session that begins at 17:00 with 5 kWh on the meter, and then has this reading.
+fn refusal_after(state: Str, next: Text) -> Text {
+  refusal(timeline([reading("2027-01-08 17:00", "5", state), next]))
+}
+
+test "time and energy are counted from the first reading" {
+  session = parse(timeline([
+    reading("2027-01-08 17:00", "1200.5", "charging"),
+    reading("2027-01-08T17:30:00", "1206", "charging", `, "kw": 7.4, "amps": 32`),
+    reading("2027-01-08 17:00:05Z", "1209", "parking"),
+    reading("2027-01-08 19:00", "1209", "ended"),
+  ]))
+
+  expect session.began == time.parse("2027-01-08T16:00:00Z")
+  intervals = session.legs.map(leg => leg.interval)
+  expect intervals.map(each => (each.to.second, each.to.energy))
+    == [(1800, 55_000), (3605, 85_000), (7200, 85_000)]
+  expect intervals.map(each => each.activity) == [:charging, :charging, :parking]
+  expect intervals.map(each => each.power) == [110_000, 74_000, 0]
+  expect intervals.map(each => each.current) == [none, 320_000, 0]
+}
+
+test "an offset tells the two times apart when the clocks go back" {
+  session = parse(timeline([
+    reading("2027-10-31 02:30+02:00", "0", "charging"),
+    reading("2027-10-31 02:15+01:00", "1", "ended"),
+  ]))
+
+  expect session.legs.map(leg => (leg.start, leg.end)) == [(0, 1800), (1800, 2700)]
+}
+
+test "a time that doesn't name one moment is refused" {
+  (at, reason) = each(
+    ("2027-01-09", "must be a date and a time, such as 2027-01-08 17:30"),
+    ("18:00", "must be a date and a time, such as 2027-01-08 17:30"),
+    ("2027-01-08 18:00:00.5", "can't have a fraction of a second"),
+    ("2027-03-28 02:30", "doesn't exist, because the clocks skip it"),
+    ("2027-10-31 02:30", "happens twice as the clocks go back, so add its offset, such as +01:00"),
+    ("9999-12-31 23:30Z", "must be in the years 0 to 9999"),
+  )
+
+  expect refusal_after("charging", reading(at, "6", "ended")) == "readings[1].at: {reason}"
+}
+
+test "readings that contradict each other are refused" {
+  expect refusal_after("charging", reading("2027-01-08 {each("16:59", "17:00")}", "6", "ended"))
+    == "readings[1].at: must be after the previous reading"
+  expect refusal_after("charging", reading("2027-01-08 18:00", "4.9999", "ended"))
+    == "readings[1].kwh: can't be less than the previous reading"
+  expect refusal_after("parking", reading("2027-01-08 18:00", "6", "ended"))
+    == "readings[1].kwh: can't rise while the state is parking"
+  expect refusal_after("ended", reading("2027-01-08 18:00", "5", "ended"))
+    == "readings[1]: comes after the session has ended"
+}
+
+test "a session needs a start and an end" {
+  unfinished = "readings: must have two or more, and the last one's state is ended"
+  expect refusal(timeline([])) == unfinished
+  expect refusal(timeline([reading("2027-01-08 17:00", "5", "ended")])) == unfinished
+  expect refusal_after("charging", reading("2027-01-08 18:00", "6", "parking")) == unfinished
+}
+
+test "a misspelled word is refused" {
+  expect refusal(`{"time_zone": "Amsterdam", "readings": []}`)
+    == "time_zone: must name a time zone, such as Europe/Amsterdam"
+  expect refusal_after("idle", reading("2027-01-08 18:00", "5", "ended"))
+    == "readings[0].state: must be charging, parking or ended"
+  expect refusal_after("charging", reading("2027-01-08 18:00", "5", "ended", `, "amp": 1`))
+    .starts_with("readings[1].amp: ")
+}

@@ -93,6 +93,50 @@ pub fn Restriction.verdict(self, facts: Facts) -> Verdict {
   if is_met { :met } else { :unmet }
 }
 
+// How far a session can go on before a verdict may change. It's reached when either one is used up.
+pub data Headroom { seconds: Int, energy: Int } where seconds > 0, energy > 0
+
+// More than any session can use up.
+pub const unlimited = Headroom { seconds: Int.max_value(), energy: Int.max_value() }
+
+// Whether `later` comes after `facts`, within the headroom, at the same power and current.
+pub spec fn is_within(facts: Facts, room: Headroom, later: Facts) -> Bool {
+  0 <= later.duration - facts.duration < room.seconds
+    and later.clock - facts.clock == later.duration - facts.duration
+    and 0 <= later.energy - facts.energy < room.energy
+    and later.power == facts.power
+    and later.current == facts.current
+}
+
+// If the clock shows that time now, this is a whole day.
+fn Facts.seconds_until(self, time: SecondOfDay) -> Int {
+  now = @second_of_day()
+  if now < time { time - now } else { time - now + seconds_per_day }
+}
+
+// Returns as much of `room` as this restriction's verdict is sure to last for.
+pub fn Restriction.narrow(self, facts: Facts, room: Headroom) -> Headroom {
+  claim result.seconds <= room.seconds and result.energy <= room.energy
+  claim every later: Facts {
+    if is_within(facts, result, later) { @verdict(later) == @verdict(facts) }
+  }
+
+  var seconds = room.seconds, energy = room.energy
+  match self {
+    :hours(start, end) => seconds = min(facts.seconds_until(start), facts.seconds_until(end))
+    :weekdays(_) => seconds = facts.seconds_until(0)
+    :at_least(quantity, limit) | :below(quantity, limit) => match quantity {
+      :date => seconds = facts.seconds_until(0)
+      :duration => if facts.duration < limit { seconds = limit - facts.duration }
+      :energy => if facts.energy < limit { energy = limit - facts.energy }
+      :power | :current => {}
+    }
+    :reservation | :unsupported(_) => {}
+  }
+
+  Headroom { seconds: min(seconds, room.seconds), energy: min(energy, room.energy) }
+}
+
 // Two tiers that share a limit leave no gap and don't overlap.
 pub proof fn tiers_meet(quantity: Quantity, limit: Int, facts: Facts) {
   claim (Restriction.below(quantity, limit).verdict(facts) == :met)

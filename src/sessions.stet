@@ -1,7 +1,7 @@
 // A charging session, and what is true at each moment between its meter readings.
 
 import zone { Zone }
-import ./restrictions { Amount, Facts }
+import ./restrictions { Amount, Facts, Headroom, is_within }
 
 // Seconds since the session began. The range is wider than the years 0 to 9999.
 pub type Elapsed = Int where 0 <= it <= 1 << 40
@@ -33,9 +33,9 @@ pub data Session { zone: Zone, began: Moment, legs: List<Leg> } where legs.size 
 // another.
 pub type Tick = i128 where 0 <= it <= 1 << 100
 
-pub fn Interval.ticks_per_second(self) -> i128 { max(@to.energy - @from.energy, 1) }
+fn Interval.ticks_per_second(self) -> i128 { max(@to.energy - @from.energy, 1) }
 
-pub fn Interval.ticks_per_energy_unit(self) -> i128 { @to.second - @from.second }
+fn Interval.ticks_per_energy_unit(self) -> i128 { @to.second - @from.second }
 
 pub fn Leg.first_tick(self) -> Tick {
   i128(@start - @interval.from.second) * @interval.ticks_per_second()
@@ -70,6 +70,33 @@ pub fn Leg.facts_at(self, tick: Tick) -> Facts {
     energy: point.energy,
     power: @interval.power,
     current: @interval.current,
+  }
+}
+
+// The first tick at which the headroom is used up, or the leg ends.
+pub fn Leg.tick_after(self, from: Tick, room: Headroom) -> Tick {
+  require from < @end_tick()
+  claim from < result <= @end_tick()
+  claim every tick: Tick {
+    if from <= tick < result { is_within(@facts_at(from), room, @facts_at(tick)) }
+  } by {
+    units_between(from, tick, @interval.ticks_per_second(), room.seconds)
+    units_between(from, tick, @interval.ticks_per_energy_unit(), room.energy)
+  }
+
+  per_second = @interval.ticks_per_second()
+  per_unit = @interval.ticks_per_energy_unit()
+  out_of_time = (from / per_second + room.seconds) * per_second
+  out_of_energy = (from / per_unit + room.energy) * per_unit
+  min(min(out_of_time, out_of_energy), @end_tick())
+}
+
+// Before the tick that begins the `count`th unit after `from`, fewer than `count` units have
+// passed.
+proof fn units_between(from: Tick, tick: Tick, per_unit: i128, count: Int) {
+  require per_unit > 0
+  claim if from <= tick < (from / per_unit + count) * per_unit {
+    0 <= tick / per_unit - from / per_unit < count
   }
 }
 

@@ -1,0 +1,69 @@
+// Cuts a session at each moment when one of a tariff's restrictions may begin or cease to hold.
+
+import ./restrictions { Facts, Headroom, is_within }
+import ./sessions { Leg, Point, Tick }
+import ./tariffs { Tariff }
+
+// The ticks of a leg from `from` up to, but not including, `to`.
+pub data Slice { leg: Leg, from: Tick, to: Tick } where from < to <= leg.end_tick()
+
+pub fn Slice.facts(self) -> Facts { @leg.facts_at(@from) }
+
+pub fn Slice.start(self) -> Point { @leg.point_at(@from) }
+
+pub fn Slice.end(self) -> Point { @leg.point_at(@to) }
+
+pub spec fn same_verdicts(tariff: Tariff, a: Facts, b: Facts) -> Bool {
+  every element in tariff.elements {
+    every restriction in element.restrictions { restriction.verdict(a) == restriction.verdict(b) }
+  }
+}
+
+// What holds at the start of the slice holds at every moment of it.
+pub spec fn is_steady(tariff: Tariff, slice: Slice) -> Bool {
+  every tick: Tick {
+    if slice.from <= tick < slice.to {
+      same_verdicts(tariff, slice.leg.facts_at(tick), slice.facts())
+    }
+  }
+}
+
+pub fn cut(tariff: Tariff, leg: Leg) -> List<Slice> {
+  claim every slice in result { slice.leg == leg and is_steady(tariff, slice) }
+
+  // The slices cover the leg, with no gap and no overlap.
+  claim result.size > 0
+  claim result[0].from == leg.first_tick() and result[result.size - 1].to == leg.end_tick()
+  claim every i in 1..result.size { result[i - 1].to == result[i].from }
+
+  var slices = List<Slice>(), from = leg.first_tick()
+  while from < leg.end_tick() {
+    slice = slice_from(tariff, leg, from)
+    slices.push(slice)
+    from = slice.to
+  }
+
+  slices
+}
+
+fn slice_from(tariff: Tariff, leg: Leg, from: Tick) -> Slice {
+  require from < leg.end_tick()
+  claim result.leg == leg and result.from == from
+  claim is_steady(tariff, result)
+
+  room = headroom(tariff, leg.facts_at(from))
+  Slice { leg, from, to: leg.tick_after(from, room) }
+}
+
+fn headroom(tariff: Tariff, facts: Facts) -> Headroom {
+  claim every later: Facts {
+    if is_within(facts, result, later) { same_verdicts(tariff, later, facts) }
+  }
+
+  var room = restrictions.unlimited
+  for element in tariff.elements {
+    for restriction in element.restrictions { room = restriction.narrow(facts, room) }
+  }
+
+  room
+}

@@ -1,10 +1,4 @@
-fn reading(at: Str, kwh: Str, state: Str, more: Str = "") -> Text {
-  "\{\"at\": \"{at}\", \"kwh\": {kwh}, \"state\": \"{state}\"{more}}"
-}
-
-fn timeline(readings: [Text]) -> Text {
-  `{"time_zone": "Europe/Amsterdam", "readings": [` + readings.join(", ") + "]}"
-}
+import ./samples { reading, timeline }
 
 fn refusal(source: Str) -> Text {
   _ = parse(source) catch e { return "{e.path}: {e.reason}" }

@@ -1,0 +1,64 @@
+import ./samples { element, evening, reading, timeline }
+import ./session_json
+import ./tariff_json
+
+// The minute at which each stretch ends, and its outcome.
+fn ends(elements: [Text], session: Text, dimension: Dimension = :energy) -> List<(Int, Outcome)> {
+  found = find(tariff_json.parse(samples.tariff(elements)), session_json.parse(session), dimension)
+  found.map(stretch => (stretch.end().second / 60, stretch.outcome))
+}
+
+test "a stretch breaks between readings, at a time of day or an amount of energy" {
+  elements = [
+    element("ENERGY", "0.10", `"max_kwh": 5.5`),
+    element("ENERGY", "0.45", `"end_time": "18:00"`),
+    element("ENERGY", "0.30", `"max_duration": 9000`),
+  ]
+
+  expect ends(elements, evening())
+    == [(30, :priced(0)), (60, :priced(1)), (120, :priced(2)), (150, :priced(2)), (180, :unpriced)]
+}
+
+test "a stretch doesn't break for another dimension, or for an element that loses" {
+  elements = [
+    element("TIME", "1", `"end_time": "18:00"`),
+    element("ENERGY", "0.30"),
+    element("ENERGY", "0.10", `"min_kwh": 5`),
+  ]
+
+  expect ends(elements, evening()) == [(120, :priced(1)), (180, :priced(1))]
+  expect ends(elements, evening(), :charging_time)
+    == [(60, :priced(0)), (120, :unpriced), (180, :unpriced)]
+}
+
+test "a stretch runs on through readings and midnight" {
+  session = timeline([
+    reading("2027-01-08 21:00", "0", "charging"),
+    reading("2027-01-08 23:00", "9", "charging"),
+    reading("2027-01-09 07:00", "50", "ended"),
+  ])
+
+  night = `"start_time": "22:00", "end_time": "06:00"`
+  expect ends([element("ENERGY", "0.2", night)], session)
+    == [(60, :unpriced), (540, :priced(0)), (600, :unpriced)]
+
+  // Each restriction is tested by itself, so Friday's night ends at midnight.
+  expect ends([element("ENERGY", "0.2", night + `, "day_of_week": ["FRIDAY"]`)], session)
+    == [(60, :unpriced), (180, :priced(0)), (600, :unpriced)]
+}
+
+test "hours that the clock repeats match twice, and hours that it skips never do" {
+  elements = [element("ENERGY", "0.2", `"start_time": "02:15", "end_time": "02:45"`)]
+  autumn = timeline([
+    reading("2027-10-31 01:00", "0", "charging"),
+    reading("2027-10-31 04:00", "9", "ended"),
+  ])
+  expect ends(elements, autumn)
+    == [(75, :unpriced), (105, :priced(0)), (135, :unpriced), (165, :priced(0)), (240, :unpriced)]
+
+  spring = timeline([
+    reading("2027-03-28 01:00", "0", "charging"),
+    reading("2027-03-28 04:00", "9", "ended"),
+  ])
+  expect ends(elements, spring) == [(120, :unpriced)]
+}

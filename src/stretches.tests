@@ -1,3 +1,4 @@
+import ./model
 import ./samples { element, evening, reading, timeline }
 import ./session_json
 import ./tariff_json
@@ -61,4 +62,39 @@ test "hours that the clock repeats match twice, and hours that it skips never do
     reading("2027-03-28 04:00", "9", "ended"),
   ])
   expect ends(elements, spring) == [(120, :unpriced)]
+}
+
+test "the stretches agree with a model that looks at one moment at a time" (
+  case: model.Case,
+  kind: model.Kind,
+) {
+  dimension = Dimension.all.first_where(each => each.ocpi_name == kind.name.upper_ascii())
+    else panic("each kind is a dimension")
+  found = find(tariff_json.parse(case.tariff()), session_json.parse(case.timeline()), dimension)
+
+  expect found[0].start() == Point { second: 0, energy: 0 }
+  expect found[found.size - 1].end().second == case.seconds()
+  for i in 1..found.size { expect found[i - 1].end() == found[i].start() }
+
+  // Look every seven minutes, and on each side of each break.
+  var seconds = List<Int>()
+  for second in 0..case.seconds() by 420 { seconds.push(second) }
+  for stretch in found {
+    end = stretch.end().second
+    seconds.extend([end - 1, end, end + 1].filter(second => 0 <= second < case.seconds()))
+  }
+
+  for at in case.instants(seconds) {
+    stretch = found.last_where(
+      each => (each.start().second, each.start().energy) <= (at.second, at.energy())
+    ) else panic("the first stretch starts at 0")
+    shown = match stretch.outcome {
+      :priced(position) => "priced {position}"
+      :undecided(position) => "undecided {position}"
+      :unpriced => "unpriced"
+    }
+
+    expect shown == case.winner(kind, at)
+    expect (stretch.activity == :parking) == (at.step.charge is none)
+  }
 }

@@ -1,0 +1,192 @@
+// A slow model of the spec, which works out one moment at a time and calls none of the program's
+// code. Its limits are few and round, so that they often tie with each other and with the readings.
+
+import time
+import tzdata
+import ./samples
+
+type Hour = Int where 0 <= it <= 23
+type Small = Int where 0 <= it <= 12
+type DayOfWeek = Int where 1 <= it <= 7
+
+pub type Rule =
+  | hours(start: Hour, end: Hour)
+  | days(DayOfWeek, DayOfWeek)
+  | start_date(Night)
+  | end_date(Night)
+  | min_kwh(Small)
+  | max_kwh(Small)
+  | min_half_hours(Small)
+  | max_half_hours(Small)
+  | min_kw(Small)
+  | max_kw(Small)
+  | min_amps(Small)
+  | max_amps(Small)
+  | reservation
+  | vendor_extension
+
+pub table Night | date: Str {
+  ordinary      | "2027-01-09"
+  clocks_skip   | "2027-03-28"
+  clocks_repeat | "2027-10-31"
+}
+
+pub type Kind = energy | time | parking_time | flat
+pub data Element { kinds: (Kind, Kind), rules: List<Rule> } where rules.size <= 3
+
+type Minutes = Int where 1 <= it <= 150
+
+// With no charge, the car is parked.
+pub data Step { minutes: Minutes, charge: Small?, amps: Small? }
+
+// The session begins some hours before 03:00 UTC on that night.
+pub data Case { elements: List<Element>, night: Night, hours_early: Small, steps: List<Step> }
+  where 1 <= elements.size <= 6, 1 <= steps.size <= 4
+
+const day_names = ["MONDAY", "TUESDAY", "WEDNESDAY", "THURSDAY", "FRIDAY", "SATURDAY", "SUNDAY"]
+
+fn Rule.members(self) -> Text {
+  match self {
+    :hours(start, end) =>
+      "\"start_time\": \"{start.zero_pad(2)}:00\", \"end_time\": \"{end.zero_pad(2)}:00\""
+    :days(a, b) => "\"day_of_week\": [\"{day_names[a - 1]}\", \"{day_names[b - 1]}\"]"
+    :start_date(night) => "\"start_date\": \"{night.date}\""
+    :end_date(night) => "\"end_date\": \"{night.date}\""
+    :min_kwh(n) => "\"min_kwh\": {n}"
+    :max_kwh(n) => "\"max_kwh\": {n}"
+    :min_half_hours(n) => "\"min_duration\": {n * 1800}"
+    :max_half_hours(n) => "\"max_duration\": {n * 1800}"
+    :min_kw(n) => "\"min_power\": {n}"
+    :max_kw(n) => "\"max_power\": {n}"
+    :min_amps(n) => "\"min_current\": {n}"
+    :max_amps(n) => "\"max_current\": {n}"
+    :reservation => `"reservation": "RESERVATION"`
+    :vendor_extension => `"min_soc": 80`
+  }
+}
+
+// JSON can't repeat a name, so only the first rule of each kind counts.
+fn Element.distinct_rules(self) -> List<Rule> {
+  var names = Set<Text>()
+  var rules = List<Rule>()
+  for rule in @rules {
+    members = rule.members()
+    if names.add(members.cut(':').0) { rules.push(rule) }
+  }
+
+  rules
+}
+
+fn Element.json(self) -> Text {
+  components =
+    [@kinds.0, @kinds.1].map(kind => "\{\"type\": \"{kind.name.upper_ascii()}\", \"price\": 1}")
+  members = @distinct_rules().map(rule => rule.members()).join(", ")
+  "\{\"price_components\": [{components.join(", ")}], \"restrictions\": \{{members}}}"
+}
+
+pub fn Case.tariff(self) -> Text { samples.tariff(@elements.map(element => element.json())) }
+
+fn Case.began(self) -> Moment {
+  (time.parse("{@night.date}T03:00:00Z") else panic("that's a time")) - 1h * @hours_early
+}
+
+pub fn Case.seconds(self) -> Int { @steps.sum(step => step.minutes * 60) }
+
+pub fn Case.timeline(self) -> Text {
+  var readings = List<Text>(), now = @began(), meter = 500
+  for step in @steps {
+    state = if step.charge is none { "parking" } else { "charging" }
+    amps = if step.amps is some(n) { ", \"amps\": {n}" } else { "" }
+    readings.push(samples.reading("{now}", "{meter}", state, amps))
+    now += 1m * step.minutes
+    meter += step.charge else 0
+  }
+
+  samples.timeline(readings + [samples.reading("{now}", "{meter}", "ended")])
+}
+
+// One whole second of a session, and the step that it's in.
+pub data Instant {
+  second: Int,
+  date: Text,
+  weekday: Int,
+  hour: Int,
+  step: Step,
+  kwh_before: Int,
+  into_step: Int,
+}
+
+pub fn Case.instants(self, seconds: [Int]) -> List<Instant> {
+  amsterdam = tzdata.load("Europe/Amsterdam") else panic("that's a zone")
+  seconds.map(second => {
+    var into_step = second, kwh_before = 0, index = 0
+    while into_step >= @steps[index].minutes * 60 {
+      into_step -= @steps[index].minutes * 60
+      kwh_before += @steps[index].charge else 0
+      index += 1
+    }
+
+    local = amsterdam.to_local(@began() + 1s * second)
+    Instant {
+      second,
+      date: "{local.date}",
+      weekday: local.date.weekday(),
+      hour: local.time.hour,
+      step: @steps[index],
+      kwh_before,
+      into_step,
+    }
+  })
+}
+
+// The energy used so far is this many kWh, divided by the seconds in the step.
+fn Instant.scaled_kwh(self) -> Int {
+  @kwh_before * @step.minutes * 60 + (@step.charge else 0) * @into_step
+}
+
+// The energy used so far, in tenths of a Wh, rounded down.
+pub fn Instant.energy(self) -> Int { @scaled_kwh() * 10_000 / (@step.minutes * 60) }
+
+fn is_in_hours(hour: Int, start: Int, end: Int) -> Bool {
+  if start == 0 and end == 0 { return true }
+  var each = start
+  while each != end {
+    if each == hour { return true }
+    each = (each + 1) % 24
+  }
+
+  false
+}
+
+// Returns none if there's no telling.
+fn Rule.holds(self, at: Instant) -> Bool? {
+  amps: Int? = if at.step.charge is none { at.step.amps else 0 } else { at.step.amps }
+  match self {
+    :hours(start, end) => is_in_hours(at.hour, start, end)
+    :days(a, b) => at.weekday == a or at.weekday == b
+    :start_date(night) => at.date >= night.date
+    :end_date(night) => at.date < night.date
+    :min_kwh(n) => at.scaled_kwh() >= n * at.step.minutes * 60
+    :max_kwh(n) => at.scaled_kwh() < n * at.step.minutes * 60
+    :min_half_hours(n) => at.second >= n * 1800
+    :max_half_hours(n) => at.second < n * 1800
+    :min_kw(n) => (at.step.charge else 0) * 60 >= n * at.step.minutes
+    :max_kw(n) => (at.step.charge else 0) * 60 < n * at.step.minutes
+    :min_amps(n) => (try amps) >= n
+    :max_amps(n) => (try amps) < n
+    :reservation => false
+    :vendor_extension => none
+  }
+}
+
+// Returns "priced 0", "undecided 2" or "unpriced".
+pub fn Case.winner(self, kind: Kind, at: Instant) -> Text {
+  for position, element in @elements {
+    if element.kinds.0 != kind and element.kinds.1 != kind { continue }
+    answers = element.distinct_rules().map(rule => rule.holds(at))
+    if answers.has(false) { continue }
+    return if answers.has(none) { "undecided {position}" } else { "priced {position}" }
+  }
+
+  "unpriced"
+}

@@ -1,6 +1,7 @@
 // A slow model of the spec, which works out one moment at a time and calls none of the program's
 // code. Its limits are few and round, so that they often tie with each other and with the readings.
 
+import random { Rng }
 import time
 import tzdata
 import ./samples
@@ -42,6 +43,43 @@ pub data Step { minutes: Minutes, charge: Small?, amps: Small? }
 // The session begins some hours before 03:00 UTC on that night.
 pub data Case { elements: List<Element>, night: Night, hours_early: Small, steps: List<Step> }
   where 1 <= elements.size <= 6, 1 <= steps.size <= 4
+
+// Generated values lean small, so they seldom reach midnight or a clock change. These are even.
+pub fn Case.drawn(seed: u64) -> Case {
+  var rng = random.new(seed)
+  elements = List.filled_by(1 + rng.below(6), _ => Element {
+    kinds: (Kind.all[rng.below(4)], Kind.all[rng.below(4)]),
+    rules: List.filled_by(rng.below(3), _ => draw_rule(edit rng)),
+  })
+
+  steps = List.filled_by(1 + rng.below(4), _ => Step {
+    minutes: 1 + rng.below(150),
+    charge: if rng.below(4) > 0 { rng.below(13) } else { none },
+    amps: if rng.below(2) > 0 { rng.below(13) } else { none },
+  })
+
+  Case { elements, night: Night.all[rng.below(3)], hours_early: rng.below(8), steps }
+}
+
+fn draw_rule(edit rng: Rng) -> Rule {
+  n = rng.below(13)
+  match rng.below(16) {
+    0 => :days(1 + rng.below(7), 5 + rng.below(3))
+    1 => :start_date(Night.all[n % 3])
+    2 => :end_date(Night.all[n % 3])
+    3 => :min_kwh(n)
+    4 => :max_kwh(n)
+    5 => :min_half_hours(n)
+    6 => :max_half_hours(n)
+    7 => :min_kw(n)
+    8 => :max_kw(n)
+    9 => :min_amps(n)
+    10 => :max_amps(n)
+    11 => :reservation
+    12 => :vendor_extension
+    else => :hours((20 + n) % 24, (20 + rng.below(13)) % 24)
+  }
+}
 
 const day_names = ["MONDAY", "TUESDAY", "WEDNESDAY", "THURSDAY", "FRIDAY", "SATURDAY", "SUNDAY"]
 

@@ -64,10 +64,7 @@ test "hours that the clock repeats match twice, and hours that it skips never do
   expect ends(elements, spring) == [(120, :unpriced)]
 }
 
-test "the stretches agree with a model that looks at one moment at a time" (
-  case: model.Case,
-  kind: model.Kind,
-) {
+fn compare_with_model(case: model.Case, kind: model.Kind) {
   dimension = Dimension.all.first_where(each => each.ocpi_name == kind.name.upper_ascii())
     else panic("each kind is a dimension")
   found = find(tariff_json.parse(case.tariff()), session_json.parse(case.timeline()), dimension)
@@ -97,4 +94,15 @@ test "the stretches agree with a model that looks at one moment at a time" (
     expect shown == case.winner(kind, at)
     expect (stretch.activity == :parking) == (at.step.charge is none)
   }
+}
+
+test "the stretches agree with a model that looks at one moment at a time" (
+  case: model.Case,
+  kind: model.Kind,
+) {
+  compare_with_model(case, kind)
+}
+
+test "long nights agree with the model too" {
+  compare_with_model(model.Case.drawn(u64(each(0..1000))), each(model.Kind.all))
 }

@@ -113,6 +113,10 @@ pub fn Session.new(take zone: Zone, began: Moment, intervals: [Interval]) -> Ses
   Session { zone, began, legs }
 }
 
+pub fn Session.end(self) -> Point { @legs[@legs.size - 1].interval.to }
+
+pub fn Session.moment_at(self, second: Elapsed) -> Moment { @began + Duration.from_seconds(second) }
+
 fn split_at_clock_changes(interval: Interval, zone: Zone, began: Moment) -> List<Leg> {
   var legs = List<Leg>(), start = interval.from.second
   while start < interval.to.second {

@@ -1,0 +1,53 @@
+// These tests run the real main on a simulated machine.
+import server/scenarios { CommandResult, run_command }
+import ./samples { element }
+
+fn with_files(scene: fn()) {
+  tariff = samples.tariff([
+    element(
+      "ENERGY",
+      "0.45",
+      `"start_time": "07:00", "end_time": "18:00", "day_of_week": ["FRIDAY"]`,
+    ),
+    element("ENERGY", "0.30", `"max_kwh": 20, "start_date": "2027-01-01", "min_power": 3.7`),
+    element("PARKING_TIME", "2.00", `"min_duration": 9000, "max_current": 32`),
+  ])
+
+  session = samples.evening()
+  bad = samples.tariff([element("ENERGY", "1", `"end_time": "6pm"`)])
+  files: [(Str, [u8])] = [("tariff", tariff), ("session", session), ("bad", bad), ("empty", "")]
+  scenarios.run(main, autostart: false, files: files, scene)
+}
+
+test "it prints the report" with scenarios {
+  with_files(() => {
+    ran = run_command("tariff session")
+    expect (ran.exit_code, ran.stderr) == (0, "")
+    expect ran.stdout.contains(
+      "18:00:00 to 18:49:05 (charging for 49m 5s, 11 to 20 kWh)\n    0.30 EUR"
+    )
+  })
+}
+
+test "a mistake in a file is reported with its place" with scenarios {
+  with_files(() => {
+    expect run_command("bad session") == CommandResult {
+      exit_code: 1,
+      stderr: "explain-tariff: bad: elements[0].restrictions.end_time: must be a time from 00:00 to 23:59\n",
+    }
+
+    expect run_command("tariff empty") == CommandResult {
+      exit_code: 1,
+      stderr: "explain-tariff: empty: must be JSON, but is empty\n",
+    }
+  })
+}
+
+test "a missing file or operand exits with 2" with scenarios {
+  with_files(() => {
+    expect run_command("tariff none")
+      == CommandResult { exit_code: 2, stderr: "explain-tariff: none: no such file or folder\n" }
+    expect run_command("tariff").exit_code == 2
+    expect run_command("--help").stdout.contains("TARIFF SESSION")
+  })
+}

@@ -1,0 +1,94 @@
+// Lays out the report, which has a section for each dimension.
+
+import printf
+import ./sessions { Activity, Elapsed, Session }
+import ./stretches { Stretch }
+import ./tariffs { Dimension, Outcome, Tariff }
+import ./wording
+
+// Writes a session's times as the local clock showed them.
+type Calendar { session: read Session, shows_offset: Bool }
+
+fn Calendar.new(session: Session) -> Calendar {
+  // Once the clocks have changed, a time may be ambiguous without its offset.
+  change = session.zone.next_change(session.began)
+  ended = session.moment_at(session.end().second)
+  Calendar { session, shows_offset: change is some(moment) and moment <= ended }
+}
+
+fn Calendar.day(self, second: Elapsed) -> Text {
+  @session.zone.format("%a %Y-%m-%d", @session.moment_at(second))
+}
+
+fn Calendar.time(self, second: Elapsed) -> Text {
+  pattern = if @shows_offset { "%H:%M:%S%:z" } else { "%H:%M:%S" }
+  @session.zone.format(pattern, @session.moment_at(second))
+}
+
+fn Calendar.span(self, from: Elapsed, to: Elapsed) -> Text {
+  end = if @day(from) == @day(to) { @time(to) } else { "{@day(to)} {@time(to)}" }
+  "{@day(from)} {@time(from)} to {end}"
+}
+
+pub fn write(tariff: Tariff, session: Session) -> Text {
+  calendar = Calendar(session)
+  end = session.end()
+  var report = "Session: {calendar.span(0, end.second)}"
+  report.add(" ({wording.duration(end.second)}, {wording.amount(end.energy)} kWh)\n")
+
+  for dimension in Dimension.all {
+    report.add("\n{dimension.title}\n")
+    for stretch in stretches.find(tariff, session, dimension) {
+      report.add("  {heading(calendar, stretch)}\n")
+      report.add("    {outcome_text(tariff, dimension, stretch.outcome)}")
+      if not is_billed(dimension, stretch.activity) {
+        report.add(" (not billed while {stretch.activity})")
+      }
+
+      report.add("\n")
+    }
+  }
+
+  report
+}
+
+table is_billed(dimension: Dimension, activity: Activity) -> Bool {
+  :energy or :charging_time | :charging => true
+  :energy or :charging_time | :parking  => false
+  :parking_time             | :charging => false
+  :parking_time             | :parking  => true
+  :flat_fee                 | _         => true
+}
+
+fn heading(calendar: Calendar, stretch: Stretch) -> Text {
+  start = stretch.start()
+  end = stretch.end()
+  length = if start.second == end.second {
+    "under 1s"
+  } else {
+    wording.duration(end.second - start.second)
+  }
+
+  energy = if start.energy == end.energy {
+    "at {wording.amount(end.energy)}"
+  } else {
+    "{wording.amount(start.energy)} to {wording.amount(end.energy)}"
+  }
+
+  "{calendar.span(start.second, end.second)} ({stretch.activity} for {length}, {energy} kWh)"
+}
+
+fn outcome_text(tariff: Tariff, dimension: Dimension, outcome: Outcome) -> Text {
+  match outcome {
+    :priced(position) => "{price(tariff, dimension, position)}, from {wording.element(position)}"
+    :undecided(position) =>
+      "Undecided: {price(tariff, dimension, position)} only if {wording.element(position)} applies"
+    :unpriced => "Unpriced"
+  }
+}
+
+fn price(tariff: Tariff, dimension: Dimension, position: Size) -> Text {
+  component =
+    tariff.elements[position].component(dimension) else panic("a winner prices its dimension")
+  "{component.price} {printf.replace_control_chars(tariff.currency)} {dimension.unit}"
+}

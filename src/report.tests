@@ -1,0 +1,64 @@
+import ./samples { element, evening, reading, timeline }
+import ./session_json
+import ./tariff_json
+
+fn report_of(elements: [Text], session: Text) -> Text {
+  write(tariff_json.parse(samples.tariff(elements)), session_json.parse(session))
+}
+
+fn charging(from: Str, to: Str, kwh: Str) -> Text {
+  timeline([reading(from, "0", "charging"), reading(to, kwh, "ended")])
+}
+
+test "each dimension has its own stretches" {
+  elements = [
+    element("ENERGY", "0.45", `"end_time": "18:00"`),
+    element("PARKING_TIME", "2.00"),
+    element("TIME", "1", `"min_current": 32`),
+    element("FLAT", "0.50"),
+  ]
+
+  expect report_of(elements, evening()) == """
+    Session: Fri 2027-01-08 17:00:00 to 20:00:00 (3h, 22 kWh)
+
+    Energy
+      Fri 2027-01-08 17:00:00 to 18:00:00 (charging for 1h, 0 to 11 kWh)
+        0.45 EUR per kWh, from element 1
+      Fri 2027-01-08 18:00:00 to 19:00:00 (charging for 1h, 11 to 22 kWh)
+        Unpriced
+      Fri 2027-01-08 19:00:00 to 20:00:00 (parking for 1h, at 22 kWh)
+        Unpriced (not billed while parking)
+
+    Charging time
+      Fri 2027-01-08 17:00:00 to 19:00:00 (charging for 2h, 0 to 22 kWh)
+        Undecided: 1 EUR per hour only if element 3 applies
+      Fri 2027-01-08 19:00:00 to 20:00:00 (parking for 1h, at 22 kWh)
+        Unpriced (not billed while parking)
+
+    Parking time
+      Fri 2027-01-08 17:00:00 to 19:00:00 (charging for 2h, 0 to 22 kWh)
+        2.00 EUR per hour, from element 2 (not billed while charging)
+      Fri 2027-01-08 19:00:00 to 20:00:00 (parking for 1h, at 22 kWh)
+        2.00 EUR per hour, from element 2
+
+    Flat fee
+      Fri 2027-01-08 17:00:00 to 19:00:00 (charging for 2h, 0 to 22 kWh)
+        0.50 EUR per session, from element 4
+      Fri 2027-01-08 19:00:00 to 20:00:00 (parking for 1h, at 22 kWh)
+        0.50 EUR per session, from element 4
+
+    """
+}
+
+test "times have their offsets if the clocks change, and an end on another day has its date" {
+  report =
+    report_of([element("FLAT", "1")], charging("2027-10-30 23:00", "2027-10-31 02:00+01:00", "8"))
+  expect report.lines()[0]
+    == "Session: Sat 2027-10-30 23:00:00+02:00 to Sun 2027-10-31 02:00:00+01:00 (4h, 8 kWh)"
+}
+
+test "a stretch that's shorter than a second is still shown" {
+  elements = [element("ENERGY", "9", `"min_kwh": 5.001, "max_kwh": 5.002`)]
+  expect report_of(elements, charging("2027-01-08 17:00", "2027-01-08 18:00", "10"))
+    .contains("17:30:00 to 17:30:00 (charging for under 1s, 5.001 to 5.002 kWh)\n    9 EUR per kWh")
+}

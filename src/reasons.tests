@@ -1,0 +1,74 @@
+import ./model
+import ./restrictions { Facts }
+import ./samples { element, evening }
+import ./session_json
+import ./tariff_json
+
+// The findings for the energy price while the car charges, from 17:00 to 19:00.
+fn findings(elements: [Text]) -> List<(Int, Reason)> {
+  tariff = tariff_json.parse(samples.tariff(elements))
+  stretch = stretches.find(tariff, session_json.parse(evening()), :energy)[0]
+  find(tariff, :energy, stretch).map(finding => (Int(finding.position), finding.reason))
+}
+
+test "an earlier element is ruled out by what fails for the whole stretch" {
+  expect findings([
+    element("ENERGY", "1", `"max_kwh": 5, "day_of_week": ["SUNDAY"]`),
+    element("FLAT", "1"),
+    element("ENERGY", "1", `"min_power": 11`),
+  ]) == [(0, :ruled_out([:weekdays([:sunday])])), (2, :applies([:at_least(:power, 110_000)]))]
+}
+
+test "or by restrictions that fail one after the other" {
+  expect findings([element("ENERGY", "1", `"max_kwh": 5, "min_duration": 3600, "min_power": 1`)])
+    == [(0, :ruled_out_in_turn([:below(:energy, 50_000), :at_least(:duration, 3600)]))]
+}
+
+test "a later element is only mentioned if it would have matched" {
+  expect findings([
+    element("ENERGY", "1"),
+    element("ENERGY", "1", `"min_kwh": 99`),
+    element("ENERGY", "1", `"min_kwh": 5`),
+  ]) == [(0, :applies([])), (2, :outranked)]
+}
+
+test "an undecided stretch says what can't be tested" {
+  expect findings([element("ENERGY", "1", `"max_kwh": 50, "max_current": 16`)])
+    == [(0, :may_apply([:below(:energy, 500_000)], [:below(:current, 160_000)]))]
+}
+
+fn all_are(listed: [Restriction], verdict: Verdict, facts: Facts) -> Bool {
+  listed.all(restriction => restriction.verdict(facts) == verdict)
+}
+
+fn is_true(reason: Reason, element: Element, moments: [Facts]) -> Bool {
+  match reason {
+    :ruled_out(unmet) =>
+      not unmet.is_empty() and moments.all(facts => all_are(unmet, :unmet, facts))
+    :ruled_out_in_turn(unmet) =>
+      moments.all(facts => unmet.any(each => each.verdict(facts) == :unmet))
+    :applies(met) => met == element.restrictions and moments.all(facts => all_are(met, :met, facts))
+    :may_apply(met, unknown) => not unknown.is_empty()
+      and moments.all(facts => all_are(met, :met, facts) and all_are(unknown, :unknown, facts))
+    :outranked => moments.any(facts => all_are(element.restrictions, :met, facts))
+  }
+}
+
+test "each reason is true at the start, the middle and the end of each slice" {
+  case = model.Case.drawn(u64(each(0..1000)))
+  tariff = tariff_json.parse(case.tariff())
+  session = session_json.parse(case.timeline())
+  for dimension in Dimension.all {
+    for stretch in stretches.find(tariff, session, dimension) {
+      moments = stretch.slices.flat_map(slice => {
+        [slice.from, (slice.from + slice.to) / 2, slice.to - 1].map(
+          tick => slice.leg.facts_at(tick)
+        )
+      })
+
+      for finding in find(tariff, dimension, stretch) {
+        expect is_true(finding.reason, tariff.elements[finding.position], moments)
+      }
+    }
+  }
+}

@@ -1,4 +1,4 @@
-// explain-tariff TARIFF SESSION
+// explain-tariff [--brief] TARIFF SESSION
 
 import cli
 import io
@@ -12,6 +12,7 @@ import ./tariff_json
 data Options {
   tariff: cli.File,   // an OCPI 2.2.1 Tariff object, as JSON
   session: cli.File,  // the session's time zone and meter readings, as JSON
+  brief: Bool,        // leave out the reasons
 }
 
 Options is cli.Cli { tariff as "TARIFF", session as "SESSION" }
@@ -36,7 +37,7 @@ fn load<T: Owned>(file: cli.File, parse: fn([u8]) -> T fails json.Error) -> T {
 fn run(options: Options) {
   tariff = load(options.tariff, source => tariff_json.parse(source))
   session = load(options.session, source => session_json.parse(source))
-  io.write_stdout(report.write(tariff, session)) catch e {
+  io.write_stdout(report.write(tariff, session, options.brief)) catch e {
     fail Failure { exit_code: lost_output, message: "the report is incomplete: {e.reason}" }
   }
 }

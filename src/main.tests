@@ -29,6 +29,15 @@ test "it prints the report" with scenarios {
   })
 }
 
+test "--brief leaves out the reasons" with scenarios {
+  with_files(() => {
+    full = run_command("tariff session").stdout
+    expect full.contains("      - element 1 applies")
+    expect run_command("--brief tariff session").stdout.lines()
+      == full.lines().filter(line => not line.starts_with("      - "))
+  })
+}
+
 test "a mistake in a file is reported with its place" with scenarios {
   with_files(() => {
     expect run_command("bad session") == CommandResult {

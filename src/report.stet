@@ -1,6 +1,7 @@
 // Lays out the report, which has a section for each dimension.
 
 import printf
+import ./reasons
 import ./sessions { Activity, Elapsed, Session }
 import ./stretches { Stretch }
 import ./tariffs { Dimension, Outcome, Tariff }
@@ -30,7 +31,7 @@ fn Calendar.span(self, from: Elapsed, to: Elapsed) -> Text {
   "{@day(from)} {@time(from)} to {end}"
 }
 
-pub fn write(tariff: Tariff, session: Session) -> Text {
+pub fn write(tariff: Tariff, session: Session, is_brief: Bool) -> Text {
   calendar = Calendar(session)
   end = session.end()
   var report = "Session: {calendar.span(0, end.second)}"
@@ -46,6 +47,9 @@ pub fn write(tariff: Tariff, session: Session) -> Text {
       }
 
       report.add("\n")
+      if not is_brief {
+        for line in explanation(tariff, dimension, stretch) { report.add("      - {line}\n") }
+      }
     }
   }
 
@@ -85,6 +89,15 @@ fn outcome_text(tariff: Tariff, dimension: Dimension, outcome: Outcome) -> Text 
       "Undecided: {price(tariff, dimension, position)} only if {wording.element(position)} applies"
     :unpriced => "Unpriced"
   }
+}
+
+fn explanation(tariff: Tariff, dimension: Dimension, stretch: Stretch) -> List<Text> {
+  findings = reasons.find(tariff, dimension, stretch)
+  if findings.is_empty() {
+    return ["no element has a price of type {dimension.ocpi_name}"]
+  }
+
+  findings.map(finding => wording.finding(finding))
 }
 
 fn price(tariff: Tariff, dimension: Dimension, position: Size) -> Text {

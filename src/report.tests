@@ -2,8 +2,8 @@ import ./samples { element, evening, reading, timeline }
 import ./session_json
 import ./tariff_json
 
-fn report_of(elements: [Text], session: Text) -> Text {
-  write(tariff_json.parse(samples.tariff(elements)), session_json.parse(session))
+fn report_of(elements: [Text], session: Text, is_brief: Bool = true) -> Text {
+  write(tariff_json.parse(samples.tariff(elements)), session_json.parse(session), is_brief)
 }
 
 fn charging(from: Str, to: Str, kwh: Str) -> Text {
@@ -61,4 +61,22 @@ test "a stretch that's shorter than a second is still shown" {
   elements = [element("ENERGY", "9", `"min_kwh": 5.001, "max_kwh": 5.002`)]
   expect report_of(elements, charging("2027-01-08 17:00", "2027-01-08 18:00", "10"))
     .contains("17:30:00 to 17:30:00 (charging for under 1s, 5.001 to 5.002 kWh)\n    9 EUR per kWh")
+}
+
+test "the reasons come under each price" {
+  elements = [element("ENERGY", "0.45", `"end_time": "17:00"`), element("ENERGY", "0.30")]
+  report =
+    report_of(elements, charging("2027-01-08 17:00", "2027-01-08 18:00", "10"), is_brief: false)
+  expect report.lines()[2..12].join("\n") == """
+    Energy
+      Fri 2027-01-08 17:00:00 to 18:00:00 (charging for 1h, 0 to 10 kWh)
+        0.30 EUR per kWh, from element 2
+          - element 1 doesn't apply: the time is outside 00:00-17:00
+          - element 2 applies: it has no restrictions
+
+    Charging time
+      Fri 2027-01-08 17:00:00 to 18:00:00 (charging for 1h, 0 to 10 kWh)
+        Unpriced
+          - no element has a price of type TIME
+    """
 }

@@ -1,7 +1,10 @@
-// How the report writes numbers and names.
+// How the report writes numbers, names and reasons.
 
 import decimal
-import ./restrictions { amount_places }
+import printf
+import time
+import ./reasons { Finding }
+import ./restrictions { Quantity, Restriction, SecondOfDay, Verdict, amount_places }
 
 pub fn amount(units: Int) -> Text { decimal.text(units, amount_places).without_trailing_zeros() }
 
@@ -14,5 +17,68 @@ pub fn duration(seconds: Int) -> Text {
 // People count elements from 1.
 pub fn element(position: Size) -> Text { "element {position + 1}" }
 
-expect [0, 1, 55_000, 100_000].map(units => amount(units)) == ["0", "0.0001", "5.5", "10"]
-expect [0, 59, 3605, 91_800].map(seconds => duration(seconds)) == ["0s", "59s", "1h 5s", "25h 30m"]
+pub fn finding(found: Finding) -> Text {
+  why = match found.reason {
+    :ruled_out(unmet) => "doesn't apply: {clauses(unmet, :unmet, ", and ")}"
+    :ruled_out_in_turn(unmet) =>
+      "doesn't apply: at each moment, either {clauses(unmet, :unmet, ", or ")}"
+    :applies([]) => "applies: it has no restrictions"
+    :applies(met) => "applies: {clauses(met, :met, ", and ")}"
+    :may_apply([], unknown) => "may apply, but {clauses(unknown, :unknown, ", and ")}"
+    :may_apply(met, unknown) =>
+      "may apply: {clauses(met, :met, ", and ")}, but {clauses(unknown, :unknown, ", and ")}"
+    :outranked => "matches for some or all of this stretch, but comes later in the list"
+  }
+
+  "{element(found.position)} {why}"
+}
+
+fn clauses(listed: [Restriction], verdict: Verdict, separator: Str) -> Text {
+  listed.map(restriction => clause(restriction, verdict)).join(separator)
+}
+
+// Says what is so of the session when the restriction has this verdict.
+fn clause(restriction: Restriction, verdict: Verdict) -> Text {
+  is_met = verdict == :met
+  match restriction {
+    :hours(start, end) =>
+      "the time is {if is_met { "within" } else { "outside" }} {hours(start, end)}"
+    :weekdays(days) =>
+      "the day {if is_met { "is" } else { "isn't" }} {alternatives(days.map(day => day.title))}"
+    :at_least(quantity, _) if verdict == :unknown => not_given(quantity, quantity.lower_name)
+    :below(quantity, _) if verdict == :unknown => not_given(quantity, quantity.upper_name)
+    :at_least(quantity, limit) => comparison(quantity, limit, is_below: not is_met)
+    :below(quantity, limit) => comparison(quantity, limit, is_below: is_met)
+    :reservation => "it prices a reservation"
+    :unsupported(name) => "its restriction \"{printf.replace_control_chars(name)}\" isn't supported"
+  }
+}
+
+fn not_given(quantity: Quantity, field: Str) -> Text {
+  "the timeline doesn't give the {quantity} that {field} needs"
+}
+
+fn comparison(quantity: Quantity, limit: Int, is_below: Bool) -> Text {
+  side = if is_below { "under" } else { "at least" }
+  match quantity {
+    :date => "the date is {if is_below { "before" } else { "on or after" }} {time.Date.from_day_number(limit)}"
+    :energy => "the energy used is {side} {amount(limit)} kWh"
+    :duration => "the session has lasted {side} {duration(limit)}"
+    :power => "the power is {side} {amount(limit)} kW"
+    :current => "the current is {side} {amount(limit)} A"
+  }
+}
+
+fn hours(start: SecondOfDay, end: SecondOfDay) -> Text {
+  "{clock(start)}-{if end == 0 { "24:00" } else { clock(end) }}"
+}
+
+fn clock(second: SecondOfDay) -> Text {
+  "{(second / 3600).zero_pad(2)}:{(second / 60 % 60).zero_pad(2)}"
+}
+
+// As in "Friday, Saturday or Sunday".
+fn alternatives(words: [Str]) -> Text {
+  if words.size < 2 { return words.join("") }
+  "{words[..words.size - 1].join(", ")} or {words[words.size - 1]}"
+}

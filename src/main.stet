@@ -12,7 +12,7 @@ import ./tariff_json
 data Options {
   tariff: cli.File,   // an OCPI 2.2.1 Tariff object, as JSON
   session: cli.File,  // the session's time zone and meter readings, as JSON
-  brief: Bool,        // leave out the reasons
+  brief: Bool,        // leave out the reasons and the notes
 }
 
 Options is cli.Cli { tariff as "TARIFF", session as "SESSION" }

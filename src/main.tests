@@ -29,12 +29,14 @@ test "it prints the report" with scenarios {
   })
 }
 
-test "--brief leaves out the reasons" with scenarios {
+test "--brief leaves out the reasons and the notes" with scenarios {
   with_files(() => {
     full = run_command("tariff session").stdout
     expect full.contains("      - element 1 applies")
+    (sections, notes) = full.cut_text("\nNotes\n")
+    expect notes is some(text) and text.contains("Taxes, reservations")
     expect run_command("--brief tariff session").stdout.lines()
-      == full.lines().filter(line => not line.starts_with("      - "))
+      == sections.lines().filter(line => not line.starts_with("      - "))
   })
 }
 

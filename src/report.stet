@@ -1,6 +1,7 @@
 // Lays out the report, which has a section for each dimension.
 
 import printf
+import ./caveats
 import ./reasons
 import ./sessions { Activity, Elapsed, Session }
 import ./stretches { Stretch }
@@ -36,6 +37,7 @@ pub fn write(tariff: Tariff, session: Session, is_brief: Bool) -> Text {
   end = session.end()
   var report = "Session: {calendar.span(0, end.second)}"
   report.add(" ({wording.duration(end.second)}, {wording.amount(end.energy)} kWh)\n")
+  for warning in caveats.warnings(tariff, session) { report.add("Warning: {warning}\n") }
 
   for dimension in Dimension.all {
     report.add("\n{dimension.title}\n")
@@ -51,6 +53,11 @@ pub fn write(tariff: Tariff, session: Session, is_brief: Bool) -> Text {
         for line in explanation(tariff, dimension, stretch) { report.add("      - {line}\n") }
       }
     }
+  }
+
+  if not is_brief {
+    report.add("\nNotes\n")
+    for note in caveats.general { report.add("  {note}\n") }
   }
 
   report

@@ -80,3 +80,9 @@ test "the reasons come under each price" {
           - no element has a price of type TIME
     """
 }
+
+test "even a brief report has its warnings, at the top" {
+  elements = [element("TIME", "1", `"start_time": "10:00", "end_time": "10:00"`)]
+  expect report_of(elements, evening()).lines()[1]
+    == "Warning: element 1 has the same start_time and end_time, which is read as never"
+}

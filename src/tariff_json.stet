@@ -2,13 +2,29 @@
 
 import json { Node }
 import time
+import zone { Zone }
 import ./restrictions { Quantity, Restriction, SecondOfDay, Weekday, amount_places, max_amount }
 import ./tariffs { Component, Dimension, Element, Tariff }
 
 pub fn parse(source: [u8]) -> Tariff {
   document = json.parse(source)
   elements = document.at("elements").list(min_items: 1, f: element => read_element(element))
-  Tariff { currency: document.at("currency").text(3, 3), elements }
+  Tariff {
+    currency: document.at("currency").text(3, 3),
+    elements,
+    valid_from: read_date_time(document.at("start_date_time")),
+    valid_until: read_date_time(document.at("end_date_time")),
+    has_price_limits: document.at("min_price").has_value() or document.at("max_price").has_value(),
+  }
+}
+
+// OCPI's timestamps are in UTC, with or without the Z.
+fn read_date_time(node: Node) -> Moment? {
+  if not node.has_value() { return none }
+  some(:unique(moment)) = zone.parse_iso8601(node.text())
+      .map(parsed => parsed.moment_in(Zone.new_utc()))
+    else fail node.error("must be a timestamp, such as 2027-01-08T16:30:00Z")
+  moment
 }
 
 fn read_element(node: Node) -> Element {

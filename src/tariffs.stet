@@ -14,7 +14,13 @@ pub data Component { dimension: Dimension, price: Text }
 
 pub data Element { components: List<Component>, restrictions: List<Restriction> = [] }
 
-pub data Tariff { currency: Text, elements: List<Element> }
+pub data Tariff {
+  currency: Text,
+  elements: List<Element>,
+  valid_from: Moment? = none,
+  valid_until: Moment? = none,
+  has_price_limits: Bool = false,  // on the session's total
+}
 
 // The numbers are positions in the tariff's list of elements, from 0.
 pub type Outcome =

@@ -44,8 +44,8 @@ pub fn write(tariff: Tariff, session: Session, is_brief: Bool) -> Text {
     for stretch in stretches.find(tariff, session, dimension) {
       report.add("  {heading(calendar, stretch)}\n")
       report.add("    {outcome_text(tariff, dimension, stretch.outcome)}")
-      if not is_billed(dimension, stretch.activity) {
-        report.add(" (not billed while {stretch.activity})")
+      if stretch.activity is some(activity) and not is_billed(dimension, activity) {
+        report.add(" (not billed while {activity})")
       }
 
       report.add("\n")
@@ -86,7 +86,8 @@ fn heading(calendar: Calendar, stretch: Stretch) -> Text {
     "{wording.amount(start.energy)} to {wording.amount(end.energy)}"
   }
 
-  "{calendar.span(start.second, end.second)} ({stretch.activity} for {length}, {energy} kWh)"
+  doing = if stretch.activity is some(activity) { "{activity} for " } else { "" }
+  "{calendar.span(start.second, end.second)} ({doing}{length}, {energy} kWh)"
 }
 
 fn outcome_text(tariff: Tariff, dimension: Dimension, outcome: Outcome) -> Text {

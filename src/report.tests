@@ -42,9 +42,7 @@ test "each dimension has its own stretches" {
         2.00 EUR per hour, from element 2
 
     Flat fee
-      Fri 2027-01-08 17:00:00 to 19:00:00 (charging for 2h, 0 to 22 kWh)
-        0.50 EUR per session, from element 4
-      Fri 2027-01-08 19:00:00 to 20:00:00 (parking for 1h, at 22 kWh)
+      Fri 2027-01-08 17:00:00 to 20:00:00 (3h, 0 to 22 kWh)
         0.50 EUR per session, from element 4
 
     """

@@ -4,8 +4,10 @@ import ./sessions { Activity, Point, Session, Tick }
 import ./slices { Slice }
 import ./tariffs { Dimension, Outcome, Tariff }
 
-// A longest run of slices with one outcome and one activity.
-pub data Stretch { outcome: Outcome, activity: Activity, slices: List<Slice> } where slices.size > 0
+// A longest run of slices with one outcome and one activity. A flat fee's stretch has no activity,
+// since a break for that would look like a second fee.
+pub data Stretch { outcome: Outcome, activity: Activity?, slices: List<Slice> }
+  where slices.size > 0
 
 pub fn Stretch.start(self) -> Point { @slices[0].start() }
 
@@ -28,17 +30,17 @@ pub fn find(tariff: Tariff, session: Session, dimension: Dimension) -> List<Stre
   for position, slice in all_slices {
     invariant found.flat_map(stretch => stretch.slices) == all_slices[..position]
 
-    add_slice(edit found, slice, winner_throughout(tariff, dimension, slice))
+    activity: Activity? = if dimension == :flat_fee { none } else { slice.leg.interval.activity }
+    add_slice(edit found, slice, winner_throughout(tariff, dimension, slice), activity)
   }
 
   found
 }
 
-fn add_slice(edit found: List<Stretch>, slice: Slice, outcome: Outcome) {
+fn add_slice(edit found: List<Stretch>, slice: Slice, outcome: Outcome, activity: Activity?) {
   claim found.flat_map(stretch => stretch.slices)
     == (old found).flat_map(stretch => stretch.slices) + [slice]
 
-  activity = slice.leg.interval.activity
   if edit found.last() is some(last) and last.outcome == outcome and last.activity == activity {
     last.slices.push(slice)
   } else {

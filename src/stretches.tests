@@ -92,7 +92,8 @@ fn compare_with_model(case: model.Case, kind: model.Kind) {
     }
 
     expect shown == case.winner(kind, at)
-    expect (stretch.activity == :parking) == (at.step.charge is none)
+    activity: Activity = if at.step.charge is none { :parking } else { :charging }
+    expect if kind == :flat { stretch.activity is none } else { stretch.activity == activity }
   }
 }
 

@@ -1,0 +1,15 @@
+#!/bin/sh
+# Runs the built program, $PROGRAM, on README.md's example.
+set -eu
+examples=$(dirname "$0")/../examples
+
+"$PROGRAM" "$examples/tariff.json" "$examples/session.json" > report
+diff "$examples/report.txt" report
+
+# A report that can't be written is a failure.
+if [ -c /dev/full ]; then
+  code=0
+  "$PROGRAM" "$examples/tariff.json" "$examples/session.json" > /dev/full 2> error || code=$?
+  [ "$code" = 3 ]
+  grep -q 'the report is incomplete' error
+fi

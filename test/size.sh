@@ -1,0 +1,26 @@
+#!/bin/sh
+# Runs the built program on a price for each quarter of an hour, and 30 days of readings 10 s apart.
+set -eu
+
+awk 'BEGIN {
+  print "{\"currency\": \"EUR\", \"elements\": ["
+  for (n = 0; n < 96; n++) {
+    printf "%s{\"price_components\": [{\"type\": \"ENERGY\", \"price\": 0.%02d}], ", n ? "," : "", n
+    printf "\"restrictions\": {\"start_time\": \"%02d:%02d\", \"end_time\": \"%02d:%02d\"}}\n",
+      n / 4, n % 4 * 15, (n + 1) % 96 / 4, (n + 1) % 4 * 15
+  }
+  print "]}"
+}' > tariff.json
+
+awk 'BEGIN {
+  print "{\"time_zone\": \"Europe/Amsterdam\", \"readings\": ["
+  for (s = 0; s < 30 * 86400; s += 10) {
+    printf "{\"at\": \"2027-01-%02d %02d:%02d:%02d\", \"kwh\": %.2f, \"state\": \"charging\"},\n",
+      1 + s / 86400, s / 3600 % 24, s / 60 % 60, s % 60, s / 1000
+  }
+  print "{\"at\": \"2027-01-31 00:00\", \"kwh\": 2592, \"state\": \"ended\"}]}"
+}' > session.json
+
+"$PROGRAM" tariff.json session.json > report
+[ "$(grep -c 'EUR per kWh' report)" = $((30 * 96)) ]
+[ "$(grep -c '0.95 EUR per kWh, from element 96' report)" = 30 ]

@@ -19,3 +19,20 @@
 4. Every moment of the session is in exactly one stretch for each dimension.
 5. A dimension is shown as unpriced when nothing matches, and only then. No price is a guess.
 6. Every reason that I'm given is true.
+
+## Other rules
+- Elements are numbered from 1 in the report. An error's JSON path counts from 0.
+- A stretch also breaks when the car starts or stops charging, except for the flat fee. Energy and
+  charging time are marked as not billed while parking, and parking time while charging.
+- Breaks are found exactly, and shown rounded down to the second and to 0.0001 kWh.
+- Duration is real time since the first reading, whatever the clocks do, and includes parking.
+- Times show their offset from UTC only if the clocks change during the session.
+- A missing `start_time` or `end_time` is the start or the end of the day. `24:00` is refused, as in
+  OCPI, which writes it as `00:00`.
+- A null restriction or an empty `day_of_week` restricts nothing. A restriction that OCPI 2.2.1
+  doesn't have can't be tested.
+- If an element has two prices for one dimension, the first is used, with a warning.
+- A tariff only needs `currency` and `elements`, and a component only `type` and `price`. Unknown
+  fields are ignored in a tariff, and refused in a timeline.
+- A price is shown as it's written. Other kWh, kW and amperes are refused if they're negative, have
+  more than OCPI's four decimal places, or exceed 100 billion.

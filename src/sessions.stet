@@ -80,6 +80,7 @@ pub fn Leg.tick_after(self, from: Tick, room: Headroom) -> Tick {
   claim every tick: Tick {
     if from <= tick < result { is_within(@facts_at(from), room, @facts_at(tick)) }
   } by {
+    // The same argument covers the time and the energy.
     units_between(from, tick, @interval.ticks_per_second(), room.seconds)
     units_between(from, tick, @interval.ticks_per_energy_unit(), room.energy)
   }

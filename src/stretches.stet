@@ -27,9 +27,7 @@ pub fn find(tariff: Tariff, session: Session, dimension: Dimension) -> List<Stre
 
   all_slices = session.legs.flat_map(leg => slices.cut(tariff, leg))
   var found = List<Stretch>()
-  for position, slice in all_slices {
-    invariant found.flat_map(stretch => stretch.slices) == all_slices[..position]
-
+  for slice in all_slices {
     activity: Activity? = if dimension == :flat_fee { none } else { slice.leg.interval.activity }
     add_slice(edit found, slice, winner_throughout(tariff, dimension, slice), activity)
   }

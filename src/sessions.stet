@@ -25,7 +25,48 @@ pub data Leg {
   clock_origin: ClockSeconds,  // The local clock shows this plus the seconds that have elapsed.
 } where interval.from.second <= start < end <= interval.to.second
 
-pub data Session { zone: Zone, began: Moment, legs: List<Leg> } where legs.size > 0
+pub type Session {
+  pub readonly zone: Zone,
+  pub readonly began: Moment,
+  pub readonly legs: List<Leg>,
+} where legs.size > 0
+  // The legs run from the first reading to the last, with no gap and no overlap.
+  claim covers(@legs, origin, @legs[@legs.size - 1].interval.to)
+  claim every leg in @legs { keeps_local_time(leg, @zone, @began) }
+
+pub const origin = Point { second: 0, energy: 0 }
+
+pub spec fn covers(legs: [Leg], from: Point, to: Point) -> Bool {
+  legs.size > 0
+    and opens_at(legs[0], from)
+    and closes_at(legs[legs.size - 1], to)
+    and every i in 1..legs.size { follows(legs[i - 1], legs[i]) }
+}
+
+spec fn opens_at(leg: Leg, reading: Point) -> Bool {
+  leg.interval.from == reading and leg.start == reading.second
+}
+
+spec fn closes_at(leg: Leg, reading: Point) -> Bool {
+  leg.interval.to == reading and leg.end == reading.second
+}
+
+// Two legs meet inside one interval, or at the reading between two.
+spec fn follows(before: Leg, after: Leg) -> Bool {
+  reading = before.interval.to
+  (before.interval == after.interval and before.end == after.start)
+    or (closes_at(before, reading) and opens_at(after, reading))
+}
+
+// At each second of the leg, its clock has the offset that the zone has then.
+spec fn keeps_local_time(leg: Leg, zone: Zone, began: Moment) -> Bool {
+  every second: Elapsed {
+    if leg.start <= second < leg.end {
+      offset = zone.offset_at(began + Duration.from_seconds(second))
+      leg.clock_origin == began.seconds() + offset.seconds
+    }
+  }
+}
 
 // An energy limit is usually reached partway through a second, so a moment is counted in ticks from
 // the start of its interval. An interval of S seconds and E units of energy has S * E ticks. Each
@@ -109,8 +150,22 @@ pub fn average_power(from: Point, to: Point) -> Int {
 
 pub fn Session.new(take zone: Zone, began: Moment, intervals: [Interval]) -> Session {
   require intervals.size > 0
+  proved require intervals[0].from == origin
+  proved require every i in 1..intervals.size { intervals[i - 1].to == intervals[i].from }
+  claim identical(result.zone, old zone) and result.began == began
+  claim result.end() == intervals[intervals.size - 1].to
+  claim every leg in result.legs { intervals.has(leg.interval) }
 
-  legs = intervals.flat_map(interval => split_at_clock_changes(interval, zone, began))
+  var legs = List<Leg>()
+  for done, interval in intervals {
+    invariant if done == 0 { legs.size == 0 } else { covers(legs, origin, intervals[done - 1].to) }
+    invariant every leg in legs {
+      intervals.has(leg.interval) and keeps_local_time(leg, zone, began)
+    }
+
+    legs.append(split_at_clock_changes(interval, zone, began))
+  }
+
   Session { zone, began, legs }
 }
 
@@ -119,8 +174,21 @@ pub fn Session.end(self) -> Point { @legs[@legs.size - 1].interval.to }
 pub fn Session.moment_at(self, second: Elapsed) -> Moment { @began + Duration.from_seconds(second) }
 
 fn split_at_clock_changes(interval: Interval, zone: Zone, began: Moment) -> List<Leg> {
+  claim covers(result, interval.from, interval.to)
+  claim every leg in result {
+    leg.interval == interval and keeps_local_time(leg, zone, began)
+  }
+
   var legs = List<Leg>(), start = interval.from.second
   while start < interval.to.second {
+    invariant interval.from.second <= start <= interval.to.second
+    invariant start == if legs.last() is some(last) { last.end } else { interval.from.second }
+    invariant if legs.size > 0 { legs[0].start == interval.from.second }
+    invariant every i in 1..legs.size { legs[i - 1].end == legs[i].start }
+    invariant every leg in legs {
+      leg.interval == interval and keeps_local_time(leg, zone, began)
+    }
+
     now = began + Duration.from_seconds(start)
     end = match zone.next_change(now) {
       some(change) => min(change.seconds() - began.seconds(), interval.to.second)

@@ -49,6 +49,19 @@ test "the clock repeats an hour when summer time ends" {
     == ["2027-10-31T02:00:00", "2027-10-31T02:00:00"]
 }
 
+test "an interval has a leg for each offset, however often the clocks change" {
+  day = 86_400
+  session = in_amsterdam("2027-01-01T02:00:00+01:00", interval(730 * day, 10))
+  expect session.legs.map(leg => (Int(leg.start), Int(leg.end), clock_at(leg, leg.first_tick())))
+    == [
+      (0, 86 * day, "2027-01-01T02:00:00"),
+      (86 * day, 303 * day, "2027-03-28T03:00:00"),
+      (303 * day, 450 * day, "2027-10-31T02:00:00"),
+      (450 * day, 667 * day, "2028-03-26T03:00:00"),
+      (667 * day, 730 * day, "2028-10-29T02:00:00"),
+    ]
+}
+
 // 5.5 kWh in half an hour is 11 kW.
 expect average_power(Point { second: 60, energy: 10_000 }, Point { second: 1860, energy: 65_000 })
   == 110_000

@@ -143,7 +143,13 @@ proof fn units_between(from: Tick, tick: Tick, per_unit: i128, count: Int) {
 }
 
 pub fn average_power(from: Point, to: Point) -> Int {
-  require from.second < to.second
+  require from.second < to.second, from.energy <= to.energy
+
+  // Rounding never carries the power across a limit. It reaches one just if charging at that limit
+  // would have taken no more energy than the meter shows.
+  claim every limit: Int {
+    (result >= limit) == (limit * (to.second - from.second) <= (to.energy - from.energy) * 3600)
+  }
 
   (to.energy - from.energy) * 3600 / (to.second - from.second)
 }

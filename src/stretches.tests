@@ -64,6 +64,22 @@ test "hours that the clock repeats match twice, and hours that it skips never do
   expect ends(elements, spring) == [(120, :unpriced)]
 }
 
+test "an average power that's just under a limit doesn't reach it" {
+  elements = [
+    element("ENERGY", "0.6", `"min_power": 11`),
+    element("ENERGY", "0.3", `"max_power": 11`),
+  ]
+
+  // The first three hours average 10.99997 kW, and the next three 11 kW.
+  session = timeline([
+    reading("2027-01-08 12:00", "0", "charging"),
+    reading("2027-01-08 15:00", "32.9999", "charging"),
+    reading("2027-01-08 18:00", "65.9999", "ended"),
+  ])
+
+  expect ends(elements, session) == [(180, :priced(1)), (360, :priced(0))]
+}
+
 fn compare_with_model(case: model.Case, kind: model.Kind) {
   dimension = Dimension.all.first_where(each => each.ocpi_name == kind.name.upper_ascii())
     else panic("each kind is a dimension")

@@ -33,9 +33,40 @@ pub fn parse(source: [u8]) -> Session {
     fail document.at("readings").error("must have two or more, and the last one's state is ended")
   }
 
+  session_of(local_zone, readings)
+}
+
+fn session_of(take local_zone: Zone, readings: [Reading]) -> Session {
+  require readings.size >= 2
+  claim identical(result.zone, old local_zone) and result.began == readings[0].at
+  claim is_reading(result.end(), readings[0], readings[readings.size - 1])
+  claim every leg in result.legs {
+    any i in 1..readings.size {
+      is_between(leg.interval, readings[0], readings[i - 1], readings[i])
+    }
+  }
+
   first = readings[0]
   intervals = List.filled_by(readings.size - 1, i => interval(first, readings[i], readings[i + 1]))
   Session(local_zone, first.at, intervals)
+}
+
+spec fn is_reading(point: Point, first: Reading, reading: Reading) -> Bool {
+  first.at.seconds() + point.second == reading.at.seconds()
+    and first.meter + point.energy == reading.meter
+}
+
+// This follows README.md's table of a timeline's fields.
+spec fn is_between(interval: Interval, first: Reading, opening: Reading, closing: Reading) -> Bool {
+  is_reading(interval.from, first, opening)
+    and is_reading(interval.to, first, closing)
+    and opening.activity == interval.activity
+    and interval.power == (opening.power else sessions.average_power(interval.from, interval.to))
+    and match (opening.current, interval.activity) {
+      (some(given), _) => interval.current == given
+      (none, :parking) => interval.current == 0
+      (none, :charging) => interval.current is none
+    }
 }
 
 fn read_reading(node: Node, local_zone: Zone) -> Reading {
@@ -103,6 +134,8 @@ fn Reading.since(self, first: Reading) -> Point {
 }
 
 fn interval(first: Reading, opening: Reading, closing: Reading) -> Interval {
+  claim is_between(result, first, opening, closing)
+
   from = opening.since(first)
   to = closing.since(first)
   activity = opening.activity else panic("only the last reading ends the session")

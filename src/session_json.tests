@@ -27,6 +27,18 @@ test "time and energy are counted from the first reading" {
   expect intervals.map(each => each.current) == [none, 320_000, 0]
 }
 
+test "a power or a current that's given is used, even if it's 0 or the car is parked" {
+  session = parse(timeline([
+    reading("2027-01-08 17:00", "0", "charging", `, "kw": 0, "amps": 0`),
+    reading("2027-01-08 18:00", "9", "parking", `, "kw": 0.0001, "amps": 0.0002`),
+    reading("2027-01-08 19:00", "9", "charging", `, "kw": null, "amps": null`),
+    reading("2027-01-08 20:00", "10", "ended", `, "kw": 50, "amps": 50`),
+  ]))
+
+  expect session.legs.map(leg => leg.interval.power) == [0, 1, 10_000]
+  expect session.legs.map(leg => leg.interval.current) == [0, 2, none]
+}
+
 test "an offset tells the two times apart when the clocks go back" {
   session = parse(timeline([
     reading("2027-10-31 02:30+02:00", "0", "charging"),

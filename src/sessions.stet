@@ -86,11 +86,32 @@ pub fn Leg.end_tick(self) -> Tick {
   i128(@end - @interval.from.second) * @interval.ticks_per_second()
 }
 
+spec fn Interval.seconds(self) -> Int { @to.second - @from.second }
+
+spec fn Interval.energy(self) -> Int { @to.energy - @from.energy }
+
+spec fn Interval.ticks(self) -> Int { @seconds() * max(@energy(), 1) }
+
+// Steady flow: when `part / whole` of the interval's time has passed, so has that share of its
+// energy. Both are rounded down.
+spec fn is_partway(point: Point, interval: Interval, part: Int, whole: Int) -> Bool {
+  whole > 0
+    and point.second == interval.from.second + interval.seconds() * part / whole
+    and point.energy == interval.from.energy + interval.energy() * part / whole
+}
+
 // The last whole second and the last whole unit of energy that have been reached at this tick.
 pub fn Leg.point_at(self, tick: Tick) -> Point {
   require tick <= @end_tick()
   claim @interval.from.second <= result.second <= @interval.to.second
   claim @interval.from.energy <= result.energy <= @interval.to.energy
+  claim is_partway(result, @interval, tick, @interval.ticks()) by {
+    factor_cancels(tick, @interval.seconds(), max(@interval.energy(), 1))
+    factor_cancels(tick, max(@interval.energy(), 1), @interval.seconds())
+  }
+
+  // A tick belongs to the leg just if its second does.
+  claim (@first_tick() <= tick < @end_tick()) == (@start <= result.second < @end)
 
   from = @interval.from
   is_flowing = from.energy < @interval.to.energy
@@ -101,8 +122,43 @@ pub fn Leg.point_at(self, tick: Tick) -> Point {
   }
 }
 
+// Counting in ticks skips no moment. However finely the interval is divided, each moment of the
+// leg falls in a tick that has that moment's second and energy.
+pub proof fn every_moment_has_a_tick(leg: Leg, part: Int, whole: Int) {
+  require whole > 0, part >= 0
+  require leg.start <= leg.interval.from.second + leg.interval.seconds() * part / whole < leg.end
+  claim any tick: Tick {
+    leg.first_tick() <= tick < leg.end_tick()
+      and is_partway(leg.point_at(tick), leg.interval, part, whole)
+  }
+
+  seconds = leg.interval.seconds()
+  units = max(leg.interval.energy(), 1)
+  rounds_once(seconds * part, whole, units)
+  rounds_once(units * part, whole, seconds)
+  tick: Tick = seconds * units * part / whole
+  prove tick / units == seconds * part / whole
+  prove tick / seconds == units * part / whole
+  prove leg.first_tick() <= tick < leg.end_tick()
+  prove is_partway(leg.point_at(tick), leg.interval, part, whole)
+}
+
+proof fn factor_cancels(top: Int, bottom: Int, factor: Int) {
+  require top >= 0, bottom > 0, factor > 0
+  claim factor * top / (bottom * factor) == top / bottom
+}
+
+// Rounding down to a finer unit first changes nothing.
+proof fn rounds_once(top: Int, bottom: Int, finer: Int) {
+  require top >= 0, bottom > 0, finer > 0
+  claim top * finer / bottom / finer == top / bottom
+}
+
 pub fn Leg.facts_at(self, tick: Tick) -> Facts {
   require tick <= @end_tick()
+  claim result.duration == @point_at(tick).second and result.energy == @point_at(tick).energy
+  claim result.clock == @clock_origin + result.duration
+  claim result.power == @interval.power and result.current == @interval.current
 
   point = @point_at(tick)
   Facts {

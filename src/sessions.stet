@@ -13,6 +13,10 @@ pub type Activity = charging | parking
 // A point on the energy curve. Both numbers are counted from the start of the session.
 pub data Point { second: Elapsed, energy: Amount }
 
+pub spec fn Point.is_no_later_than(self, other: Point) -> Bool {
+  @second <= other.second and @energy <= other.energy
+}
+
 // The time from one meter reading to the next. Energy is taken to flow at a steady rate.
 pub data Interval { from: Point, to: Point, activity: Activity, power: Int, current: Int? }
   where from.second < to.second, from.energy <= to.energy
@@ -169,6 +173,17 @@ pub fn Leg.facts_at(self, tick: Tick) -> Facts {
     current: @interval.current,
   }
 }
+
+// Where one leg follows another, neither the time nor the energy jumps.
+pub proof fn legs_meet(session: Session) {
+  spec legs = session.legs
+  claim legs[0].first_point() == origin and legs[legs.size - 1].end_point() == session.end()
+  claim every i in 1..legs.size { legs[i - 1].end_point() == legs[i].first_point() }
+}
+
+pub spec fn Leg.first_point(self) -> Point { @point_at(@first_tick()) }
+
+pub spec fn Leg.end_point(self) -> Point { @point_at(@end_tick()) }
 
 // The first tick at which the headroom is used up, or the leg ends.
 pub fn Leg.tick_after(self, from: Tick, room: Headroom) -> Tick {

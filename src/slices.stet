@@ -1,7 +1,7 @@
 // Cuts a session at each moment when one of a tariff's restrictions may begin or cease to hold.
 
 import ./restrictions { Facts, Headroom, is_within }
-import ./sessions { Leg, Point, Tick }
+import ./sessions { Leg, Point, Session, Tick }
 import ./tariffs { Tariff }
 
 // The ticks of a leg from `from` up to, but not including, `to`.
@@ -12,6 +12,8 @@ pub fn Slice.facts(self) -> Facts { @leg.facts_at(@from) }
 pub fn Slice.start(self) -> Point { @leg.point_at(@from) }
 
 pub fn Slice.end(self) -> Point { @leg.point_at(@to) }
+
+pub proof fn never_goes_back(slice: Slice) { claim slice.start().is_no_later_than(slice.end()) }
 
 pub spec fn same_verdicts(tariff: Tariff, a: Facts, b: Facts) -> Bool {
   every element in tariff.elements {
@@ -28,6 +30,36 @@ pub spec fn is_steady(tariff: Tariff, slice: Slice) -> Bool {
   }
 }
 
+// Each slice begins at the second and the energy at which the one before it ends.
+pub spec fn run_between(slices: [Slice], from: Point, to: Point) -> Bool {
+  slices.size > 0
+    and slices[0].start() == from
+    and slices[slices.size - 1].end() == to
+    and every i in 1..slices.size { slices[i - 1].end() == slices[i].start() }
+}
+
+pub fn cut_session(tariff: Tariff, session: Session) -> List<Slice> {
+  claim result == session.legs.flat_map(leg => cut(tariff, leg))
+  claim every slice in result { is_steady(tariff, slice) }
+  claim run_between(result, sessions.origin, session.end())
+
+  proof sessions.legs_meet(session)
+  var slices = List<Slice>()
+  for done, leg in session.legs {
+    invariant slices == session.legs[..done].flat_map(each => cut(tariff, each))
+    invariant every slice in slices { is_steady(tariff, slice) }
+    invariant if done == 0 {
+      slices.size == 0
+    } else {
+      run_between(slices, sessions.origin, session.legs[done - 1].end_point())
+    }
+
+    slices.append(cut(tariff, leg))
+  }
+
+  slices
+}
+
 pub fn cut(tariff: Tariff, leg: Leg) -> List<Slice> {
   claim every slice in result { slice.leg == leg and is_steady(tariff, slice) }
 
@@ -35,6 +67,7 @@ pub fn cut(tariff: Tariff, leg: Leg) -> List<Slice> {
   claim result.size > 0
   claim result[0].from == leg.first_tick() and result[result.size - 1].to == leg.end_tick()
   claim every i in 1..result.size { result[i - 1].to == result[i].from }
+  claim run_between(result, leg.first_point(), leg.end_point())
 
   var slices = List<Slice>(), from = leg.first_tick()
   while from < leg.end_tick() {

@@ -1,6 +1,6 @@
 // Joins a session's slices into the stretches that the report shows for one dimension.
 
-import ./sessions { Activity, Point, Session, Tick }
+import ./sessions { Activity, Point, Session, Tick, origin }
 import ./slices { Slice }
 import ./tariffs { Dimension, Outcome, Tariff }
 
@@ -25,9 +25,23 @@ pub fn find(tariff: Tariff, session: Session, dimension: Dimension) -> List<Stre
     == session.legs.flat_map(leg => slices.cut(tariff, leg))
   claim every i in 1..result.size { differ(result[i - 1], result[i]) }
 
-  all_slices = session.legs.flat_map(leg => slices.cut(tariff, leg))
+  claim result.size > 0 and reaches(result, session.end())
+  claim every stretch in result { has_right_activity(stretch, dimension) }
+
+  all_slices = slices.cut_session(tariff, session)
   var found = List<Stretch>()
-  for slice in all_slices {
+  for done, slice in all_slices {
+    invariant reaches(found, if done == 0 { origin } else { all_slices[done - 1].end() })
+    invariant found.flat_map(stretch => stretch.slices) == all_slices[..done]
+    invariant every stretch in found {
+      every each in stretch.slices {
+        is_right_throughout(tariff, dimension, each, stretch.outcome)
+      }
+    }
+
+    invariant every stretch in found { has_right_activity(stretch, dimension) }
+    invariant every i in 1..found.size { differ(found[i - 1], found[i]) }
+
     activity: Activity? = if dimension == :flat_fee { none } else { slice.leg.interval.activity }
     add_slice(edit found, slice, winner_throughout(tariff, dimension, slice), activity)
   }
@@ -36,9 +50,12 @@ pub fn find(tariff: Tariff, session: Session, dimension: Dimension) -> List<Stre
 }
 
 fn add_slice(edit found: List<Stretch>, slice: Slice, outcome: Outcome, activity: Activity?) {
+  proved require reaches(found, slice.start())
+  claim reaches(found, slice.end())
   claim found.flat_map(stretch => stretch.slices)
     == (old found).flat_map(stretch => stretch.slices) + [slice]
 
+  proof slices.never_goes_back(slice)
   if edit found.last() is some(last) and last.outcome == outcome and last.activity == activity {
     last.slices.push(slice)
   } else {
@@ -65,6 +82,20 @@ spec fn is_right_throughout(
       tariffs.is_right(tariff, dimension, slice.leg.facts_at(tick), outcome)
     }
   }
+}
+
+// The stretches run forward from the first reading to `end`, each from where the one before ends.
+spec fn reaches(stretches: [Stretch], end: Point) -> Bool {
+  if stretches.size == 0 { return end == origin }
+  stretches[0].start() == origin
+    and stretches[stretches.size - 1].end() == end
+    and (every i in 1..stretches.size { stretches[i - 1].end() == stretches[i].start() })
+    and every stretch in stretches { stretch.start().is_no_later_than(stretch.end()) }
+}
+
+spec fn has_right_activity(stretch: Stretch, dimension: Dimension) -> Bool {
+  if dimension == :flat_fee { return stretch.activity is none }
+  every slice in stretch.slices { stretch.activity == slice.leg.interval.activity }
 }
 
 spec fn differ(a: Stretch, b: Stretch) -> Bool {

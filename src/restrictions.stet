@@ -1,5 +1,7 @@
 // The restrictions of OCPI 2.2.1, and whether each holds at one moment of a session.
 
+import time
+
 pub const seconds_per_day = 86_400
 
 // OCPI's numbers have four decimal places, so kWh, kW and amperes are counted in ten-thousandths.
@@ -81,6 +83,13 @@ fn is_within_hours(now: SecondOfDay, start: SecondOfDay, end: SecondOfDay) -> Bo
 }
 
 pub fn Restriction.verdict(self, facts: Facts) -> Verdict {
+  // What can't be tested is never guessed, and all else gets an answer.
+  claim (result == :unknown) == match self {
+    :unsupported(_) => true
+    :at_least(:current, _) | :below(:current, _) => facts.current is none
+    else => false
+  }
+
   is_met = match self {
     :hours(start, end) => is_within_hours(facts.second_of_day(), start, end)
     :weekdays(days) => days.has(facts.weekday())
@@ -109,9 +118,9 @@ pub spec fn is_within(facts: Facts, room: Headroom, later: Facts) -> Bool {
 }
 
 // If the clock shows that time now, this is a whole day.
-fn Facts.seconds_until(self, time: SecondOfDay) -> Int {
+fn Facts.seconds_until(self, then: SecondOfDay) -> Int {
   now = @second_of_day()
-  if now < time { time - now } else { time - now + seconds_per_day }
+  if now < then { then - now } else { then - now + seconds_per_day }
 }
 
 // Returns as much of `room` as this restriction's verdict is sure to last for.
@@ -135,6 +144,33 @@ pub fn Restriction.narrow(self, facts: Facts, room: Headroom) -> Headroom {
   }
 
   Headroom { seconds: min(seconds, room.seconds), energy: min(energy, room.energy) }
+}
+
+// What each restriction means, when the local calendar shows `today` and the clock shows `now`.
+pub proof fn verdicts_follow_ocpi(
+  restriction: Restriction,
+  facts: Facts,
+  today: time.Date,
+  now: SecondOfDay,
+) {
+  require facts.clock == today.day_number() * 24 * 3600 + now
+  claim (restriction.verdict(facts) == :met) == match restriction {
+    :hours(start, 0) => start <= now
+    :hours(start, end) if start <= end => start <= now < end
+    :hours(start, end) => not (end <= now < start)
+    :weekdays(days) => any day in days { Int(day) + 1 == today.weekday() }
+    :at_least(:date, first_day) => today.day_number() >= first_day
+    :below(:date, end_day) => today.day_number() < end_day
+    :at_least(:energy, limit) => facts.energy >= limit
+    :below(:energy, limit) => facts.energy < limit
+    :at_least(:duration, limit) => facts.duration >= limit
+    :below(:duration, limit) => facts.duration < limit
+    :at_least(:power, limit) => facts.power >= limit
+    :below(:power, limit) => facts.power < limit
+    :at_least(:current, limit) => facts.current is some(current) and current >= limit
+    :below(:current, limit) => facts.current is some(current) and current < limit
+    :reservation | :unsupported(_) => false
+  }
 }
 
 // Two tiers that share a limit leave no gap and don't overlap.

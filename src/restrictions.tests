@@ -1,5 +1,3 @@
-import time
-
 const idle = Facts { clock: 0, duration: 0, energy: 0, power: 0, current: none }
 
 fn at(local_time: Str) -> Facts {

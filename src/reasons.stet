@@ -1,8 +1,9 @@
 // Works out why a stretch has its outcome, element by element.
 
-import ./restrictions { Restriction, Verdict }
+import ./restrictions { Facts, Restriction, Verdict }
+import ./sessions { Tick }
 import ./stretches { Stretch }
-import ./tariffs { Dimension, Element, Tariff }
+import ./tariffs { Dimension, Element, Outcome, Tariff, all_hold, is_ruled_out, prices }
 
 // Other restrictions may change during a stretch, so a list only has those that it's true of
 // throughout, except in `ruled_out_in_turn`.
@@ -17,6 +18,27 @@ pub data Finding { position: Size, reason: Reason }
 
 // Covers each element that prices the dimension, except a later one that never matches.
 pub fn find(tariff: Tariff, dimension: Dimension, stretch: Stretch) -> List<Finding> {
+  proved require stretches.is_sound(tariff, dimension, stretch)
+  claim every finding in result {
+    finding.position < tariff.elements.size
+      and prices(tariff.elements[finding.position], dimension)
+      and suits(finding, stretch.outcome)
+      and is_exact(finding.reason, tariff.elements[finding.position], stretch)
+  }
+
+  // No element that bears on the price goes unmentioned, and each is mentioned once, in order.
+  claim every position, element in tariff.elements {
+    if prices(element, dimension)
+        and (not comes_after(position, stretch.outcome) or ever_matches(element, stretch)) {
+      any finding in result { finding.position == position }
+    }
+  }
+
+  claim every i in 1..result.size { result[i - 1].position < result[i].position }
+
+  // The report says that no element has this price if there are no findings.
+  claim result.is_empty() == every element in tariff.elements { not prices(element, dimension) }
+
   winner = match stretch.outcome {
     :priced(position) | :undecided(position) => position
     :unpriced => tariff.elements.size
@@ -29,7 +51,7 @@ pub fn find(tariff: Tariff, dimension: Dimension, stretch: Stretch) -> List<Find
       findings.push(Finding { position, reason: why_passed_over(element, stretch) })
     } else if position == winner {
       findings.push(Finding { position, reason: why_chosen(element, stretch) })
-    } else if stretch.slices.any(slice => element.verdict(slice.facts()) == :met) {
+    } else if matches_somewhere(element, stretch) {
       findings.push(Finding { position, reason: :outranked })
     }
   }
@@ -38,23 +60,168 @@ pub fn find(tariff: Tariff, dimension: Dimension, stretch: Stretch) -> List<Find
 }
 
 fn why_passed_over(element: Element, stretch: Stretch) -> Reason {
+  proved require is_steady(element, stretch)
+  proved require every slice in stretch.slices { is_ruled_out(element, slice.facts()) }
+  claim result is :ruled_out(_) | :ruled_out_in_turn(_)
+  claim is_exact(result, element, stretch)
+
   unmet = throughout(element, stretch, :unmet)
   if not unmet.is_empty() { return :ruled_out(unmet) }
 
-  :ruled_out_in_turn(element.restrictions.filter(restriction => {
-    stretch.slices.any(slice => restriction.verdict(slice.facts()) == :unmet)
-  }))
+  in_turn = ever_unmet(element, stretch)
+  prove every slice in stretch.slices {
+    any each in in_turn { each.verdict(slice.facts()) == :unmet }
+  }
+
+  :ruled_out_in_turn(in_turn)
 }
 
 fn why_chosen(element: Element, stretch: Stretch) -> Reason {
+  proved require is_steady(element, stretch)
+  proved require every slice in stretch.slices {
+    not is_ruled_out(element, slice.facts())
+      and all_hold(element, slice.facts()) == (stretch.outcome is :priced(_))
+  }
+
+  claim if stretch.outcome is :priced(_) {
+    result is :applies(_)
+  } else {
+    result is :may_apply(_, _)
+  }
+
+  claim is_exact(result, element, stretch)
+
   met = throughout(element, stretch, :met)
   if stretch.outcome is :priced(_) { return :applies(met) }
+
+  proof one_stays_unknown(element, stretch)
   :may_apply(met, throughout(element, stretch, :unknown))
+}
+
+fn matches_somewhere(element: Element, stretch: Stretch) -> Bool {
+  proved require is_steady(element, stretch)
+  claim result == ever_matches(element, stretch)
+
+  stretch.slices.any(slice => element.verdict(slice.facts()) == :met)
 }
 
 // The element's restrictions that have this verdict for the whole stretch.
 fn throughout(element: Element, stretch: Stretch, verdict: Verdict) -> List<Restriction> {
+  proved require is_steady(element, stretch)
+  claim result == those_always(element, stretch, verdict)
+
   element.restrictions.filter(restriction => {
     stretch.slices.all(slice => restriction.verdict(slice.facts()) == verdict)
   })
+}
+
+fn ever_unmet(element: Element, stretch: Stretch) -> List<Restriction> {
+  proved require is_steady(element, stretch)
+  claim result == those_ever_unmet(element, stretch)
+  claim every slice in stretch.slices {
+    every each in element.restrictions {
+      if each.verdict(slice.facts()) == :unmet { result.has(each) }
+    }
+  }
+
+  element.restrictions.filter(restriction => {
+    stretch.slices.any(slice => restriction.verdict(slice.facts()) == :unmet)
+  })
+}
+
+// The reason is true at every moment of the stretch, and its lists have no more and no fewer
+// restrictions than they should.
+spec fn is_exact(reason: Reason, element: Element, stretch: Stretch) -> Bool {
+  match reason {
+    :ruled_out(unmet) => unmet.size > 0 and unmet == those_always(element, stretch, :unmet)
+    :ruled_out_in_turn(unmet) => those_always(element, stretch, :unmet).size == 0
+      and unmet == those_ever_unmet(element, stretch)
+      and at_every_moment(stretch, facts => any each in unmet { each.verdict(facts) == :unmet })
+    :applies(met) =>
+      met == element.restrictions and at_every_moment(stretch, facts => all_hold(element, facts))
+    :may_apply(met, unknown) => at_every_moment(stretch, facts => not is_ruled_out(element, facts))
+      and met == those_always(element, stretch, :met)
+      and unknown == those_always(element, stretch, :unknown)
+      and unknown.size > 0
+    :outranked => ever_matches(element, stretch)
+  }
+}
+
+// The reason agrees with the price that it's shown under.
+spec fn suits(finding: Finding, outcome: Outcome) -> Bool {
+  match finding.reason {
+    :ruled_out(_) | :ruled_out_in_turn(_) => match outcome {
+      :priced(winner) | :undecided(winner) => finding.position < winner
+      :unpriced => true
+    }
+    :applies(_) => outcome == :priced(finding.position)
+    :may_apply(_, _) => outcome == :undecided(finding.position)
+    :outranked => comes_after(finding.position, outcome)
+  }
+}
+
+spec fn comes_after(position: Int, outcome: Outcome) -> Bool {
+  match outcome {
+    :priced(winner) | :undecided(winner) => position > winner
+    :unpriced => false
+  }
+}
+
+spec fn at_every_moment(stretch: Stretch, holds: fn(Facts) -> Bool) -> Bool {
+  every slice in stretch.slices {
+    every tick: Tick {
+      if slice.from <= tick < slice.to { holds(slice.leg.facts_at(tick)) }
+    }
+  }
+}
+
+spec fn those_always(element: Element, stretch: Stretch, verdict: Verdict) -> [Restriction] {
+  element.restrictions.filter(
+    each => at_every_moment(stretch, facts => each.verdict(facts) == verdict)
+  )
+}
+
+spec fn those_ever_unmet(element: Element, stretch: Stretch) -> [Restriction] {
+  element.restrictions.filter(
+    each => not at_every_moment(stretch, facts => each.verdict(facts) != :unmet)
+  )
+}
+
+spec fn ever_matches(element: Element, stretch: Stretch) -> Bool {
+  not at_every_moment(stretch, facts => not all_hold(element, facts))
+}
+
+// The code only looks at the start of each slice, and this is why that's enough.
+spec fn is_steady(element: Element, stretch: Stretch) -> Bool {
+  every slice in stretch.slices {
+    every tick: Tick {
+      if slice.from <= tick < slice.to {
+        every each in element.restrictions {
+          each.verdict(slice.leg.facts_at(tick)) == each.verdict(slice.facts())
+        }
+      }
+    }
+  }
+}
+
+// An undecided stretch always has a restriction to blame. Either one is unsupported, or the current
+// is missing throughout.
+proof fn one_stays_unknown(element: Element, stretch: Stretch) {
+  require is_steady(element, stretch)
+  require every slice in stretch.slices {
+    any each in element.restrictions { each.verdict(slice.facts()) == :unknown }
+  }
+
+  claim those_always(element, stretch, :unknown).size > 0
+
+  if element.restrictions.first_where(each => each is :unsupported(_)) is some(blamed) {
+    prove at_every_moment(stretch, facts => blamed.verdict(facts) == :unknown)
+    prove those_always(element, stretch, :unknown).has(blamed)
+  } else if element.restrictions.first_where(
+    each => each.verdict(stretch.slices[0].facts()) == :unknown
+  ) is some(blamed) {
+    prove every slice in stretch.slices { slice.facts().current is none }
+    prove at_every_moment(stretch, facts => blamed.verdict(facts) == :unknown)
+    prove those_always(element, stretch, :unknown).has(blamed)
+  }
 }

@@ -24,6 +24,18 @@ test "or by restrictions that fail one after the other" {
     == [(0, :ruled_out_in_turn([:below(:energy, 50_000), :at_least(:duration, 3600)]))]
 }
 
+test "a restriction that can't be tested isn't among those that fail in turn" {
+  untestable = each(`"max_current": 16`, `"min_soc": 80`)
+  expect findings([element("ENERGY", "1", `"max_kwh": 5, "min_duration": 3600, ` + untestable)])
+    == [(0, :ruled_out_in_turn([:below(:energy, 50_000), :at_least(:duration, 3600)]))]
+}
+
+test "a later element is mentioned if it matches at the start, in the middle or at the end" {
+  limits = each(`"max_kwh": 5`, `"min_kwh": 5, "max_kwh": 6`, `"min_kwh": 6`)
+  expect findings([element("ENERGY", "1"), element("ENERGY", "1", limits)])
+    == [(0, :applies([])), (1, :outranked)]
+}
+
 test "a later element is only mentioned if it would have matched" {
   expect findings([
     element("ENERGY", "1"),

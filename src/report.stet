@@ -100,6 +100,8 @@ fn outcome_text(tariff: Tariff, dimension: Dimension, outcome: Outcome) -> Text 
 }
 
 fn explanation(tariff: Tariff, dimension: Dimension, stretch: Stretch) -> List<Text> {
+  proved require stretches.is_sound(tariff, dimension, stretch)
+
   findings = reasons.find(tariff, dimension, stretch)
   if findings.is_empty() {
     return ["no element has a price of type {dimension.ocpi_name}"]

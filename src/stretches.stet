@@ -14,11 +14,7 @@ pub fn Stretch.start(self) -> Point { @slices[0].start() }
 pub fn Stretch.end(self) -> Point { @slices[@slices.size - 1].end() }
 
 pub fn find(tariff: Tariff, session: Session, dimension: Dimension) -> List<Stretch> {
-  claim every stretch in result {
-    every slice in stretch.slices {
-      is_right_throughout(tariff, dimension, slice, stretch.outcome)
-    }
-  }
+  claim every stretch in result { is_sound(tariff, dimension, stretch) }
 
   // No part of the session is lost, repeated or moved, and no break is needless.
   claim result.flat_map(stretch => stretch.slices)
@@ -33,12 +29,7 @@ pub fn find(tariff: Tariff, session: Session, dimension: Dimension) -> List<Stre
   for done, slice in all_slices {
     invariant reaches(found, if done == 0 { origin } else { all_slices[done - 1].end() })
     invariant found.flat_map(stretch => stretch.slices) == all_slices[..done]
-    invariant every stretch in found {
-      every each in stretch.slices {
-        is_right_throughout(tariff, dimension, each, stretch.outcome)
-      }
-    }
-
+    invariant every stretch in found { is_sound(tariff, dimension, stretch) }
     invariant every stretch in found { has_right_activity(stretch, dimension) }
     invariant every i in 1..found.size { differ(found[i - 1], found[i]) }
 
@@ -68,6 +59,13 @@ fn winner_throughout(tariff: Tariff, dimension: Dimension, slice: Slice) -> Outc
   claim is_right_throughout(tariff, dimension, slice, result)
 
   tariff.winner(dimension, slice.facts())
+}
+
+pub spec fn is_sound(tariff: Tariff, dimension: Dimension, stretch: Stretch) -> Bool {
+  every slice in stretch.slices {
+    slices.is_steady(tariff, slice)
+      and is_right_throughout(tariff, dimension, slice, stretch.outcome)
+  }
 }
 
 // The outcome follows the spec's rule at every moment of the slice, and not just at its start.

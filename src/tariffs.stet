@@ -59,15 +59,15 @@ pub fn Tariff.winner(self, dimension: Dimension, facts: Facts) -> Outcome {
   :unpriced
 }
 
-spec fn prices(element: Element, dimension: Dimension) -> Bool {
+pub spec fn prices(element: Element, dimension: Dimension) -> Bool {
   any component in element.components { component.dimension == dimension }
 }
 
-spec fn all_hold(element: Element, facts: Facts) -> Bool {
+pub spec fn all_hold(element: Element, facts: Facts) -> Bool {
   every restriction in element.restrictions { restriction.verdict(facts) == :met }
 }
 
-spec fn is_ruled_out(element: Element, facts: Facts) -> Bool {
+pub spec fn is_ruled_out(element: Element, facts: Facts) -> Bool {
   any restriction in element.restrictions { restriction.verdict(facts) == :unmet }
 }
 

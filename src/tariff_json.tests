@@ -48,6 +48,54 @@ test "each restriction is read" {
   expect restrictions_of(`{"reservation": "RESERVATION_EXPIRES"}`) == [:reservation]
 }
 
+test "every time of day is read to the minute, and no other HH:MM is accepted" {
+  var second = 0
+  for hour in 0..100 {
+    for minute in 0..100 {
+      written = "\"{hour.zero_pad(2)}:{minute.zero_pad(2)}\""
+      start = "\{\"start_time\": {written}}"
+      end = "\{\"end_time\": {written}}"
+      if hour < 24 and minute < 60 {
+        expect restrictions_of(start) == [:hours(second, 0)]
+        expect restrictions_of(end) == [:hours(0, second)]
+        second += 60
+      } else {
+        expect restrictions_of(start) fails json.Error { .. }
+        expect restrictions_of(end) fails json.Error { .. }
+      }
+    }
+  }
+}
+
+test "every day of the week is read" {
+  expect restrictions_of(
+    `{"day_of_week": ["MONDAY", "TUESDAY", "WEDNESDAY", "THURSDAY", "FRIDAY", "SATURDAY", "SUNDAY"]}`
+  ) == [:weekdays([:monday, :tuesday, :wednesday, :thursday, :friday, :saturday, :sunday])]
+}
+
+test "a limit is read with all of its digits" (
+  units: restrictions.Amount,
+  seconds: Size,
+  date: time.Date,
+) {
+  number = "{units / 10_000}.{(units % 10_000).zero_pad(4)}"
+  for (lower, upper, written, quantity, limit) in [
+    ("start_date", "end_date", "\"{date}\"", Quantity.date, Int(date.day_number())),
+    ("min_kwh", "max_kwh", number, Quantity.energy, units),
+    ("min_duration", "max_duration", "{seconds}", Quantity.duration, seconds),
+    ("min_power", "max_power", number, Quantity.power, units),
+    ("min_current", "max_current", number, Quantity.current, units),
+  ] {
+    expect restrictions_of("\{\"{lower}\": {written}, \"{upper}\": {written}}")
+      == [:at_least(quantity, limit), :below(quantity, limit)]
+  }
+}
+
+test "a member that restricts nothing doesn't hide those after it" {
+  nothing = each(`"min_kwh": null`, `"day_of_week": []`, `"end_time": null`)
+  expect restrictions_of("\{{nothing}, \"max_kwh\": 1}") == [:below(:energy, 10_000)]
+}
+
 test "a restriction that OCPI 2.2.1 doesn't have is kept by its name" {
   expect restrictions_of(`{"min_soc": 80}`) == [:unsupported("min_soc")]
 }

@@ -79,6 +79,13 @@ test "the reasons come under each price" {
     """
 }
 
+test "of two prices for one dimension, the first is shown" {
+  components =
+    `{"type": "TIME", "price": 1}, {"type": "FLAT", "price": 2}, {"type": "FLAT", "price": 3}`
+  expect report_of([`{"price_components": [` + components + "]}"], evening())
+    .ends_with("    2 EUR per session, from element 1\n")
+}
+
 test "even a brief report has its warnings, at the top" {
   elements = [element("TIME", "1", `"start_time": "10:00", "end_time": "10:00"`)]
   expect report_of(elements, evening()).lines()[1]

@@ -32,6 +32,14 @@ pub fn Element.component(self, dimension: Dimension) -> read Component? {
   claim (result is not none) == prices(self, dimension)
   claim if result is some(found) { found.dimension == dimension and @components.has(found) }
 
+  // Of two prices for one dimension, the first is used.
+  claim every i, component in @components {
+    if component.dimension == dimension
+        and every earlier in 0..i { @components[earlier].dimension != dimension } {
+      result is some(found) and found == component
+    }
+  }
+
   @components.first_where(component => component.dimension == dimension)
 }
 

@@ -1,6 +1,7 @@
 // Lays out the report, which has a section for each dimension.
 
 import printf
+import zone
 import ./caveats
 import ./reasons
 import ./sessions { Activity, Elapsed, Session }
@@ -18,13 +19,21 @@ fn Calendar.new(session: Session) -> Calendar {
   Calendar { session, shows_offset: change is some(moment) and moment <= ended }
 }
 
-fn Calendar.day(self, second: Elapsed) -> Text {
-  @session.zone.format("%a %Y-%m-%d", @session.moment_at(second))
+// Zone.format would clamp the moment to the years 0 to 9999 in UTC, before it adds the offset.
+fn Calendar.format(self, pattern: Str, second: Elapsed) -> Text {
+  moment = @session.moment_at(second)
+  zone.format(pattern, moment + Duration.from_seconds(@session.zone.offset_at(moment).seconds))
 }
 
+fn Calendar.day(self, second: Elapsed) -> Text { @format("%a %Y-%m-%d", second) }
+
 fn Calendar.time(self, second: Elapsed) -> Text {
-  pattern = if @shows_offset { "%H:%M:%S%:z" } else { "%H:%M:%S" }
-  @session.zone.format(pattern, @session.moment_at(second))
+  clock = @format("%H:%M:%S", second)
+  if @shows_offset {
+    clock + @session.zone.format("%:z", @session.moment_at(second))
+  } else {
+    clock
+  }
 }
 
 fn Calendar.span(self, from: Elapsed, to: Elapsed) -> Text {

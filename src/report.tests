@@ -55,6 +55,19 @@ test "times have their offsets if the clocks change, and an end on another day h
     == "Session: Sat 2027-10-30 23:00:00+02:00 to Sun 2027-10-31 02:00:00+01:00 (4h, 8 kWh)"
 }
 
+test "a local time is shown as it is, even if UTC is outside the years 0 to 9999" {
+  elements = [element("FLAT", "1")]
+  east =
+    charging("0000-01-01 00:00", "0000-01-01 12:00", "1").replace("Europe/Amsterdam", "Asia/Tokyo")
+  expect report_of(elements, east).lines()[0]
+    == "Session: Sat 0000-01-01 00:00:00 to 12:00:00 (12h, 1 kWh)"
+
+  west = charging("9999-12-31 12:00", "9999-12-31 23:59", "1")
+    .replace("Europe/Amsterdam", "America/Los_Angeles")
+  expect report_of(elements, west).lines()[0]
+    == "Session: Fri 9999-12-31 12:00:00 to 23:59:00 (11h 59m, 1 kWh)"
+}
+
 test "a stretch that's shorter than a second is still shown" {
   elements = [element("ENERGY", "9", `"min_kwh": 5.001, "max_kwh": 5.002`)]
   expect report_of(elements, charging("2027-01-08 17:00", "2027-01-08 18:00", "10"))

@@ -1,5 +1,5 @@
 // A slow model of the spec, which works out one moment at a time and calls none of the program's
-// code. Its limits are few and round, so that they often tie with each other and with the readings.
+// code. Most of its limits are round, so that they often tie with each other and with the readings.
 
 import random { Rng }
 import time
@@ -7,11 +7,18 @@ import tzdata
 import ./samples
 
 type Hour = Int where 0 <= it <= 23
+type Minute = Int where 0 <= it <= 59
 type Small = Int where 0 <= it <= 12
 type DayOfWeek = Int where 1 <= it <= 7
 
+pub data ClockTime { hour: Hour, minute: Minute }
+
+fn ClockTime.written(self) -> Text { "{@hour.zero_pad(2)}:{@minute.zero_pad(2)}" }
+
+fn ClockTime.minutes(self) -> Int { @hour * 60 + @minute }
+
 pub type Rule =
-  | hours(start: Hour, end: Hour)
+  | hours(start: ClockTime, end: ClockTime)
   | days(DayOfWeek, DayOfWeek)
   | start_date(Night)
   | end_date(Night)
@@ -26,10 +33,13 @@ pub type Rule =
   | reservation
   | vendor_extension
 
-pub table Night | date: Str {
-  ordinary      | "2027-01-09"
-  clocks_skip   | "2027-03-28"
-  clocks_repeat | "2027-10-31"
+pub table Night        | zone: Str             | date: Str    | latest_start: Str {
+  ordinary             | "Europe/Amsterdam"    | "2027-01-09" | "2027-01-09T03:00:00Z"
+  clocks_skip          | "Europe/Amsterdam"    | "2027-03-28" | "2027-03-28T03:00:00Z"
+  clocks_repeat        | "Europe/Amsterdam"    | "2027-10-31" | "2027-10-31T03:00:00Z"
+  half_hour_skips      | "Australia/Lord_Howe" | "2025-10-05" | "2025-10-04T16:00:00Z"
+  midnight_is_put_back | "America/Sao_Paulo"   | "2018-02-18" | "2018-02-18T03:00:00Z"
+  whole_day_skips      | "Pacific/Apia"        | "2011-12-30" | "2011-12-30T11:00:00Z"
 }
 
 pub type Kind = energy | time | parking_time | flat
@@ -38,35 +48,38 @@ pub data Element { kinds: (Kind, Kind), rules: List<Rule> } where rules.size <= 
 type Minutes = Int where 1 <= it <= 150
 
 // With no charge, the car is parked.
-pub data Step { minutes: Minutes, charge: Small?, amps: Small? }
+pub data Step { minutes: Minutes, charge: Small?, kw: Small?, amps: Small? }
 
-// The session begins some hours before 03:00 UTC on that night.
+// The session begins some hours before that night's latest start.
 pub data Case { elements: List<Element>, night: Night, hours_early: Small, steps: List<Step> }
   where 1 <= elements.size <= 6, 1 <= steps.size <= 4
 
 // Generated values lean small, so they seldom reach midnight or a clock change. These are even.
 pub fn Case.drawn(seed: u64) -> Case {
   var rng = random.new(seed)
+  night = Night.all[rng.below(Night.all.size)]
   elements = List.filled_by(1 + rng.below(6), _ => Element {
     kinds: (Kind.all[rng.below(4)], Kind.all[rng.below(4)]),
-    rules: List.filled_by(rng.below(3), _ => draw_rule(edit rng)),
+    rules: List.filled_by(rng.below(3), _ => draw_rule(edit rng, night)),
   })
 
   steps = List.filled_by(1 + rng.below(4), _ => Step {
     minutes: 1 + rng.below(150),
     charge: if rng.below(4) > 0 { rng.below(13) } else { none },
+    kw: if rng.below(4) == 0 { rng.below(13) } else { none },
     amps: if rng.below(2) > 0 { rng.below(13) } else { none },
   })
 
-  Case { elements, night: Night.all[rng.below(3)], hours_early: rng.below(8), steps }
+  Case { elements, night, hours_early: rng.below(8), steps }
 }
 
-fn draw_rule(edit rng: Rng) -> Rule {
+fn draw_rule(edit rng: Rng, tonight: Night) -> Rule {
   n = rng.below(13)
+  night = if rng.below(2) == 0 { tonight } else { Night.all[n % Night.all.size] }
   match rng.below(16) {
     0 => :days(1 + rng.below(7), 5 + rng.below(3))
-    1 => :start_date(Night.all[n % 3])
-    2 => :end_date(Night.all[n % 3])
+    1 => :start_date(night)
+    2 => :end_date(night)
     3 => :min_kwh(n)
     4 => :max_kwh(n)
     5 => :min_half_hours(n)
@@ -77,7 +90,14 @@ fn draw_rule(edit rng: Rng) -> Rule {
     10 => :max_amps(n)
     11 => :reservation
     12 => :vendor_extension
-    else => :hours((20 + n) % 24, (20 + rng.below(13)) % 24)
+    else => :hours(draw_time(edit rng), draw_time(edit rng))
+  }
+}
+
+fn draw_time(edit rng: Rng) -> ClockTime {
+  ClockTime {
+    hour: (20 + rng.below(13)) % 24,
+    minute: if rng.below(2) == 0 { 0 } else { rng.below(60) },
   }
 }
 
@@ -85,8 +105,7 @@ const day_names = ["MONDAY", "TUESDAY", "WEDNESDAY", "THURSDAY", "FRIDAY", "SATU
 
 fn Rule.members(self) -> Text {
   match self {
-    :hours(start, end) =>
-      "\"start_time\": \"{start.zero_pad(2)}:00\", \"end_time\": \"{end.zero_pad(2)}:00\""
+    :hours(start, end) => "\"start_time\": \"{start.written()}\", \"end_time\": \"{end.written()}\""
     :days(a, b) => "\"day_of_week\": [\"{day_names[a - 1]}\", \"{day_names[b - 1]}\"]"
     :start_date(night) => "\"start_date\": \"{night.date}\""
     :end_date(night) => "\"end_date\": \"{night.date}\""
@@ -125,7 +144,7 @@ fn Element.json(self) -> Text {
 pub fn Case.tariff(self) -> Text { samples.tariff(@elements.map(element => element.json())) }
 
 fn Case.began(self) -> Moment {
-  (time.parse("{@night.date}T03:00:00Z") else panic("that's a time")) - 1h * @hours_early
+  (time.parse(@night.latest_start) else panic("that's a time")) - 1h * @hours_early
 }
 
 pub fn Case.seconds(self) -> Int { @steps.sum(step => step.minutes * 60) }
@@ -134,13 +153,14 @@ pub fn Case.timeline(self) -> Text {
   var readings = List<Text>(), now = @began(), meter = 500
   for step in @steps {
     state = if step.charge is none { "parking" } else { "charging" }
+    kw = if step.kw is some(n) { ", \"kw\": {n}" } else { "" }
     amps = if step.amps is some(n) { ", \"amps\": {n}" } else { "" }
-    readings.push(samples.reading("{now}", "{meter}", state, amps))
+    readings.push(samples.reading("{now}", "{meter}", state, kw + amps))
     now += 1m * step.minutes
     meter += step.charge else 0
   }
 
-  samples.timeline(readings + [samples.reading("{now}", "{meter}", "ended")])
+  samples.timeline(readings + [samples.reading("{now}", "{meter}", "ended")], @night.zone)
 }
 
 // One whole second of a session, and the step that it's in.
@@ -148,14 +168,14 @@ pub data Instant {
   second: Int,
   date: Text,
   weekday: Int,
-  hour: Int,
+  minute_of_day: Int,
   step: Step,
   kwh_before: Int,
   into_step: Int,
 }
 
 pub fn Case.instants(self, seconds: [Int]) -> List<Instant> {
-  amsterdam = tzdata.load("Europe/Amsterdam") else panic("that's a zone")
+  local_zone = tzdata.load(@night.zone) else panic("that's a zone")
   seconds.map(second => {
     var into_step = second, kwh_before = 0, index = 0
     while into_step >= @steps[index].minutes * 60 {
@@ -164,12 +184,12 @@ pub fn Case.instants(self, seconds: [Int]) -> List<Instant> {
       index += 1
     }
 
-    local = amsterdam.to_local(@began() + 1s * second)
+    local = local_zone.to_local(@began() + 1s * second)
     Instant {
       second,
       date: "{local.date}",
       weekday: local.date.weekday(),
-      hour: local.time.hour,
+      minute_of_day: local.time.hour * 60 + local.time.minute,
       step: @steps[index],
       kwh_before,
       into_step,
@@ -185,12 +205,12 @@ fn Instant.scaled_kwh(self) -> Int {
 // The energy used so far, in tenths of a Wh, rounded down.
 pub fn Instant.energy(self) -> Int { @scaled_kwh() * 10_000 / (@step.minutes * 60) }
 
-fn is_in_hours(hour: Int, start: Int, end: Int) -> Bool {
+fn is_in_hours(minute: Int, start: Int, end: Int) -> Bool {
   if start == 0 and end == 0 { return true }
   var each = start
   while each != end {
-    if each == hour { return true }
-    each = (each + 1) % 24
+    if each == minute { return true }
+    each = (each + 1) % (24 * 60)
   }
 
   false
@@ -199,8 +219,14 @@ fn is_in_hours(hour: Int, start: Int, end: Int) -> Bool {
 // Returns none if there's no telling.
 fn Rule.holds(self, at: Instant) -> Bool? {
   amps: Int? = if at.step.charge is none { at.step.amps else 0 } else { at.step.amps }
+  kw_minutes = if at.step.kw is some(kw) {
+    kw * at.step.minutes
+  } else {
+    (at.step.charge else 0) * 60
+  }
+
   match self {
-    :hours(start, end) => is_in_hours(at.hour, start, end)
+    :hours(start, end) => is_in_hours(at.minute_of_day, start.minutes(), end.minutes())
     :days(a, b) => at.weekday == a or at.weekday == b
     :start_date(night) => at.date >= night.date
     :end_date(night) => at.date < night.date
@@ -208,8 +234,8 @@ fn Rule.holds(self, at: Instant) -> Bool? {
     :max_kwh(n) => at.scaled_kwh() < n * at.step.minutes * 60
     :min_half_hours(n) => at.second >= n * 1800
     :max_half_hours(n) => at.second < n * 1800
-    :min_kw(n) => (at.step.charge else 0) * 60 >= n * at.step.minutes
-    :max_kw(n) => (at.step.charge else 0) * 60 < n * at.step.minutes
+    :min_kw(n) => kw_minutes >= n * at.step.minutes
+    :max_kw(n) => kw_minutes < n * at.step.minutes
     :min_amps(n) => (try amps) >= n
     :max_amps(n) => (try amps) < n
     :reservation => false

@@ -15,8 +15,8 @@ pub fn reading(at: Str, kwh: Str, state: Str, more: Str = "") -> Text {
   "\{\"at\": \"{at}\", \"kwh\": {kwh}, \"state\": \"{state}\"{more}}"
 }
 
-pub fn timeline(readings: [Text]) -> Text {
-  `{"time_zone": "Europe/Amsterdam", "readings": [` + readings.join(", ") + "]}"
+pub fn timeline(readings: [Text], time_zone: Str = "Europe/Amsterdam") -> Text {
+  "\{\"time_zone\": \"{time_zone}\", \"readings\": [{readings.join(", ")}]}"
 }
 
 // On a Friday, the car takes 22 kWh from 17:00 to 19:00, and then stays for an hour.

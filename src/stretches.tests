@@ -121,5 +121,5 @@ test "the stretches agree with a model that looks at one moment at a time" (
 }
 
 test "long nights agree with the model too" {
-  compare_with_model(model.Case.drawn(u64(each(0..1000))), each(model.Kind.all))
+  compare_with_model(model.Case.drawn(u64(each(0..2000))), each(model.Kind.all))
 }

@@ -42,7 +42,13 @@ pub table Night        | zone: Str             | date: Str    | latest_start: St
   whole_day_skips      | "Pacific/Apia"        | "2011-12-30" | "2011-12-30T11:00:00Z"
 }
 
-pub type Kind = energy | time | parking_time | flat
+pub table Kind | title: Str      | unit: Str {
+  energy       | "Energy"        | "kWh"
+  time         | "Charging time" | "hour"
+  parking_time | "Parking time"  | "hour"
+  flat         | "Flat fee"      | "session"
+}
+
 pub data Element { kinds: (Kind, Kind), rules: List<Rule> } where rules.size <= 3
 
 type Minutes = Int where 1 <= it <= 150
@@ -134,14 +140,21 @@ fn Element.distinct_rules(self) -> List<Rule> {
   rules
 }
 
-fn Element.json(self) -> Text {
-  components =
-    [@kinds.0, @kinds.1].map(kind => "\{\"type\": \"{kind.name.upper_ascii()}\", \"price\": 1}")
+// No two components of a tariff have the same price. `slot` is 0 or 1.
+fn price(position: Int, slot: Int) -> Text { "{position}.{slot}0" }
+
+fn Element.json(self, position: Int) -> Text {
+  components = [(@kinds.0, 0), (@kinds.1, 1)].map(((kind, slot)) => {
+    "\{\"type\": \"{kind.name.upper_ascii()}\", \"price\": {price(position, slot)}}"
+  })
+
   members = @distinct_rules().map(rule => rule.members()).join(", ")
   "\{\"price_components\": [{components.join(", ")}], \"restrictions\": \{{members}}}"
 }
 
-pub fn Case.tariff(self) -> Text { samples.tariff(@elements.map(element => element.json())) }
+pub fn Case.tariff(self) -> Text {
+  samples.tariff(List.filled_by(@elements.size, i => @elements[i].json(i)))
+}
 
 fn Case.began(self) -> Moment {
   (time.parse(@night.latest_start) else panic("that's a time")) - 1h * @hours_early
@@ -253,4 +266,43 @@ pub fn Case.winner(self, kind: Kind, at: Instant) -> Text {
   }
 
   "unpriced"
+}
+
+// The line under the heading of the stretch that has this instant.
+pub fn Case.price_line(self, kind: Kind, at: Instant) -> Text {
+  remark = match (kind, at.step.charge) {
+    (:energy | :time, none) => " (not billed while parking)"
+    (:parking_time, some(_)) => " (not billed while charging)"
+    else => ""
+  }
+
+  (outcome, number) = @winner(kind, at).cut(' ')
+  position = number?.to_int() else return "Unpriced{remark}"
+  slot = if @elements[position].kinds.0 == kind { 0 } else { 1 }
+  shown = "{price(position, slot)} EUR per {kind.unit}"
+  if outcome == "priced" { return "{shown}, from element {position + 1}{remark}" }
+  "Undecided: {shown} only if element {position + 1} applies{remark}"
+}
+
+// The local day and time, as in ("Sun 2027-10-31", "02:30:00+01:00"), for any second up to the end.
+pub fn Case.clock_times(self, seconds: [Int]) -> List<(Text, Text)> {
+  local_zone = tzdata.load(@night.zone) else panic("that's a zone")
+  offsets = [0, @seconds()].map(second => local_zone.offset_at(@began() + 1s * second).seconds)
+  seconds.map(second => {
+    moment = @began() + 1s * second
+    local = local_zone.to_local(moment)
+    minutes = local_zone.offset_at(moment).seconds / 60
+    sign = if minutes < 0 { "-" } else { "+" }
+    offset = "{sign}{(minutes.abs() / 60).zero_pad(2)}:{(minutes.abs() % 60).zero_pad(2)}"
+    clock =
+      [Int(local.time.hour), local.time.minute, local.time.second].map(n => n.zero_pad(2)).join(":")
+    (
+      "{day_title(local.date.weekday())[..3]} {local.date}",
+      if offsets[0] == offsets[1] { clock } else { clock + offset },
+    )
+  })
+}
+
+fn day_title(day: Int) -> Text {
+  day_names[day - 1][..1] + day_names[day - 1][1..].lower_ascii()
 }

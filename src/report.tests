@@ -1,3 +1,4 @@
+import ./model
 import ./samples { element, evening, reading, timeline }
 import ./session_json
 import ./tariff_json
@@ -103,4 +104,86 @@ test "even a brief report has its warnings, at the top" {
   elements = [element("TIME", "1", `"start_time": "10:00", "end_time": "10:00"`)]
   expect report_of(elements, evening()).lines()[1]
     == "Warning: element 1 has the same start_time and end_time, which is read as never"
+}
+
+// A stretch, as it's read back from the report. Its seconds come from adding up the lengths shown.
+data Printed { heading: Text, start: Int, end: Int, lines: List<Text> }
+
+fn read_section(report: Str, title: Str) -> List<Printed> {
+  section = report.split_text("\n\n").first_where(part => part.starts_with("{title}\n"))
+    else panic("each dimension has a section")
+  var found = List<Printed>(), now = 0
+  for line in section.lines()[1..] {
+    if line.starts_with("    ") {
+      found[found.size - 1].lines.push(line.trim())
+    } else {
+      end = now + seconds_in(line)
+      found.push(Printed { heading: line.trim(), start: now, end, lines: [] })
+      now = end
+    }
+  }
+
+  found
+}
+
+// Reads the length in a heading such as "… (charging for 1h 5s, 0 to 11 kWh)".
+fn seconds_in(heading: Str) -> Int {
+  length = (heading.cut('(').1 else panic("a heading has a length")).cut(',').0
+  if length.ends_with("under 1s") { return 0 }
+  var seconds = 0
+  for word in length.words() {
+    for (unit, size) in [("h", 3600), ("m", 60), ("s", 1)] {
+      if word.strip_suffix(unit)?.to_int() is some(count) { seconds += count * size }
+    }
+  }
+
+  seconds
+}
+
+// Reads the energy at each end of a stretch, in tenths of a Wh.
+fn energies_in(heading: Str) -> (Int, Int) {
+  numbers = (heading.cut(',').1 else panic("a heading has an energy")).words().filter_map(word => {
+    (whole, fraction) = word.cut('.')
+    (whole + (fraction else "").pad_end(4, '0')).to_int()
+  })
+
+  (numbers[0], numbers[numbers.size - 1])
+}
+
+// The times shown are rounded down, so these are the first, middle and last seconds that are sure
+// to be in the stretch.
+fn Printed.inner_seconds(self) -> List<Int> {
+  [@start + 1, (@start + @end) / 2, @end - 1].filter(second => @start < second < @end)
+}
+
+test "the printed times, energies and prices agree with the model" {
+  case = model.Case.drawn(u64(each(0..2000)))
+  report =
+    write(tariff_json.parse(case.tariff()), session_json.parse(case.timeline()), is_brief: true)
+  for kind in model.Kind.all {
+    var energy = 0
+    printed = read_section(report, kind.title)
+    for stretch in printed {
+      [(day, from), (end_day, to)] =
+        case.clock_times([stretch.start, stretch.end]) else panic("there are two")
+      until = if end_day == day { to } else { "{end_day} {to}" }
+      expect stretch.heading.starts_with("{day} {from} to {until} (")
+
+      (first, last) = energies_in(stretch.heading)
+      expect first == energy
+      energy = last
+
+      for at in case.instants(stretch.inner_seconds()) {
+        expect first <= at.energy() <= last
+        expect stretch.lines == [case.price_line(kind, at)]
+        expect stretch.heading.contains("(charging for ")
+          == (kind != :flat and at.step.charge is not none)
+        expect stretch.heading.contains("(parking for ")
+          == (kind != :flat and at.step.charge is none)
+      }
+    }
+
+    expect printed[printed.size - 1].end == case.seconds()
+    expect energy == case.steps.sum(step => Int(step.charge else 0)) * 10_000
+  }
 }

@@ -306,3 +306,52 @@ pub fn Case.clock_times(self, seconds: [Int]) -> List<(Text, Text)> {
 fn day_title(day: Int) -> Text {
   day_names[day - 1][..1] + day_names[day - 1][1..].lower_ascii()
 }
+
+// What the report may say of this rule, given whether it holds.
+fn Rule.statement(self, holds: Bool?) -> Text {
+  is_met = holds else return match self {
+    :min_amps(_) => "the timeline doesn't give the current that min_current needs"
+    :max_amps(_) => "the timeline doesn't give the current that max_current needs"
+    else => "its restriction \"min_soc\" isn't supported"
+  }
+
+  (minimum, maximum) = if is_met { ("at least", "under") } else { ("under", "at least") }
+  (start_date, end_date) = if is_met {
+    ("on or after", "before")
+  } else {
+    ("before", "on or after")
+  }
+
+  match self {
+    :hours(start, end) => {
+      until = if end.minutes() == 0 { "24:00" } else { end.written() }
+      "the time is {if is_met { "within" } else { "outside" }} {start.written()}-{until}"
+    }
+    :days(a, b) => "the day {if is_met { "is" } else { "isn't" }} {day_title(a)} or {day_title(b)}"
+    :start_date(night) => "the date is {start_date} {night.date}"
+    :end_date(night) => "the date is {end_date} {night.date}"
+    :min_kwh(n) => "the energy used is {minimum} {n} kWh"
+    :max_kwh(n) => "the energy used is {maximum} {n} kWh"
+    :min_half_hours(n) => "the session has lasted {minimum} {half_hours(n)}"
+    :max_half_hours(n) => "the session has lasted {maximum} {half_hours(n)}"
+    :min_kw(n) => "the power is {minimum} {n} kW"
+    :max_kw(n) => "the power is {maximum} {n} kW"
+    :min_amps(n) => "the current is {minimum} {n} A"
+    :max_amps(n) => "the current is {maximum} {n} A"
+    :reservation => "it prices a reservation"
+    :vendor_extension => panic("that can't be tested")
+  }
+}
+
+fn half_hours(n: Small) -> Text {
+  match n {
+    0 => "0s"
+    1 => "30m"
+    else => if n % 2 == 0 { "{n / 2}h" } else { "{n / 2}h 30m" }
+  }
+}
+
+// The statements for the rules that hold, don't hold or can't be tested at this instant.
+pub fn Element.statements(self, holds: Bool?, at: Instant) -> List<Text> {
+  @distinct_rules().filter(rule => rule.holds(at) == holds).map(rule => rule.statement(holds))
+}

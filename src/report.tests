@@ -187,3 +187,76 @@ test "the printed times, energies and prices agree with the model" {
     expect energy == case.steps.sum(step => Int(step.charge else 0)) * 10_000
   }
 }
+
+// Whether what follows "element N" is true of that element at this instant.
+fn is_true(reason: Str, element: model.Element, at: model.Instant) -> Bool {
+  met = element.statements(true, at)
+  unmet = element.statements(false, at)
+  unknown = element.statements(none, at)
+  if reason.strip_prefix("doesn't apply: at each moment, either ") is some(clauses) {
+    return clauses.split_text(", or ").any(clause => unmet.has(clause))
+  }
+
+  if reason.strip_prefix("doesn't apply: ") is some(clauses) { return all_among(clauses, unmet) }
+  if reason.strip_prefix("applies: ") is some(clauses) {
+    listed = if clauses == "it has no restrictions" {
+      []
+    } else {
+      clauses.split_text(", and ").list()
+    }
+
+    return unmet.is_empty()
+      and unknown.is_empty()
+      and listed.sorted().join("\n") == met.sorted().join("\n")
+  }
+
+  (start, some(doubts)) = reason.cut_text(", but ") else return false
+  unmet.is_empty()
+    and all_among(doubts, unknown)
+    and (start == "may apply" or all_among(start.trim_prefix("may apply: "), met))
+}
+
+fn all_among(clauses: Str, statements: [Text]) -> Bool {
+  clauses.split_text(", and ").all(clause => statements.has(clause))
+}
+
+fn check_reasons(lines: [Text], case: model.Case, kind: model.Kind, at: model.Instant) {
+  var expected = List<Text>(), is_settled = false
+  for position, element in case.elements {
+    if element.kinds.0 != kind and element.kinds.1 != kind { continue }
+    name = "- element {position + 1} "
+    is_ruled_out = not element.statements(false, at).is_empty()
+    if is_settled {
+      outranked = "{name}matches for some or all of this stretch, but comes later in the list"
+      does_match = not is_ruled_out and element.statements(none, at).is_empty()
+
+      // It may also match at another moment of the stretch.
+      if does_match or lines.has(outranked) { expected.push(outranked) }
+    } else {
+      line = lines.first_where(each => each.starts_with(name)) else panic("{name}isn't mentioned")
+      expect is_true(line.trim_prefix(name), element, at)
+      expected.push(line)
+      is_settled = not is_ruled_out
+    }
+  }
+
+  if expected.is_empty() {
+    expected.push("- no element has a price of type {kind.name.upper_ascii()}")
+  }
+
+  expect lines == expected
+}
+
+test "each printed reason is true in the model, and none is missing" {
+  case = model.Case.drawn(u64(each(0..2000)))
+  report =
+    write(tariff_json.parse(case.tariff()), session_json.parse(case.timeline()), is_brief: false)
+  for kind in model.Kind.all {
+    for stretch in read_section(report, kind.title) {
+      for at in case.instants(stretch.inner_seconds()) {
+        expect stretch.lines[0] == case.price_line(kind, at)
+        check_reasons(stretch.lines[1..], case, kind, at)
+      }
+    }
+  }
+}

@@ -1,3 +1,4 @@
+import random { Rng }
 import ./samples { reading, timeline }
 
 fn refusal(source: Str) -> Text {
@@ -27,6 +28,48 @@ test "time and energy are counted from the first reading" {
   expect intervals.map(each => each.current) == [none, 320_000, 0]
 }
 
+// Small and large amounts are both common, and all of their digits are used.
+fn draw_amount(edit rng: Rng) -> Int { rng.below(10.pow(rng.below(14))) }
+
+fn written(units: Int) -> Text { "{units / 10_000}.{(units % 10_000).zero_pad(4)}" }
+
+test "each reading of a long timeline is kept, to the second and to its last digit" {
+  var rng = random.new(u64(each(0..100)))
+  began = time.parse("2027-01-08T00:00:00Z") else panic("that's a time")
+  first_meter = draw_amount(edit rng)
+  var readings = List<Text>(), expected = List<Interval>(), from = Point { second: 0, energy: 0 }
+
+  // The times are local, and Amsterdam is an hour ahead all winter.
+  for _ in 0..1 + rng.below(60) {
+    activity = Activity.all[rng.below(2)]
+    power = draw_amount(edit rng)
+    current = draw_amount(edit rng)
+    readings.push(
+      reading(
+        zone.format("%F %T", began + 1h + 1s * from.second),
+        written(first_meter + from.energy),
+        activity.name,
+        ", \"kw\": {written(power)}, \"amps\": {written(current)}",
+      )
+    )
+
+    gained = if activity == :charging { draw_amount(edit rng) } else { 0 }
+    to = Point {
+      second: from.second + 1 + rng.below(10.pow(rng.below(6))),
+      energy: from.energy + gained,
+    }
+
+    expected.push(Interval { from, to, activity, power, current })
+    from = to
+  }
+
+  ended = zone.format("%F %T", began + 1h + 1s * from.second)
+  session =
+    parse(timeline(readings + [reading(ended, written(first_meter + from.energy), "ended")]))
+  expect session.began == began
+  expect session.legs.map(leg => leg.interval) == expected
+}
+
 test "a power or a current that's given is used, even if it's 0 or the car is parked" {
   session = parse(timeline([
     reading("2027-01-08 17:00", "0", "charging", `, "kw": 0, "amps": 0`),
@@ -53,6 +96,7 @@ test "a time that doesn't name one moment is refused" {
     ("2027-01-09", "must be a date and a time, such as 2027-01-08 17:30"),
     ("18:00", "must be a date and a time, such as 2027-01-08 17:30"),
     ("2027-01-08 18:00:00.5", "can't have a fraction of a second"),
+    ("2027-01-08 18:00:00.000000001", "can't have a fraction of a second"),
     ("2027-03-28 02:30", "doesn't exist, because the clocks skip it"),
     ("2027-10-31 02:30", "happens twice as the clocks go back, so add its offset, such as +01:00"),
     ("9999-12-31 23:30Z", "must be in the years 0 to 9999"),
@@ -66,7 +110,7 @@ test "readings that contradict each other are refused" {
     == "readings[1].at: must be after the previous reading"
   expect refusal_after("charging", reading("2027-01-08 18:00", "4.9999", "ended"))
     == "readings[1].kwh: can't be less than the previous reading"
-  expect refusal_after("parking", reading("2027-01-08 18:00", "6", "ended"))
+  expect refusal_after("parking", reading("2027-01-08 18:00", each("5.0001", "6"), "ended"))
     == "readings[1].kwh: can't rise while the state is parking"
   expect refusal_after("ended", reading("2027-01-08 18:00", "5", "ended"))
     == "readings[1]: comes after the session has ended"
@@ -82,6 +126,7 @@ test "a session needs a start and an end" {
 test "a misspelled word is refused" {
   expect refusal(`{"time_zone": "Amsterdam", "readings": []}`)
     == "time_zone: must name a time zone, such as Europe/Amsterdam"
+  expect refusal(`{"time_zone": "UTC", "readings": [], "kw": 11}`).starts_with("kw: ")
   expect refusal_after("idle", reading("2027-01-08 18:00", "5", "ended"))
     == "readings[0].state: must be charging, parking or ended"
   expect refusal_after("charging", reading("2027-01-08 18:00", "5", "ended", `, "amp": 1`))

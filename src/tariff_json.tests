@@ -91,6 +91,42 @@ test "a limit is read with all of its digits" (
   }
 }
 
+test "an element may have every restriction at once" {
+  expect restrictions_of(
+    `{"start_time": "00:01", "end_time": "00:02", "start_date": "1970-01-04", "end_date": "1970-01-05",`
+      + `"min_kwh": 5, "max_kwh": 6, "min_current": 7, "max_current": 8, "min_power": 9, "max_power": 10,`
+      + `"min_duration": 11, "max_duration": 12, "day_of_week": ["MONDAY"], "reservation": "RESERVATION", "min_soc": 80}`
+  )
+    == [
+      :hours(60, 120),
+      :at_least(:date, 3),
+      :below(:date, 4),
+      :at_least(:energy, 50_000),
+      :below(:energy, 60_000),
+      :at_least(:current, 70_000),
+      :below(:current, 80_000),
+      :at_least(:power, 90_000),
+      :below(:power, 100_000),
+      :at_least(:duration, 11),
+      :below(:duration, 12),
+      :weekdays([:monday]),
+      :reservation,
+      :unsupported("min_soc"),
+    ]
+}
+
+test "a long tariff keeps all of its elements and prices, in order" {
+  prices = List.filled_by(700, i => List.filled_by(1 + i % 7, j => "{700 - i}.{j}"))
+  elements = prices.map(row => {
+    components = row.map(price => `{"type": "TIME", "price": ` + price + "}")
+    `{"price_components": [` + components.join(", ") + "]}"
+  })
+
+  tariff = parse(with_element(elements.join(", ")))
+  expect tariff.elements.map(element => element.components.map(component => component.price))
+    == prices
+}
+
 test "a member that restricts nothing doesn't hide those after it" {
   nothing = each(`"min_kwh": null`, `"day_of_week": []`, `"end_time": null`)
   expect restrictions_of("\{{nothing}, \"max_kwh\": 1}") == [:below(:energy, 10_000)]

@@ -75,6 +75,18 @@ test "a stretch that's shorter than a second is still shown" {
     .contains("17:30:00 to 17:30:00 (charging for under 1s, 5.001 to 5.002 kWh)\n    9 EUR per kWh")
 }
 
+test "the smallest session is shown exactly, in the tariff's currency" {
+  tariff = tariff_json.parse(samples.tariff([element("ENERGY", "3.10")]).replace("EUR", "NOK"))
+  session = session_json.parse(charging("2027-01-08 17:00:00", "2027-01-08 17:00:01", "0.0001"))
+  expect write(tariff, session, is_brief: true).lines()[..5].join("\n") == """
+    Session: Fri 2027-01-08 17:00:00 to 17:00:01 (1s, 0.0001 kWh)
+
+    Energy
+      Fri 2027-01-08 17:00:00 to 17:00:01 (charging for 1s, 0 to 0.0001 kWh)
+        3.10 NOK per kWh, from element 1
+    """
+}
+
 test "the reasons come under each price" {
   elements = [element("ENERGY", "0.45", `"end_time": "17:00"`), element("ENERGY", "0.30")]
   report =

@@ -35,6 +35,21 @@ test "a restriction reads one way when it's met, and the other way when it isn't
   expect (clause(restriction, :met), clause(restriction, :unmet)) == (met, unmet)
 }
 
+test "a limit is said with all of its digits" {
+  (quantity, limit, expected) = each(
+    (Quantity.energy, 12_345_678, "the energy used is under 1234.5678 kWh"),
+    (:power, 3_500_001, "the power is under 350.0001 kW"),
+    (:current, 5_009_999, "the current is under 500.9999 A"),
+    (:duration, 3_603_599, "the session has lasted under 1000h 59m 59s"),
+  )
+
+  expect clause(:below(quantity, limit), :met) == expected
+  expect clause(:at_least(quantity, limit), :unmet) == expected
+}
+
+expect clause(:weekdays(copy restrictions.Weekday.all[..]), :met)
+  == "the day is Monday, Tuesday, Wednesday, Thursday, Friday, Saturday or Sunday"
+
 fn said(take reason: Reason) -> Text { finding(Finding { position: 1, reason }) }
 
 test "each kind of reason is worded" {
@@ -53,4 +68,11 @@ test "each kind of reason is worded" {
     == "element 2 may apply, but its restriction \"min\u{FFFD}soc\" isn't supported"
   expect said(:outranked)
     == "element 2 matches for some or all of this stretch, but comes later in the list"
+}
+
+test "a long list of restrictions is said in full" {
+  limits = List.filled_by(14, i => Restriction.below(:duration, i + 1))
+  phrases = List.filled_by(14, i => "the session has lasted at least {i + 1}s")
+  expect said(:ruled_out_in_turn(limits))
+    == "element 2 doesn't apply: at each moment, either {phrases.join(", or ")}"
 }

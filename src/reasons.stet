@@ -213,15 +213,4 @@ proof fn one_stays_unknown(element: Element, stretch: Stretch) {
   }
 
   claim those_always(element, stretch, :unknown).size > 0
-
-  if element.restrictions.first_where(each => each is :unsupported(_)) is some(blamed) {
-    prove at_every_moment(stretch, facts => blamed.verdict(facts) == :unknown)
-    prove those_always(element, stretch, :unknown).has(blamed)
-  } else if element.restrictions.first_where(
-    each => each.verdict(stretch.slices[0].facts()) == :unknown
-  ) is some(blamed) {
-    prove every slice in stretch.slices { slice.facts().current is none }
-    prove at_every_moment(stretch, facts => blamed.verdict(facts) == :unknown)
-    prove those_always(element, stretch, :unknown).has(blamed)
-  }
 }

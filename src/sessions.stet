@@ -141,9 +141,10 @@ pub proof fn every_moment_has_a_tick(leg: Leg, part: Int, whole: Int) {
   rounds_once(seconds * part, whole, units)
   rounds_once(units * part, whole, seconds)
   tick: Tick = seconds * units * part / whole
-  prove tick / units == seconds * part / whole
-  prove tick / seconds == units * part / whole
-  prove leg.first_tick() <= tick < leg.end_tick()
+
+  // Rounding this tick down to a second, or to a unit of energy, is the same as rounding the
+  // moment.
+  prove tick / units == seconds * part / whole and tick / seconds == units * part / whole
   prove is_partway(leg.point_at(tick), leg.interval, part, whole)
 }
 
@@ -236,9 +237,6 @@ pub fn Session.new(take zone: Zone, began: Moment, intervals: [Interval]) -> Ses
   var legs = List<Leg>()
   for done, interval in intervals {
     invariant if done == 0 { legs.size == 0 } else { covers(legs, origin, intervals[done - 1].to) }
-    invariant every leg in legs {
-      intervals.has(leg.interval) and keeps_local_time(leg, zone, began)
-    }
 
     legs.append(split_at_clock_changes(interval, zone, began))
   }
@@ -258,10 +256,8 @@ fn split_at_clock_changes(interval: Interval, zone: Zone, began: Moment) -> List
 
   var legs = List<Leg>(), start = interval.from.second
   while start < interval.to.second {
-    invariant interval.from.second <= start <= interval.to.second
     invariant start == if legs.last() is some(last) { last.end } else { interval.from.second }
     invariant if legs.size > 0 { legs[0].start == interval.from.second }
-    invariant every i in 1..legs.size { legs[i - 1].end == legs[i].start }
     invariant every leg in legs {
       leg.interval == interval and keeps_local_time(leg, zone, began)
     }

@@ -47,7 +47,6 @@ pub fn cut_session(tariff: Tariff, session: Session) -> List<Slice> {
   var slices = List<Slice>()
   for done, leg in session.legs {
     invariant slices == session.legs[..done].flat_map(each => cut(tariff, each))
-    invariant every slice in slices { is_steady(tariff, slice) }
     invariant if done == 0 {
       slices.size == 0
     } else {

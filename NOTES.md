@@ -18,15 +18,18 @@
 3. The price that's shown for a stretch is right at every moment of it, even between meter readings.
 4. Every moment of the session is in exactly one stretch for each dimension.
 5. A dimension is shown as unpriced when nothing matches, and only then. No price is a guess.
-6. Every reason that I'm given is true.
+6. Every reason that I'm given is true, and no element that bears on the price goes unmentioned.
 
 ## Other rules
 - Elements are numbered from 1 in the report. An error's JSON path counts from 0.
 - A stretch also breaks when the car starts or stops charging, except for the flat fee. Energy and
   charging time are marked as not billed while parking, and parking time while charging.
+- An element after the winner is only mentioned if all of its restrictions are known to hold at some
+  moment of the stretch.
 - Breaks are found exactly, and shown rounded down to the second and to 0.0001 kWh.
 - Duration is real time since the first reading, whatever the clocks do, and includes parking.
 - Times show their offset from UTC only if the clocks change during the session.
+- A reading's local time has to be a whole second, in the years 0 to 9999.
 - A missing `start_time` or `end_time` is the start or the end of the day. `24:00` is refused, as in
   OCPI, which writes it as `00:00`.
 - A null restriction or an empty `day_of_week` restricts nothing. A restriction that OCPI 2.2.1

@@ -69,17 +69,38 @@ These are left out:
 
 ## What's proved and what's tested
 
-Proved, for any tariff and session once they've been read:
-- At every moment of a stretch, even between readings, its winner is the first element that prices
-  the dimension and whose restrictions all hold. It's unpriced only if every such element is ruled
-  out, and undecided only if the first that isn't has a restriction that can't be tested.
-- Elements that price other dimensions never hide a price.
-- The stretches cover each period between readings or clock changes once, in order.
-- Two tiers that share a limit, or a day and a night rate that share their times, leave no gap and
-  don't overlap.
+Proved, for any tariff and list of readings, once they've been read from the files:
+- **The price.** At every moment of a stretch, even between readings, its winner is the first element
+  that prices the dimension and whose restrictions all hold. It's unpriced only if every such element
+  is ruled out, and undecided only if the first that isn't has a restriction that can't be tested.
+  Elements that price other dimensions never hide a price. Of an element's two prices for one
+  dimension, the first is used.
+- **The stretches.** For each dimension they run from the first reading to the last, in order, with
+  no gap or overlap, however often the clocks change. Except for the flat fee's, each is all charging
+  or all parking, as the readings say. Two in a row differ in that or in their winner.
+- **The facts at each moment.** The duration and the energy are those of a steady flow between the
+  readings on either side, rounded down. The clock has the offset that the zone has then. The power
+  and the current are as the timeline's table says, and rounding never carries an average power
+  across a limit.
+- **The restrictions.** Each means what's said above. Only one that's unsupported, or a limit on a
+  current that isn't given, can't be tested. Two tiers that share a limit, or a day and a night rate
+  that share their times, leave no gap and don't overlap.
+- **The reasons.** Each is true of its stretch and agrees with its winner. They mention each element
+  that prices the dimension, up to the winner, and each later one that matches at any moment. An
+  element that's passed over has just the restrictions listed that fail throughout, or if there are
+  none, just those that fail at some moment.
 
-Those proofs take for granted what each restriction means, and what the clock, the energy and the
-power are at each moment. That's only tested, by examples and against a separate model that looks at
-one moment at a time. Also only tested: reading both files, dividing the session at readings and clock
-changes, the reasons, the warnings and the printed text. It hasn't been compared with another OCPI
+The proofs begin after the JSON is read, and end before any text is written. They trust Stet's
+libraries for the calendar and the zones' offsets. They don't show that the program finishes, or
+that it never panics: ranges and indexes that aren't proved are checked as it runs.
+
+Only tested:
+- **Reading both files,** with every time of day and weekday, generated limits, and long tariffs and
+  timelines.
+- **The printed text.** For 2,000 drawn sessions in four time zones, the report is read back, and its
+  times, energies, prices and reasons are compared with a separate model that looks at one moment at
+  a time.
+- **The warnings, the refusals and the exit codes,** by examples.
+
+The claims and the model share one reading of OCPI. It hasn't been compared with another
 implementation.

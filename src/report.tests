@@ -118,6 +118,30 @@ test "even a brief report has its warnings, at the top" {
     == "Warning: element 1 has the same start_time and end_time, which is read as never"
 }
 
+test "an undecided stretch shows each price that may apply" {
+  elements = [
+    element("ENERGY", "0.20", `"max_current": 16`),
+    element("ENERGY", "0.35", `"max_current": 32`),
+    element("ENERGY", "0.50"),
+  ]
+
+  report =
+    report_of(elements, charging("2027-01-08 17:00", "2027-01-08 19:00", "22"), is_brief: false)
+  for price in ["0.20", "0.35", "0.50"] { expect report.contains("{price} EUR per kWh") }
+  expect report.contains("- element 2 may apply")
+}
+
+test "an undecided stretch breaks where the price behind the doubt changes" {
+  elements = [
+    element("ENERGY", "0.10", `"max_current": 6`),
+    element("ENERGY", "0.45", `"end_time": "18:00"`),
+    element("ENERGY", "0.30"),
+  ]
+
+  report = report_of(elements, charging("2027-01-08 17:00", "2027-01-08 19:00", "22"))
+  expect read_section(report, "Energy").map(stretch => stretch.end) == [3600, 7200]
+}
+
 // A stretch, as it's read back from the report. Its seconds come from adding up the lengths shown.
 data Printed { heading: Text, start: Int, end: Int, lines: List<Text> }
 

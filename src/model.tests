@@ -268,6 +268,23 @@ pub fn Case.winner(self, kind: Kind, at: Instant) -> Text {
   "unpriced"
 }
 
+// What a timeline may leave out, and the charger's operator knows.
+pub data Hidden { amps: Small, extension_holds: Bool }
+
+// The element on the bill and its price, as someone who knows what's hidden would find them.
+pub fn Case.billed(self, kind: Kind, at: Instant, hidden: Hidden) -> (Int, Text)? {
+  amps = at.step.amps else if at.step.charge is none { 0 } else { hidden.amps }
+  informed = Instant { ..at, step: Step { ..at.step, amps } }
+  for position, element in @elements {
+    if element.kinds.0 != kind and element.kinds.1 != kind { continue }
+    if element.distinct_rules().all(rule => rule.holds(informed) else hidden.extension_holds) {
+      return (position, price(position, if element.kinds.0 == kind { 0 } else { 1 }))
+    }
+  }
+
+  none
+}
+
 // The line under the heading of the stretch that has this instant.
 pub fn Case.price_line(self, kind: Kind, at: Instant) -> Text {
   remark = match (kind, at.step.charge) {

@@ -296,3 +296,31 @@ test "each printed reason is true in the model, and none is missing" {
     }
   }
 }
+
+test "whatever the timeline leaves out, the billed price is shown, and a change of it is a break" {
+  case = model.Case.drawn(u64(each(0..2000)))
+  hidden = model.Hidden { amps: each(0, 6, 12), extension_holds: each(false, true) }
+  report =
+    write(tariff_json.parse(case.tariff()), session_json.parse(case.timeline()), is_brief: false)
+  for kind in model.Kind.all {
+    for stretch in read_section(report, kind.title) {
+      instants = case.instants(stretch.inner_seconds())
+      for at in instants {
+        billed = case.billed(kind, at, hidden)
+        if billed is some((position, price)) {
+          expect stretch.lines[0].contains("{price} EUR")
+          expect stretch.lines.any(line => line.starts_with("- element {position + 1} "))
+        } else {
+          expect stretch.lines[0].lower_ascii().contains("unpriced")
+        }
+
+        // The current may change at a reading, so this only compares moments between the same two.
+        for other in instants {
+          if other.second - other.into_step == at.second - at.into_step {
+            expect case.billed(kind, other, hidden) == billed
+          }
+        }
+      }
+    }
+  }
+}

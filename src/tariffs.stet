@@ -1,6 +1,6 @@
 // A tariff, and the rule that chooses its price for one dimension at one moment.
 
-import ./restrictions { Facts, Restriction, Verdict }
+import ./restrictions { Amount, Facts, Restriction, Verdict }
 
 pub table Dimension | ocpi_name: Str | title: Str      | unit: Str {
   energy            | "ENERGY"       | "Energy"        | "per kWh"
@@ -108,4 +108,21 @@ pub proof fn other_dimensions_hide_nothing(
   require every earlier in 0..position { not prices(tariff.elements[earlier], dimension) }
 
   claim tariff.winner(dimension, facts) == :priced(position)
+}
+
+// A missing current hides no change of winner. If two moments have the same outcome without it,
+// then at any current that the car may really have drawn, an element wins at both or at neither.
+pub proof fn doubt_hides_no_change(
+  tariff: Tariff,
+  dimension: Dimension,
+  a: Facts,
+  b: Facts,
+  current: Amount,
+  position: Size,
+) {
+  require a.current is none, b.current is none
+  claim if tariff.winner(dimension, a) == tariff.winner(dimension, b) {
+    (tariff.winner(dimension, Facts { ..a, current }) == :priced(position))
+      == (tariff.winner(dimension, Facts { ..b, current }) == :priced(position))
+  }
 }

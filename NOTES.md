@@ -6,7 +6,8 @@
 - **A `start_time` that equals the `end_time`.** OCPI only wraps when the end is earlier, so here
   such hours are empty. The exception is 00:00 to 00:00, which is the whole day.
 - **A restriction that can't be tested,** such as `max_current` when the timeline gives no current.
-  Calling it met or unmet could name the wrong price, so the dimension is shown as undecided.
+  Calling it met or unmet could name the wrong price, so the dimension is shown as undecided, with
+  each price that may apply.
 - **Which flat fee is billed, if the winner changes during a session?** The report shows the winner
   at each moment, as for any dimension, and doesn't choose among them.
 - **Should the bill be added up?** The spec asks which price applies and why, so it isn't.
@@ -24,8 +25,8 @@
 - Elements are numbered from 1 in the report. An error's JSON path counts from 0.
 - A stretch also breaks when the car starts or stops charging, except for the flat fee. Energy and
   charging time are marked as not billed while parking, and parking time while charging.
-- An element after the winner is only mentioned if all of its restrictions are known to hold at some
-  moment of the stretch.
+- An element after the first known match is only mentioned if all of its restrictions are known to
+  hold at some moment of the stretch.
 - Breaks are found exactly, and shown rounded down to the second and to 0.0001 kWh.
 - Duration is real time since the first reading, whatever the clocks do, and includes parking.
 - Times show their offset from UTC only if the clocks change during the session.

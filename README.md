@@ -24,7 +24,12 @@ The report begins like this, and all of it is in [examples/report.txt](examples/
 
 For each dimension, the first element that prices it and whose restrictions all hold wins. A stretch
 is **Unpriced** if none does, and **Undecided** if the answer depends on a restriction that can't be
-tested. `--brief` leaves out the reasons and the closing notes.
+tested. An undecided stretch lists each price that may apply, in order, and breaks where that list
+changes:
+
+    Undecided: 0.20 EUR per kWh if element 1 applies, or else 0.50 EUR per kWh, from element 2
+
+`--brief` leaves out the reasons and the closing notes.
 
 It exits with 1 for a mistake in a file, 2 for a wrong command line or a file that can't be read,
 and 3 if the report can't be written.
@@ -73,11 +78,12 @@ Proved, for any tariff and list of readings, once they've been read from the fil
 - **The price.** At every moment of a stretch, even between readings, its winner is the first element
   that prices the dimension and whose restrictions all hold. It's unpriced only if every such element
   is ruled out, and undecided only if the first that isn't has a restriction that can't be tested.
-  Elements that price other dimensions never hide a price. Of an element's two prices for one
-  dimension, the first is used.
+  It then lists every element that isn't ruled out, up to the first match, and a missing current
+  hides no change of winner. Elements that price other dimensions never hide a price. Of an
+  element's two prices for one dimension, the first is used.
 - **The stretches.** For each dimension they run from the first reading to the last, in order, with
   no gap or overlap, however often the clocks change. Except for the flat fee's, each is all charging
-  or all parking, as the readings say. Two in a row differ in that or in their winner.
+  or all parking, as the readings say. Two in a row differ in that, or in who wins or may win.
 - **The facts at each moment.** The duration and the energy are those of a steady flow between the
   readings on either side, rounded down. The clock has the offset that the zone has then. The power
   and the current are as the timeline's table says, and rounding never carries an average power
@@ -86,9 +92,9 @@ Proved, for any tariff and list of readings, once they've been read from the fil
   current that isn't given, can't be tested. Two tiers that share a limit, or a day and a night rate
   that share their times, leave no gap and don't overlap.
 - **The reasons.** Each is true of its stretch and agrees with its winner. They mention each element
-  that prices the dimension, up to the winner, and each later one that matches at any moment. An
-  element that's passed over has just the restrictions listed that fail throughout, or if there are
-  none, just those that fail at some moment.
+  that prices the dimension, up to the first match, and each later one that matches at any moment.
+  An element that's passed over has just the restrictions listed that fail throughout, or if there
+  are none, just those that fail at some moment.
 
 The proofs begin after the JSON is read, and end before any text is written. They trust Stet's
 libraries for the calendar and the zones' offsets. They don't show that the program finishes, or

@@ -256,16 +256,22 @@ fn Rule.holds(self, at: Instant) -> Bool? {
   }
 }
 
-// Returns "priced 0", "undecided 2" or "unpriced".
-pub fn Case.winner(self, kind: Kind, at: Instant) -> Text {
+// The elements that may apply, and then the first that's sure to.
+pub fn Case.contenders(self, kind: Kind, at: Instant) -> (List<Int>, Int?) {
+  var possible = List<Int>()
   for position, element in @elements {
     if element.kinds.0 != kind and element.kinds.1 != kind { continue }
     answers = element.distinct_rules().map(rule => rule.holds(at))
     if answers.has(false) { continue }
-    return if answers.has(none) { "undecided {position}" } else { "priced {position}" }
+    if not answers.has(none) { return (possible, position) }
+    possible.push(position)
   }
 
-  "unpriced"
+  (possible, none)
+}
+
+fn Case.price_of(self, kind: Kind, position: Int) -> Text {
+  price(position, if @elements[position].kinds.0 == kind { 0 } else { 1 })
 }
 
 // What a timeline may leave out, and the charger's operator knows.
@@ -278,7 +284,7 @@ pub fn Case.billed(self, kind: Kind, at: Instant, hidden: Hidden) -> (Int, Text)
   for position, element in @elements {
     if element.kinds.0 != kind and element.kinds.1 != kind { continue }
     if element.distinct_rules().all(rule => rule.holds(informed) else hidden.extension_holds) {
-      return (position, price(position, if element.kinds.0 == kind { 0 } else { 1 }))
+      return (position, @price_of(kind, position))
     }
   }
 
@@ -293,12 +299,18 @@ pub fn Case.price_line(self, kind: Kind, at: Instant) -> Text {
     else => ""
   }
 
-  (outcome, number) = @winner(kind, at).cut(' ')
-  position = number?.to_int() else return "Unpriced{remark}"
-  slot = if @elements[position].kinds.0 == kind { 0 } else { 1 }
-  shown = "{price(position, slot)} EUR per {kind.unit}"
-  if outcome == "priced" { return "{shown}, from element {position + 1}{remark}" }
-  "Undecided: {shown} only if element {position + 1} applies{remark}"
+  (possible, sure) = @contenders(kind, at)
+  var line: Text = if possible.is_empty() { "" } else { "Undecided: " }
+  for position in possible {
+    line.add("{@price_of(kind, position)} EUR per {kind.unit}")
+    line.add(" if element {position + 1} applies, or else ")
+  }
+
+  if sure is some(position) {
+    return "{line}{@price_of(kind, position)} EUR per {kind.unit}, from element {position + 1}{remark}"
+  }
+
+  if possible.is_empty() { "Unpriced{remark}" } else { "{line}unpriced{remark}" }
 }
 
 // The local day and time, as in ("Sun 2027-10-31", "02:30:00+01:00"), for any second up to the end.

@@ -12,7 +12,8 @@ pub type Reason =
   | ruled_out_in_turn(unmet: List<Restriction>)  // At each moment, at least one of these is unmet.
   | applies(met: List<Restriction>)
   | may_apply(met: List<Restriction>, unknown: List<Restriction>)
-  | outranked  // It matches at some moment, but isn't the first.
+  | applies_otherwise(met: List<Restriction>)  // It wins unless an earlier one that may apply does.
+  | outranked                                  // It matches at some moment, but isn't the first.
 
 pub data Finding { position: Size, reason: Reason }
 
@@ -29,7 +30,7 @@ pub fn find(tariff: Tariff, dimension: Dimension, stretch: Stretch) -> List<Find
   // No element that bears on the price goes unmentioned, and each is mentioned once, in order.
   claim every position, element in tariff.elements {
     if prices(element, dimension)
-        and (not comes_after(position, stretch.outcome) or ever_matches(element, stretch)) {
+        and (not stretch.outcome.is_settled_before(position) or ever_matches(element, stretch)) {
       any finding in result { finding.position == position }
     }
   }
@@ -39,21 +40,25 @@ pub fn find(tariff: Tariff, dimension: Dimension, stretch: Stretch) -> List<Find
   // The report says that no element has this price if there are no findings.
   claim result.is_empty() == every element in tariff.elements { not prices(element, dimension) }
 
-  winner = match stretch.outcome {
-    :priced(position) | :undecided(position) => position
-    :unpriced => tariff.elements.size
-  }
-
   var findings = List<Finding>()
   for position, element in tariff.elements {
     if element.component(dimension) is none { continue }
-    if position < winner {
-      findings.push(Finding { position, reason: why_passed_over(element, stretch) })
-    } else if position == winner {
-      findings.push(Finding { position, reason: why_chosen(element, stretch) })
-    } else if matches_somewhere(element, stretch) {
-      findings.push(Finding { position, reason: :outranked })
+    if stretch.outcome.first_match() is some(first) and first < position {
+      if matches_somewhere(element, stretch) {
+        findings.push(Finding { position, reason: :outranked })
+      }
+
+      continue
     }
+
+    // Up to the first match, an element's verdict is the same throughout the stretch.
+    reason = match element.verdict(stretch.slices[0].facts()) {
+      :unmet => why_passed_over(element, stretch)
+      :unknown => why_doubtful(element, stretch)
+      :met => why_chosen(element, stretch)
+    }
+
+    findings.push(Finding { position, reason })
   }
 
   findings
@@ -76,26 +81,32 @@ fn why_passed_over(element: Element, stretch: Stretch) -> Reason {
   :ruled_out_in_turn(in_turn)
 }
 
-fn why_chosen(element: Element, stretch: Stretch) -> Reason {
+fn why_doubtful(element: Element, stretch: Stretch) -> Reason {
   proved require is_steady(element, stretch)
   proved require every slice in stretch.slices {
-    not is_ruled_out(element, slice.facts())
-      and all_hold(element, slice.facts()) == (stretch.outcome is :priced(_))
+    not is_ruled_out(element, slice.facts()) and not all_hold(element, slice.facts())
   }
 
+  claim result is :may_apply(_, _)
+  claim is_exact(result, element, stretch)
+
+  proof one_stays_unknown(element, stretch)
+  :may_apply(throughout(element, stretch, :met), throughout(element, stretch, :unknown))
+}
+
+fn why_chosen(element: Element, stretch: Stretch) -> Reason {
+  proved require is_steady(element, stretch)
+  proved require every slice in stretch.slices { all_hold(element, slice.facts()) }
   claim if stretch.outcome is :priced(_) {
     result is :applies(_)
   } else {
-    result is :may_apply(_, _)
+    result is :applies_otherwise(_)
   }
 
   claim is_exact(result, element, stretch)
 
-  met = throughout(element, stretch, :met)
-  if stretch.outcome is :priced(_) { return :applies(met) }
-
-  proof one_stays_unknown(element, stretch)
-  :may_apply(met, throughout(element, stretch, :unknown))
+  met = element.restrictions
+  if stretch.outcome is :priced(_) { :applies(met) } else { :applies_otherwise(met) }
 }
 
 fn matches_somewhere(element: Element, stretch: Stretch) -> Bool {
@@ -137,7 +148,7 @@ spec fn is_exact(reason: Reason, element: Element, stretch: Stretch) -> Bool {
     :ruled_out_in_turn(unmet) => those_always(element, stretch, :unmet).size == 0
       and unmet == those_ever_unmet(element, stretch)
       and at_every_moment(stretch, facts => any each in unmet { each.verdict(facts) == :unmet })
-    :applies(met) =>
+    :applies(met) | :applies_otherwise(met) =>
       met == element.restrictions and at_every_moment(stretch, facts => all_hold(element, facts))
     :may_apply(met, unknown) => at_every_moment(stretch, facts => not is_ruled_out(element, facts))
       and met == those_always(element, stretch, :met)
@@ -150,20 +161,12 @@ spec fn is_exact(reason: Reason, element: Element, stretch: Stretch) -> Bool {
 // The reason agrees with the price that it's shown under.
 spec fn suits(finding: Finding, outcome: Outcome) -> Bool {
   match finding.reason {
-    :ruled_out(_) | :ruled_out_in_turn(_) => match outcome {
-      :priced(winner) | :undecided(winner) => finding.position < winner
-      :unpriced => true
-    }
+    :ruled_out(_) | :ruled_out_in_turn(_) => not outcome.doubts(finding.position)
+      and if outcome.first_match() is some(first) { finding.position < first }
     :applies(_) => outcome == :priced(finding.position)
-    :may_apply(_, _) => outcome == :undecided(finding.position)
-    :outranked => comes_after(finding.position, outcome)
-  }
-}
-
-spec fn comes_after(position: Int, outcome: Outcome) -> Bool {
-  match outcome {
-    :priced(winner) | :undecided(winner) => position > winner
-    :unpriced => false
+    :may_apply(_, _) => outcome.doubts(finding.position)
+    :applies_otherwise(_) => outcome is :undecided(_, fallback) and fallback == finding.position
+    :outranked => outcome.is_settled_before(finding.position)
   }
 }
 

@@ -59,7 +59,8 @@ fn is_true(reason: Reason, element: Element, moments: [Facts]) -> Bool {
       not unmet.is_empty() and moments.all(facts => all_are(unmet, :unmet, facts))
     :ruled_out_in_turn(unmet) =>
       moments.all(facts => unmet.any(each => each.verdict(facts) == :unmet))
-    :applies(met) => met == element.restrictions and moments.all(facts => all_are(met, :met, facts))
+    :applies(met) | :applies_otherwise(met) =>
+      met == element.restrictions and moments.all(facts => all_are(met, :met, facts))
     :may_apply(met, unknown) => not unknown.is_empty()
       and moments.all(facts => all_are(met, :met, facts) and all_are(unknown, :unknown, facts))
     :outranked => moments.any(facts => all_are(element.restrictions, :met, facts))

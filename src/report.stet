@@ -101,11 +101,21 @@ fn heading(calendar: Calendar, stretch: Stretch) -> Text {
 
 fn outcome_text(tariff: Tariff, dimension: Dimension, outcome: Outcome) -> Text {
   match outcome {
-    :priced(position) => "{price(tariff, dimension, position)}, from {wording.element(position)}"
-    :undecided(position) =>
-      "Undecided: {price(tariff, dimension, position)} only if {wording.element(position)} applies"
+    :priced(position) => price_from(tariff, dimension, position)
+    :undecided(doubtful, fallback) => {
+      choices = doubtful.map(position => {
+        "{price(tariff, dimension, position)} if {wording.element(position)} applies"
+      })
+
+      last = fallback.map(position => price_from(tariff, dimension, position)) else "unpriced"
+      "Undecided: {choices.join(", or else ")}, or else {last}"
+    }
     :unpriced => "Unpriced"
   }
+}
+
+fn price_from(tariff: Tariff, dimension: Dimension, position: Size) -> Text {
+  "{price(tariff, dimension, position)}, from {wording.element(position)}"
 }
 
 fn explanation(tariff: Tariff, dimension: Dimension, stretch: Stretch) -> List<Text> {

@@ -32,7 +32,7 @@ test "each dimension has its own stretches" {
 
     Charging time
       Fri 2027-01-08 17:00:00 to 19:00:00 (charging for 2h, 0 to 22 kWh)
-        Undecided: 1 EUR per hour only if element 3 applies
+        Undecided: 1 EUR per hour if element 3 applies, or else unpriced
       Fri 2027-01-08 19:00:00 to 20:00:00 (parking for 1h, at 22 kWh)
         Unpriced (not billed while parking)
 
@@ -127,8 +127,12 @@ test "an undecided stretch shows each price that may apply" {
 
   report =
     report_of(elements, charging("2027-01-08 17:00", "2027-01-08 19:00", "22"), is_brief: false)
-  for price in ["0.20", "0.35", "0.50"] { expect report.contains("{price} EUR per kWh") }
-  expect report.contains("- element 2 may apply")
+  expect read_section(report, "Energy")[0].lines.join("\n") == """
+    Undecided: 0.20 EUR per kWh if element 1 applies, or else 0.35 EUR per kWh if element 2 applies, or else 0.50 EUR per kWh, from element 3
+    - element 1 may apply, but the timeline doesn't give the current that max_current needs
+    - element 2 may apply, but the timeline doesn't give the current that max_current needs
+    - element 3 applies otherwise: it has no restrictions
+    """
 }
 
 test "an undecided stretch breaks where the price behind the doubt changes" {
@@ -225,7 +229,7 @@ test "the printed times, energies and prices agree with the model" {
 }
 
 // Whether what follows "element N" is true of that element at this instant.
-fn is_true(reason: Str, element: model.Element, at: model.Instant) -> Bool {
+fn is_true(reason: Str, element: model.Element, at: model.Instant, follows_doubt: Bool) -> Bool {
   met = element.statements(true, at)
   unmet = element.statements(false, at)
   unknown = element.statements(none, at)
@@ -234,7 +238,8 @@ fn is_true(reason: Str, element: model.Element, at: model.Instant) -> Bool {
   }
 
   if reason.strip_prefix("doesn't apply: ") is some(clauses) { return all_among(clauses, unmet) }
-  if reason.strip_prefix("applies: ") is some(clauses) {
+  applies = if follows_doubt { "applies otherwise: " } else { "applies: " }
+  if reason.strip_prefix(applies) is some(clauses) {
     listed = if clauses == "it has no restrictions" {
       []
     } else {
@@ -257,22 +262,23 @@ fn all_among(clauses: Str, statements: [Text]) -> Bool {
 }
 
 fn check_reasons(lines: [Text], case: model.Case, kind: model.Kind, at: model.Instant) {
-  var expected = List<Text>(), is_settled = false
+  var expected = List<Text>(), is_settled = false, has_doubt = false
   for position, element in case.elements {
     if element.kinds.0 != kind and element.kinds.1 != kind { continue }
     name = "- element {position + 1} "
     is_ruled_out = not element.statements(false, at).is_empty()
+    does_match = not is_ruled_out and element.statements(none, at).is_empty()
     if is_settled {
       outranked = "{name}matches for some or all of this stretch, but comes later in the list"
-      does_match = not is_ruled_out and element.statements(none, at).is_empty()
 
       // It may also match at another moment of the stretch.
       if does_match or lines.has(outranked) { expected.push(outranked) }
     } else {
       line = lines.first_where(each => each.starts_with(name)) else panic("{name}isn't mentioned")
-      expect is_true(line.trim_prefix(name), element, at)
+      expect is_true(line.trim_prefix(name), element, at, has_doubt)
       expected.push(line)
-      is_settled = not is_ruled_out
+      is_settled = does_match
+      has_doubt = has_doubt or not is_ruled_out
     }
   }
 

@@ -101,13 +101,15 @@ fn compare_with_model(case: model.Case, kind: model.Kind) {
     stretch = found.last_where(
       each => (each.start().second, each.start().energy) <= (at.second, at.energy())
     ) else panic("the first stretch starts at 0")
-    shown = match stretch.outcome {
-      :priced(position) => "priced {position}"
-      :undecided(position) => "undecided {position}"
-      :unpriced => "unpriced"
+    (possible, sure) = case.contenders(kind, at)
+    expect match stretch.outcome {
+      :priced(position) => possible.is_empty() and sure == position
+      :undecided(doubtful, fallback) => not possible.is_empty()
+        and possible == doubtful.map(position => Int(position))
+        and sure == fallback.map(position => Int(position))
+      :unpriced => possible.is_empty() and sure is none
     }
 
-    expect shown == case.winner(kind, at)
     activity: Activity = if at.step.charge is none { :parking } else { :charging }
     expect if kind == :flat { stretch.activity is none } else { stretch.activity == activity }
   }

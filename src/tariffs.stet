@@ -25,8 +25,27 @@ pub data Tariff {
 // The numbers are positions in the tariff's list of elements, from 0.
 pub type Outcome =
   | priced(element: Size)
-  | undecided(element: Size)  // It wins if a restriction that can't be tested holds.
+  // Each doubtful element has a restriction that can't be tested. The first of them that really
+  // applies wins, and if none does, the fallback wins.
+  | undecided(doubtful: List<Size>, fallback: Size?)
   | unpriced
+
+// The first element that's known to match. No later one can win.
+pub fn Outcome.first_match(self) -> Size? {
+  match self {
+    :priced(position) => position
+    :undecided(_, fallback) => fallback
+    :unpriced => none
+  }
+}
+
+pub spec fn Outcome.doubts(self, position: Int) -> Bool {
+  self is :undecided(doubtful, _) and any each in doubtful { each == position }
+}
+
+pub spec fn Outcome.is_settled_before(self, position: Int) -> Bool {
+  @first_match() is some(first) and first < position
+}
 
 pub fn Element.component(self, dimension: Dimension) -> read Component? {
   claim (result is not none) == prices(self, dimension)
@@ -55,16 +74,21 @@ pub fn Element.verdict(self, facts: Facts) -> Verdict {
 pub fn Tariff.winner(self, dimension: Dimension, facts: Facts) -> Outcome {
   claim is_right(self, dimension, facts, result)
 
+  var doubtful = List<Size>()
   for position, element in @elements {
     if element.component(dimension) is none { continue }
     match element.verdict(facts) {
-      :met => return :priced(position)
-      :unknown => return :undecided(position)
+      :met => return if doubtful.is_empty() {
+        :priced(position)
+      } else {
+        :undecided(doubtful, position)
+      }
+      :unknown => doubtful.push(position)
       :unmet => {}
     }
   }
 
-  :unpriced
+  if doubtful.is_empty() { :unpriced } else { :undecided(doubtful, none) }
 }
 
 pub spec fn prices(element: Element, dimension: Dimension) -> Bool {
@@ -84,15 +108,38 @@ spec fn is_candidate(element: Element, dimension: Dimension, facts: Facts) -> Bo
 }
 
 // The spec's rule: the first element that prices the dimension and whose restrictions all hold
-// wins.
+// wins. The doubtful ones are just those before it that aren't ruled out, in order.
 pub spec fn is_right(tariff: Tariff, dimension: Dimension, facts: Facts, outcome: Outcome) -> Bool {
   elements = tariff.elements
-  match outcome {
-    :priced(first) | :undecided(first) => first < elements.size
-      and is_candidate(elements[first], dimension, facts)
-      and (outcome is :priced(_)) == all_hold(elements[first], facts)
-      and every earlier in 0..first { not is_candidate(elements[earlier], dimension, facts) }
-    :unpriced => every element in elements { not is_candidate(element, dimension, facts) }
+  end = outcome.first_match() else elements.size
+  (if outcome.first_match() is some(first) {
+    first < elements.size
+      and prices(elements[first], dimension)
+      and all_hold(elements[first], facts)
+  })
+    and (every earlier in 0..end {
+      is_candidate(elements[earlier], dimension, facts) == outcome.doubts(earlier)
+        and not (prices(elements[earlier], dimension) and all_hold(elements[earlier], facts))
+    })
+    and if outcome is :undecided(doubtful, _) {
+      doubtful.size > 0
+        and (every each in doubtful { each < end })
+        and every i in 1..doubtful.size { doubtful[i - 1] < doubtful[i] }
+    }
+}
+
+// A price is given without a doubt just if its element matches and no earlier one might.
+proof fn wins_just_if_first(tariff: Tariff, dimension: Dimension, facts: Facts, position: Size) {
+  spec elements = tariff.elements
+  claim (tariff.winner(dimension, facts) == :priced(position))
+    == (position < elements.size
+      and prices(elements[position], dimension)
+      and all_hold(elements[position], facts)
+      and every earlier in 0..position { not is_candidate(elements[earlier], dimension, facts) })
+
+  outcome = tariff.winner(dimension, facts)
+  prove if outcome is :undecided(doubtful, _) {
+    outcome.doubts(doubtful[0]) and is_candidate(elements[doubtful[0]], dimension, facts)
   }
 }
 
@@ -108,6 +155,8 @@ pub proof fn other_dimensions_hide_nothing(
   require every earlier in 0..position { not prices(tariff.elements[earlier], dimension) }
 
   claim tariff.winner(dimension, facts) == :priced(position)
+
+  wins_just_if_first(tariff, dimension, facts, position)
 }
 
 // A missing current hides no change of winner. If two moments have the same outcome without it,
@@ -125,4 +174,23 @@ pub proof fn doubt_hides_no_change(
     (tariff.winner(dimension, Facts { ..a, current }) == :priced(position))
       == (tariff.winner(dimension, Facts { ..b, current }) == :priced(position))
   }
+
+  wins_just_if_first(tariff, dimension, Facts { ..a, current }, position)
+  wins_just_if_first(tariff, dimension, Facts { ..b, current }, position)
+  prove every element in tariff.elements { agree_at(element, a, b, current) } by {
+    verdicts_agree(element, a, b, current)
+  }
+}
+
+spec fn agree_at(element: Element, a: Facts, b: Facts, current: Amount) -> Bool {
+  if is_ruled_out(element, a) == is_ruled_out(element, b) {
+    is_ruled_out(element, Facts { ..a, current }) == is_ruled_out(element, Facts { ..b, current })
+      and all_hold(element, Facts { ..a, current }) == all_hold(element, Facts { ..b, current })
+      and if all_hold(element, a) { all_hold(element, Facts { ..a, current }) }
+  }
+}
+
+proof fn verdicts_agree(element: Element, a: Facts, b: Facts, current: Amount) {
+  require a.current is none, b.current is none
+  claim agree_at(element, a, b, current)
 }

@@ -31,8 +31,15 @@ test "a dimension with no match is unpriced" {
 }
 
 test "a restriction that can't be tested only matters if the winner depends on it" {
-  expect winner([element([:energy], [untestable]), element([:energy])]) == :undecided(0)
+  expect winner([element([:energy], [untestable]), element([:energy])]) == :undecided([0], 1)
   expect winner([element([:energy]), element([:energy], [untestable])]) == :priced(0)
   expect winner([element([:energy], [untestable, does_not_hold]), element([:energy])]) == :priced(1)
   expect winner([element([:flat_fee], [untestable]), element([:energy])]) == :priced(1)
+}
+
+test "the doubtful elements end at the first match, if there is one" {
+  doubtful = element([:energy], [untestable])
+  ruled_out = element([:energy], [does_not_hold])
+  expect winner([doubtful, ruled_out, doubtful]) == :undecided([0, 2], none)
+  expect winner([doubtful, doubtful, element([:energy]), doubtful]) == :undecided([0, 1], 2)
 }

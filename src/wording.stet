@@ -27,6 +27,8 @@ pub fn finding(found: Finding) -> Text {
     :may_apply([], unknown) => "may apply, but {clauses(unknown, :unknown, ", and ")}"
     :may_apply(met, unknown) =>
       "may apply: {clauses(met, :met, ", and ")}, but {clauses(unknown, :unknown, ", and ")}"
+    :applies_otherwise([]) => "applies otherwise: it has no restrictions"
+    :applies_otherwise(met) => "applies otherwise: {clauses(met, :met, ", and ")}"
     :outranked => "matches for some or all of this stretch, but comes later in the list"
   }
 

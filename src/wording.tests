@@ -66,6 +66,8 @@ test "each kind of reason is worded" {
     == "element 2 may apply: the day is Sunday, but the timeline doesn't give the current that max_current needs"
   expect said(:may_apply([], [:unsupported("min\nsoc")]))
     == "element 2 may apply, but its restriction \"min\u{FFFD}soc\" isn't supported"
+  expect said(:applies_otherwise([])) == "element 2 applies otherwise: it has no restrictions"
+  expect said(:applies_otherwise([sunday])) == "element 2 applies otherwise: the day is Sunday"
   expect said(:outranked)
     == "element 2 matches for some or all of this stretch, but comes later in the list"
 }

@@ -146,6 +146,16 @@ test "an undecided stretch breaks where the price behind the doubt changes" {
   expect read_section(report, "Energy").map(stretch => stretch.end) == [3600, 7200]
 }
 
+test "a limit of 0 A leaves no doubt, even if the timeline gives no current" {
+  (limit, expected) = each(
+    (`"min_current": 0`, "0.20 EUR per kWh, from element 1"),
+    (`"max_current": 0`, "0.50 EUR per kWh, from element 2"),
+  )
+
+  report = report_of([element("ENERGY", "0.20", limit), element("ENERGY", "0.50")], evening())
+  expect read_section(report, "Energy")[0].lines == [expected]
+}
+
 // A stretch, as it's read back from the report. Its seconds come from adding up the lengths shown.
 data Printed { heading: Text, start: Int, end: Int, lines: List<Text> }
 

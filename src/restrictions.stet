@@ -185,3 +185,12 @@ pub proof fn day_and_night_meet(morning: SecondOfDay, evening: SecondOfDay, fact
   claim Restriction.hours(morning, evening).verdict(facts)
     != Restriction.hours(evening, morning).verdict(facts)
 }
+
+// A missing current only leaves a doubt where the current matters. A restriction is met, or unmet,
+// just if it would be so at every current.
+pub proof fn doubt_is_needed(restriction: Restriction, facts: Facts, verdict: Verdict) {
+  require facts.current is none, verdict != :unknown
+  claim (restriction.verdict(facts) == verdict) == every current: Int {
+    if current >= 0 { restriction.verdict(Facts { ..facts, current }) == verdict }
+  }
+}

@@ -88,9 +88,9 @@ Proved, for any tariff and list of readings, once they've been read from the fil
   readings on either side, rounded down. The clock has the offset that the zone has then. The power
   and the current are as the timeline's table says, and rounding never carries an average power
   across a limit.
-- **The restrictions.** Each means what's said above. Only one that's unsupported, or a limit on a
-  current that isn't given, can't be tested. Two tiers that share a limit, or a day and a night rate
-  that share their times, leave no gap and don't overlap.
+- **The restrictions.** Each means what's said above. Only one that's unsupported can't be tested,
+  or one whose answer depends on a current that isn't given. Two tiers that share a limit, or a day
+  and a night rate that share their times, leave no gap and don't overlap.
 - **The reasons.** Each is true of its stretch and agrees with its winner. They mention each element
   that prices the dimension, up to the first match, and each later one that matches at any moment.
   An element that's passed over has just the restrictions listed that fail throughout, or if there

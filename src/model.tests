@@ -249,8 +249,8 @@ fn Rule.holds(self, at: Instant) -> Bool? {
     :max_half_hours(n) => at.second < n * 1800
     :min_kw(n) => kw_minutes >= n * at.step.minutes
     :max_kw(n) => kw_minutes < n * at.step.minutes
-    :min_amps(n) => (try amps) >= n
-    :max_amps(n) => (try amps) < n
+    :min_amps(n) => n == 0 or (try amps) >= n
+    :max_amps(n) => n > 0 and (try amps) < n
     :reservation => false
     :vendor_extension => none
   }

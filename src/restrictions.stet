@@ -86,13 +86,16 @@ pub fn Restriction.verdict(self, facts: Facts) -> Verdict {
   // What can't be tested is never guessed, and all else gets an answer.
   claim (result == :unknown) == match self {
     :unsupported(_) => true
-    :at_least(:current, _) | :below(:current, _) => facts.current is none
+    :at_least(:current, limit) | :below(:current, limit) => facts.current is none and limit > 0
     else => false
   }
 
   is_met = match self {
     :hours(start, end) => is_within_hours(facts.second_of_day(), start, end)
     :weekdays(days) => days.has(facts.weekday())
+    // No current is negative, so a limit of 0 can be tested without knowing it.
+    :at_least(:current, limit) if facts.current is none and limit <= 0 => true
+    :below(:current, limit) if facts.current is none and limit <= 0 => false
     :at_least(quantity, limit) => (facts.value(quantity) else return :unknown) >= limit
     :below(quantity, limit) => (facts.value(quantity) else return :unknown) < limit
     :reservation => false  // A reservation is over by the time that a session begins.
@@ -167,7 +170,7 @@ pub proof fn verdicts_follow_ocpi(
     :below(:duration, limit) => facts.duration < limit
     :at_least(:power, limit) => facts.power >= limit
     :below(:power, limit) => facts.power < limit
-    :at_least(:current, limit) => facts.current is some(current) and current >= limit
+    :at_least(:current, limit) => (facts.current else 0) >= limit
     :below(:current, limit) => facts.current is some(current) and current < limit
     :reservation | :unsupported(_) => false
   }
@@ -193,4 +196,14 @@ pub proof fn doubt_is_needed(restriction: Restriction, facts: Facts, verdict: Ve
   claim (restriction.verdict(facts) == verdict) == every current: Int {
     if current >= 0 { restriction.verdict(Facts { ..facts, current }) == verdict }
   }
+
+  // Where there's a doubt, 0 A and the limit itself give different answers.
+  spec other = match restriction {
+    :at_least(:current, limit) | :below(:current, limit) => max(limit, 0)
+    else => 0
+  }
+
+  prove (restriction.verdict(facts) == verdict)
+    == (restriction.verdict(Facts { ..facts, current: 0 }) == verdict
+      and restriction.verdict(Facts { ..facts, current: other }) == verdict)
 }

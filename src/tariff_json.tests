@@ -152,6 +152,8 @@ test "a bad restriction is refused, with its place" {
     (`{"max_kwh": -1}`, ".max_kwh: {bad_amount}"),
     (`{"max_kwh": 1.00001}`, ".max_kwh: {bad_amount}"),
     (`{"max_duration": 1.5}`, ".max_duration: must be a whole number, 0 or more"),
+    (`{"reservation": false}`, ".reservation: must be RESERVATION or RESERVATION_EXPIRES"),
+    (`{"reservation": "NONE"}`, ".reservation: must be RESERVATION or RESERVATION_EXPIRES"),
     (`[]`, ": must be an object"),
   )
 

@@ -160,6 +160,38 @@ test "a bad restriction is refused, with its place" {
   expect refusal(with_restrictions(members)) == "elements[0].restrictions{reason}"
 }
 
+test "each of OCPI's restrictions takes values of its own type, and no others" {
+  times = [`"07:30"`]
+  dates = [`"2027-01-08"`]
+  days = [`[]`, `["MONDAY"]`]
+  seconds = ["0", "16"]
+  amounts = ["0", "16", "3.7"]
+  reservations = [`"RESERVATION"`, `"RESERVATION_EXPIRES"`]
+  others = ["true", "false", "-1", `""`, `"NONE"`, `"reservation"`, `"16"`, `["NONE"]`, `{}`]
+  types: [([Str], [Str])] = [
+    (["start_time", "end_time"], times),
+    (["start_date", "end_date"], dates),
+    (["day_of_week"], days),
+    (["min_duration", "max_duration"], seconds),
+    (["min_kwh", "max_kwh", "min_power", "max_power", "min_current", "max_current"], amounts),
+    (["reservation"], reservations),
+  ]
+
+  for (names, allowed) in types {
+    for name in names {
+      for value in types.flat_map(each => copy each.1) + copy others[..] {
+        members = "\{\"{name}\": {value}}"
+        answer = refusal(with_restrictions(members))
+        if allowed.has(value) {
+          expect (members, answer) == (members, "accepted")
+        } else {
+          expect "{members} {answer}".starts_with("{members} elements[0].restrictions.{name}")
+        }
+      }
+    }
+  }
+}
+
 test "a bad tariff is refused, with its place" {
   expect refusal(`{"currency": "EUR"}`) == "elements: is needed"
   expect refusal(with_element("")) == "elements: must have 1 or more items"

@@ -34,7 +34,8 @@
 - A missing `start_time` or `end_time` is the start or the end of the day. `24:00` is refused, as in
   OCPI, which writes it as `00:00`.
 - A null restriction or an empty `day_of_week` restricts nothing. A restriction that OCPI 2.2.1
-  doesn't have can't be tested.
+  doesn't have can't be tested. One that it has is refused if OCPI doesn't allow its value, as in
+  `"reservation": false`.
 - If an element has two prices for one dimension, the first is used, with a warning.
 - A tariff only needs `currency` and `elements`, and a component only `type` and `price`. Unknown
   fields are ignored in a tariff, and refused in a timeline.

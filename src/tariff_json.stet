@@ -73,7 +73,10 @@ fn read_restriction(name: Str, node: Node) -> Restriction? {
       days = node.list(f: day => read_weekday(day))
       if days.is_empty() { none } else { :weekdays(days) }
     }
-    "reservation" => :reservation
+    "reservation" => match node.as_text() {
+      some("RESERVATION" | "RESERVATION_EXPIRES") => :reservation
+      else => fail node.error("must be RESERVATION or RESERVATION_EXPIRES")
+    }
     else => :unsupported(name)
   }
 }

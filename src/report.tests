@@ -56,6 +56,14 @@ test "times have their offsets if the clocks change, and an end on another day h
     == "Session: Sat 2027-10-30 23:00:00+02:00 to Sun 2027-10-31 02:00:00+01:00 (4h, 8 kWh)"
 }
 
+test "times have no offsets if the zone only changes its name" {
+  // That night, Turkey's summer time became its standard time.
+  session = charging("2016-09-06 22:00", "2016-09-07 04:00", "8")
+    .replace("Europe/Amsterdam", "Europe/Istanbul")
+  expect report_of([element("FLAT", "1")], session).lines()[0]
+    == "Session: Tue 2016-09-06 22:00:00 to Wed 2016-09-07 04:00:00 (6h, 8 kWh)"
+}
+
 test "a local time is shown as it is, even if UTC is outside the years 0 to 9999" {
   elements = [element("FLAT", "1")]
   east =

@@ -13,6 +13,11 @@ import ./wording
 type Calendar { session: read Session, shows_offset: Bool }
 
 fn Calendar.new(session: Session) -> Calendar {
+  claim result.shows_offset == any moment: Moment {
+    session.began <= moment <= session.moment_at(session.end().second)
+      and session.zone.offset_at(moment).seconds != session.zone.offset_at(session.began).seconds
+  }
+
   // Once the clocks have changed, a time may be ambiguous without its offset.
   change = session.zone.next_change(session.began)
   ended = session.moment_at(session.end().second)

@@ -13,15 +13,30 @@ import ./wording
 type Calendar { session: read Session, shows_offset: Bool }
 
 fn Calendar.new(session: Session) -> Calendar {
+  // Once the clocks have changed, a time may be ambiguous without its offset.
   claim result.shows_offset == any moment: Moment {
     session.began <= moment <= session.moment_at(session.end().second)
       and session.zone.offset_at(moment).seconds != session.zone.offset_at(session.began).seconds
   }
 
-  // Once the clocks have changed, a time may be ambiguous without its offset.
-  change = session.zone.next_change(session.began)
+  offset = session.zone.offset_at(session.began).seconds
   ended = session.moment_at(session.end().second)
-  Calendar { session, shows_offset: change is some(moment) and moment <= ended }
+
+  // A zone's next change may only be to its name.
+  var now = session.began
+  while session.zone.next_change(now) is some(change) and change <= ended {
+    invariant session.began <= now and every moment: Moment {
+      if session.began <= moment <= now { session.zone.offset_at(moment).seconds == offset }
+    }
+
+    if session.zone.offset_at(change).seconds != offset {
+      return Calendar { session, shows_offset: true }
+    }
+
+    now = change
+  }
+
+  Calendar { session, shows_offset: false }
 }
 
 // Zone.format would clamp the moment to the years 0 to 9999 in UTC, before it adds the offset.

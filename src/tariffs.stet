@@ -177,20 +177,4 @@ pub proof fn doubt_hides_no_change(
 
   wins_just_if_first(tariff, dimension, Facts { ..a, current }, position)
   wins_just_if_first(tariff, dimension, Facts { ..b, current }, position)
-  prove every element in tariff.elements { agree_at(element, a, b, current) } by {
-    verdicts_agree(element, a, b, current)
-  }
-}
-
-spec fn agree_at(element: Element, a: Facts, b: Facts, current: Amount) -> Bool {
-  if is_ruled_out(element, a) == is_ruled_out(element, b) {
-    is_ruled_out(element, Facts { ..a, current }) == is_ruled_out(element, Facts { ..b, current })
-      and all_hold(element, Facts { ..a, current }) == all_hold(element, Facts { ..b, current })
-      and if all_hold(element, a) { all_hold(element, Facts { ..a, current }) }
-  }
-}
-
-proof fn verdicts_agree(element: Element, a: Facts, b: Facts, current: Amount) {
-  require a.current is none, b.current is none
-  claim agree_at(element, a, b, current)
 }

@@ -7,7 +7,18 @@
   such hours are empty. The exception is 00:00 to 00:00, which is the whole day.
 - **A restriction that can't be tested,** such as `max_current` when the timeline gives no current.
   Calling it met or unmet could name the wrong price, so the dimension is shown as undecided, with
-  each price that may apply.
+  each price that may apply. Restrictions aren't compared with each other, so that list may have a
+  choice that no current leads to, such as "or else unpriced" after tiers that meet at 32 A, or an
+  element whose `min_current` isn't below its `max_current`. Should those be worked out and dropped?
+- **Should an average power decide a price?** Without `kw` it does, although the real power may have
+  crossed a limit between the readings. And a steady 11 kW, read to the Wh every 10 seconds, crosses
+  a limit of 11 kW some 320 times in an hour. Such stretches could be undecided instead.
+- **Should an element's unknown fields get a warning?** They're ignored, so an element whose
+  `restrictions` is misspelled always applies, and is said to have none.
+- **Is an `end_time` of 23:59 the end of the day?** Here it's taken as written, which leaves out the
+  day's last minute.
+- **Should a reading's offset have to be the zone's, or `Z`?** Any is accepted and converted, so a
+  wrong one moves the reading without a warning, and `17:00-18:00` is read as a time with an offset.
 - **Which flat fee is billed, if the winner changes during a session?** The report shows the winner
   at each moment, as for any dimension, and doesn't choose among them.
 - **Should the bill be added up?** The spec asks which price applies and why, so it isn't.
@@ -30,7 +41,8 @@
 - Breaks are found exactly, and shown rounded down to the second and to 0.0001 kWh.
 - Duration is real time since the first reading, whatever the clocks do, and includes parking.
 - Times show their offset from UTC only if the clocks change during the session.
-- A reading's local time has to be a whole second, in the years 0 to 9999.
+- A reading's local time has to be a whole second, in the years 0 to 9999. `24:00` is the next
+  midnight, and a 60th second is the next minute.
 - A missing `start_time` or `end_time` is the start or the end of the day. `24:00` is refused, as in
   OCPI, which writes it as `00:00`.
 - A null restriction or an empty `day_of_week` restricts nothing. A restriction that OCPI 2.2.1

@@ -78,9 +78,9 @@ Proved, for any tariff and list of readings, once they've been read from the fil
 - **The price.** At every moment of a stretch, even between readings, its winner is the first element
   that prices the dimension and whose restrictions all hold. It's unpriced only if every such element
   is ruled out, and undecided only if the first that isn't has a restriction that can't be tested.
-  It then lists every element that isn't ruled out, up to the first match, and a missing current
-  hides no change of winner. Elements that price other dimensions never hide a price. Of an
-  element's two prices for one dimension, the first is used.
+  It then lists every element that isn't ruled out, up to the first match, so a missing current
+  hides no change of winner, unless the current itself changes. Elements that price other dimensions
+  never hide a price. Of an element's two prices for one dimension, the first is used.
 - **The stretches.** For each dimension they run from the first reading to the last, in order, with
   no gap or overlap, however often the clocks change. Except for the flat fee's, each is all charging
   or all parking, as the readings say. Two in a row differ in that, or in who wins or may win.
@@ -105,7 +105,8 @@ Only tested:
   timelines.
 - **The printed text.** For 2,000 drawn sessions in four time zones, the report is read back, and its
   times, energies, prices and reasons are compared with a separate model that looks at one moment at
-  a time.
+  a time. The model also fills in what the timeline leaves out, and the price that it then finds has
+  to be among those shown.
 - **The warnings, the refusals and the exit codes,** by examples.
 
 The claims and the model share one reading of OCPI. It hasn't been compared with another

@@ -1,22 +1,10 @@
 # Notes
 
 ## Open questions about the spec
-- **Hours that wrap past midnight, with a weekday or a date.** Does "Friday, 22:00 to 06:00" cover
-  Saturday 02:00? Here it doesn't: each restriction is tested by itself, at the moment in question.
-- **A `start_time` that equals the `end_time`.** OCPI only wraps when the end is earlier, so here
-  such hours are empty. The exception is 00:00 to 00:00, which is the whole day.
-- **A restriction that can't be tested,** such as `max_current` when the timeline gives no current.
-  Calling it met or unmet could name the wrong price, so the dimension is shown as undecided, with
-  each price that may apply. Restrictions aren't compared with each other, so that list may have a
-  choice that no current leads to, such as "or else unpriced" after tiers that meet at 32 A, or an
-  element whose `min_current` isn't below its `max_current`. Should those be worked out and dropped?
-- **Should an average power decide a price?** Without `kw` it does, although the real power may have
-  crossed a limit between the readings. And a steady 11 kW, read to the Wh every 10 seconds, crosses
-  a limit of 11 kW some 320 times in an hour. Such stretches could be undecided instead.
+- **Should an undecided stretch drop the choices that no current leads to?** Restrictions aren't
+  compared with each other, so it may end in "or else unpriced" after tiers that meet at 32 A.
 - **Should an element's unknown fields get a warning?** They're ignored, so an element whose
   `restrictions` is misspelled always applies, and is said to have none.
-- **Is an `end_time` of 23:59 the end of the day?** Here it's taken as written, which leaves out the
-  day's last minute.
 - **Should a reading's offset have to be the zone's, or `Z`?** Any is accepted and converted, so a
   wrong one moves the reading without a warning, and `17:00-18:00` is read as a time with an offset.
 - **Which flat fee is billed, if the winner changes during a session?** The report shows the winner
@@ -43,8 +31,16 @@
 - Times show their offset from UTC only if the clocks change during the session.
 - A reading's local time has to be a whole second, in the years 0 to 9999. `24:00` is the next
   midnight, and a 60th second is the next minute.
+- Each restriction is tested by itself, at the moment in question, also when hours wrap past
+  midnight. So "Friday, 22:00 to 06:00" doesn't cover Saturday 02:00.
+- A `start_time` that equals the `end_time` makes empty hours, with a warning. The exception is 00:00
+  to 00:00, which is the whole day.
+- An `end_time` of 23:59 is taken as written, which leaves out the day's last minute.
 - A missing `start_time` or `end_time` is the start or the end of the day. `24:00` is refused, as in
   OCPI, which writes it as `00:00`.
+- A restriction that can't be tested, such as `max_current` when the timeline gives no current, is
+  never taken as met or as unmet. If the price depends on it, the price is undecided.
+- Without `kw`, the average power between two readings decides a price, and leaves no doubt.
 - A null restriction or an empty `day_of_week` restricts nothing. A restriction that OCPI 2.2.1
   doesn't have can't be tested. One that it has is refused if OCPI doesn't allow its value, as in
   `"reservation": false`.

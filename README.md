@@ -57,6 +57,10 @@ and 3 if the report can't be written.
 Between two readings, energy is taken to flow at a steady rate. So the time at which a kWh limit is
 reached is an estimate, and so is the energy at a time between readings.
 
+Without `kw`, the average power decides, and that has a limit: close readings near a power limit can
+make the price flip back and forth. A steady 11 kW, read to the Wh every 10 seconds, crosses a limit
+of 11 kW some 320 times in an hour. Giving `kw` cures that.
+
 ## What's supported
 
 The restrictions are `start_time`, `end_time`, `day_of_week`, `start_date`, `end_date`, and the

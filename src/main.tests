@@ -1,6 +1,6 @@
 // These tests run the real main on a simulated machine.
 import server/scenarios { CommandResult, run_command }
-import ./samples { element }
+import ./samples { element, reading }
 
 fn with_files(scene: fn()) {
   tariff = samples.tariff([
@@ -60,5 +60,44 @@ test "a missing file or operand exits with 2" with scenarios {
       == CommandResult { exit_code: 2, stderr: "explain-tariff: none: no such file or folder\n" }
     expect run_command("tariff").exit_code == 2
     expect run_command("--help").stdout.contains("TARIFF SESSION")
+  })
+}
+
+// Runs the command on a tariff that has these elements.
+fn check_run(flags: Str, elements: [Text], session: Text, check: fn(CommandResult)) {
+  tariff = samples.tariff(elements, `, "id": "night", "operator_note": "new"`)
+  files: [(Str, [u8])] = [("tariff", tariff), ("session", session)]
+  scenarios.run(main, autostart: false, files: files, () => {
+    check(run_command("{flags} tariff session"))
+  })
+}
+
+test "an element's unknown fields are ignored, with a warning" with scenarios {
+  elements: List<Text> = [
+    `{"name": null, "price_components": [{"type": "ENERGY", "price": 0.40}],`
+      + `"restrictions": {"start_time": "09:00", "end_time": "09:00"}, "max_kwh": 5}`,
+    `{"price_components": [{"type": "ENERGY", "price": 0.45}],`
+      + `"restriction": {"start_time": "07:00", "end_time": "18:00"}}`,
+    element("ENERGY", "0.25"),
+  ]
+
+  session = samples.timeline([
+    reading("2027-01-08 23:00", "0", "charging"),
+    reading("2027-01-09 01:00", "22", "ended"),
+  ])
+
+  check_run(each("--brief", ""), elements, session, ran => {
+    expect (ran.exit_code, ran.stderr) == (0, "")
+    expect ran.stdout.lines()[..9].join("\n") == """
+      Session: Fri 2027-01-08 23:00:00 to Sat 2027-01-09 01:00:00 (2h, 22 kWh)
+      Warning: element 1 has the same start_time and end_time, which is read as never
+      Warning: element 1 has an unknown field "name", which is ignored
+      Warning: element 1 has an unknown field "max_kwh", which is ignored
+      Warning: element 2 has an unknown field "restriction", which is ignored
+
+      Energy
+        Fri 2027-01-08 23:00:00 to Sat 2027-01-09 01:00:00 (charging for 2h, 0 to 22 kWh)
+          0.45 EUR per kWh, from element 2
+      """
   })
 }

@@ -1,4 +1,5 @@
 import json
+import random
 import ./samples { element }
 import ./session_json
 import ./tariff_json
@@ -36,4 +37,52 @@ test "so are two prices for one dimension, and empty hours" {
       "element 2 has the same start_time and end_time, which is read as never",
       "element 3 has more than one TIME price, and only the first is used",
     ]
+}
+
+// Names that OCPI doesn't give an element, as they're written in JSON and as a warning shows them.
+const stray_names: [(Str, Str)] = [
+  ("restriction", "restriction"),
+  ("Restrictions", "Restrictions"),
+  ("restrictions ", "restrictions "),
+  ("price_component", "price_component"),
+  ("max_kwh", "max_kwh"),
+  ("currency", "currency"),
+  ("", ""),
+  (`pri\u00e9`, "prié"),
+  (`a\nb\u001b[0m\u202e`, "a\u{FFFD}b\u{FFFD}[0m\u{FFFD}"),
+]
+
+const stray_values: [Str] = ["null", "false", "0", `""`, "[]", `{}`, `{"max_kwh": 5}`]
+
+test "each field of an element is either used or warned of, in the order written" {
+  var rng = random.new(u64(each(0..300)))
+  var elements = List<Text>(), expected = List<Text>()
+  for number in 1..=1 + rng.below(4) {
+    // Each member comes with its warning, if it should have one.
+    var members: List<(Text, Text?)> = [
+      (`"price_components": [{"type": "TIME", "price": 1, "colour": "red"}]`, none),
+    ]
+    if rng.below(2) == 0 {
+      members.push((`"restrictions": {"start_time": "10:00", "end_time": "10:00"}`, none))
+      expected.push("element {number} has the same start_time and end_time, which is read as never")
+    } else if rng.below(2) == 0 {
+      members.push((`"restrictions": null`, none))
+    }
+
+    for (written, shown) in stray_names {
+      if rng.below(3) > 0 { continue }
+      members.push(
+        (
+          "\"{written}\": {stray_values[rng.below(stray_values.size)]}",
+          "element {number} has an unknown field \"{shown}\", which is ignored",
+        )
+      )
+    }
+
+    rng.shuffle(edit members)
+    elements.push("\{{members.map(member => member.0).join(", ")}}")
+    expected.extend(members.filter_map(member => member.1))
+  }
+
+  expect warnings_for(elements, `, "operator_note": "new"`) == expected
 }

@@ -3,8 +3,6 @@
 ## Open questions about the spec
 - **Should an undecided stretch drop the choices that no current leads to?** Restrictions aren't
   compared with each other, so it may end in "or else unpriced" after tiers that meet at 32 A.
-- **Should an element's unknown fields get a warning?** They're ignored, so an element whose
-  `restrictions` is misspelled always applies, and is said to have none.
 - **Should a reading's offset have to be the zone's, or `Z`?** Any is accepted and converted, so a
   wrong one moves the reading without a warning, and `17:00-18:00` is read as a time with an offset.
 - **Which flat fee is billed, if the winner changes during a session?** The report shows the winner
@@ -47,5 +45,8 @@
 - If an element has two prices for one dimension, the first is used, with a warning.
 - A tariff only needs `currency` and `elements`, and a component only `type` and `price`. Unknown
   fields are ignored in a tariff, and refused in a timeline.
+- Each field of an element other than `price_components` and `restrictions` gets a warning, whatever
+  its value, and also with `--brief`. These follow that element's other warnings, in the order
+  written. Unknown fields of the tariff itself, or of a component, get none.
 - A price is shown as it's written. Other kWh, kW and amperes are refused if they're negative, have
   more than OCPI's four decimal places, or exceed 100 billion.

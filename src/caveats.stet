@@ -50,6 +50,10 @@ fn oddities(element: Element) -> List<Text> {
     found.push("has the same start_time and end_time, which is read as never")
   }
 
+  for name in element.unknown_fields {
+    found.push("has an unknown field {wording.quoted(name)}, which is ignored")
+  }
+
   found
 }
 

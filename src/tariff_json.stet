@@ -31,6 +31,10 @@ fn read_element(node: Node) -> Element {
   Element {
     components: node.at("price_components").list(min_items: 1, f: each => read_component(each)),
     restrictions: read_restrictions(node.at("restrictions")),
+    unknown_fields: node.entries().filter_map(member => match member.name {
+      "price_components" | "restrictions" => none
+      else => copy member.name
+    }),
   }
 }
 

@@ -12,7 +12,11 @@ pub table Dimension | ocpi_name: Str | title: Str      | unit: Str {
 // A price is only ever shown, so it's kept as the tariff wrote it, with all of its digits.
 pub data Component { dimension: Dimension, price: Text }
 
-pub data Element { components: List<Component>, restrictions: List<Restriction> = [] }
+pub data Element {
+  components: List<Component>,
+  restrictions: List<Restriction> = [],
+  unknown_fields: List<Text> = [],  // These names only serve a warning.
+}
 
 pub data Tariff {
   currency: Text,

@@ -17,6 +17,9 @@ pub fn duration(seconds: Int) -> Text {
 // People count elements from 1.
 pub fn element(position: Size) -> Text { "element {position + 1}" }
 
+// A name from the tariff, which may have any characters.
+pub fn quoted(name: Str) -> Text { "\"{printf.replace_control_chars(name)}\"" }
+
 pub fn finding(found: Finding) -> Text {
   why = match found.reason {
     :ruled_out(unmet) => "doesn't apply: {clauses(unmet, :unmet, ", and ")}"
@@ -52,7 +55,7 @@ fn clause(restriction: Restriction, verdict: Verdict) -> Text {
     :at_least(quantity, limit) => comparison(quantity, limit, is_below: not is_met)
     :below(quantity, limit) => comparison(quantity, limit, is_below: is_met)
     :reservation => "it prices a reservation"
-    :unsupported(name) => "its restriction \"{printf.replace_control_chars(name)}\" isn't supported"
+    :unsupported(name) => "its restriction {quoted(name)} isn't supported"
   }
 }
 

@@ -101,3 +101,40 @@ test "an element's unknown fields are ignored, with a warning" with scenarios {
       """
   })
 }
+
+test "a reading with an offset that isn't the zone's is refused" with scenarios {
+  (from, to, wrong) = each(
+    ("2027-07-08 17:00+01:00", "2027-07-08 19:00", 0),
+    ("2027-01-08 16:00", "2027-01-08 17:00-18:00", 1),
+  )
+
+  session = samples.timeline([reading(from, "0", "charging"), reading(to, "22", "ended")])
+  check_run("", [element("ENERGY", "0.25")], session, ran => {
+    expect (ran.exit_code, ran.stdout) == (1, "")
+    expect ran.stderr.starts_with("explain-tariff: session: readings[{wrong}].at: ")
+  })
+}
+
+test "a reading may have the zone's offset, or be in UTC" with scenarios {
+  session = samples.timeline([
+    reading("2027-10-31 02:30+02:00", "0", "charging"),
+    reading("2027-10-31 02:30+01:00", "11", "parking"),
+    reading("2027-10-31T02:00:00Z", "11", "charging"),
+    reading("2027-10-31T03:00:00+00:00", "22", "ended"),
+  ])
+
+  check_run("--brief", [element("ENERGY", "0.25")], session, ran => {
+    expect (ran.exit_code, ran.stderr) == (0, "")
+    expect ran.stdout.lines()[..9].join("\n") == """
+      Session: Sun 2027-10-31 02:30:00+02:00 to 04:00:00+01:00 (2h 30m, 22 kWh)
+
+      Energy
+        Sun 2027-10-31 02:30:00+02:00 to 02:30:00+01:00 (charging for 1h, 0 to 11 kWh)
+          0.25 EUR per kWh, from element 1
+        Sun 2027-10-31 02:30:00+01:00 to 03:00:00+01:00 (parking for 30m, at 11 kWh)
+          0.25 EUR per kWh, from element 1 (not billed while parking)
+        Sun 2027-10-31 03:00:00+01:00 to 04:00:00+01:00 (charging for 1h, 11 to 22 kWh)
+          0.25 EUR per kWh, from element 1
+      """
+  })
+}

@@ -132,3 +132,32 @@ test "a misspelled word is refused" {
   expect refusal_after("charging", reading("2027-01-08 18:00", "5", "ended", `, "amp": 1`))
     .starts_with("readings[1].amp: ")
 }
+
+test "an accepted reading is at the local time that it shows, unless it's in UTC" {
+  (name, clocks_change) = each(
+    ("Europe/Amsterdam", "2027-03-28T01:00:00Z"),
+    ("Europe/Amsterdam", "2027-10-31T01:00:00Z"),
+    ("Europe/London", "2027-10-31T01:00:00Z"),
+    ("America/St_Johns", "2025-03-09T05:30:00Z"),
+    ("Australia/Lord_Howe", "2025-10-04T15:30:00Z"),
+    ("Pacific/Apia", "2011-12-30T10:00:00Z"),
+  )
+
+  local_zone = tzdata.load(name) else panic("that's a zone")
+  moment = (time.parse(clocks_change) else panic("that's a time")) + each(-2h, -1s, 0s, 30m, 2h)
+
+  // This writes the same moment with each offset, by quarters of an hour.
+  for quarters in 0..=95 {
+    for (sign, direction) in [("+", 1), ("-", -1)] {
+      shown = zone.format("%F %T", moment + 15m * quarters * direction)
+      at = "{shown}{sign}{(quarters / 4).zero_pad(2)}:{(quarters % 4 * 15).zero_pad(2)}"
+      source =
+        timeline([reading(at, "0", "charging"), reading("2028-01-01 12:00", "1", "ended")], name)
+      if quarters == 0 or shown == local_zone.format("%F %T", moment) {
+        expect parse(source).began == moment
+      } else {
+        expect "{at} {refusal(source)}".starts_with("{at} readings[0].at: ")
+      }
+    }
+  }
+}

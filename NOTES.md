@@ -3,8 +3,6 @@
 ## Open questions about the spec
 - **Should an undecided stretch drop the choices that no current leads to?** Restrictions aren't
   compared with each other, so it may end in "or else unpriced" after tiers that meet at 32 A.
-- **Should a reading's offset have to be the zone's, or `Z`?** Any is accepted and converted, so a
-  wrong one moves the reading without a warning, and `17:00-18:00` is read as a time with an offset.
 - **Which flat fee is billed, if the winner changes during a session?** The report shows the winner
   at each moment, as for any dimension, and doesn't choose among them.
 - **Should the bill be added up?** The spec asks which price applies and why, so it isn't.

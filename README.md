@@ -48,7 +48,7 @@ and 3 if the report can't be written.
 | Field | Meaning |
 |-|-|
 | `time_zone` | The charger's zone, so that a night when the clocks change comes out right. |
-| `at` | Local time, with or without seconds, and later than the reading before. It may end in `Z` or an offset such as `+01:00`, and needs one in the hour that the clocks repeat. |
+| `at` | Local time, with or without seconds, and later than the reading before. It may end in `Z`, an offset of zero or the offset that the zone has at that moment, such as `+01:00`, and needs one of them in the hour that the clocks repeat. Any other offset is refused. |
 | `kwh` | What the meter shows. It needn't start at 0. It can't fall, or rise while parking. |
 | `state` | `charging` or `parking` (plugged in, but not charging) until the next reading. The last reading's is `ended`. |
 | `kw` | Optional: the power until the next reading. The default is the average between the two. |
@@ -105,13 +105,14 @@ libraries for the calendar and the zones' offsets. They don't show that the prog
 that it never panics: ranges and indexes that aren't proved are checked as it runs.
 
 Only tested:
-- **Reading both files,** with every time of day and weekday, generated limits, and long tariffs and
-  timelines.
+- **Reading both files,** with every time of day and weekday, generated limits, right and wrong
+  offsets as the clocks change, and long tariffs and timelines.
 - **The printed text.** For 2,000 drawn sessions in four time zones, the report is read back, and its
   times, energies, prices and reasons are compared with a separate model that looks at one moment at
   a time. The model also fills in what the timeline leaves out, and the price that it then finds has
   to be among those shown.
-- **The warnings, the refusals and the exit codes,** by examples.
+- **The warnings, the refusals and the exit codes,** by examples, and by drawn elements with unknown
+  fields.
 
 The claims and the model share one reading of OCPI. It hasn't been compared with another
 implementation.

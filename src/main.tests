@@ -110,8 +110,10 @@ test "a reading with an offset that isn't the zone's is refused" with scenarios 
 
   session = samples.timeline([reading(from, "0", "charging"), reading(to, "22", "ended")])
   check_run("", [element("ENERGY", "0.25")], session, ran => {
-    expect (ran.exit_code, ran.stdout) == (1, "")
-    expect ran.stderr.starts_with("explain-tariff: session: readings[{wrong}].at: ")
+    expect ran == CommandResult {
+      exit_code: 1,
+      stderr: "explain-tariff: session: readings[{wrong}].at: has an offset that the time zone doesn't have at that moment\n",
+    }
   })
 }
 

@@ -105,9 +105,14 @@ fn read_moment(node: Node, local_zone: Zone) -> Moment {
     :skipped(_, _) => fail node.error("doesn't exist, because the clocks skip it")
   }
 
-  local_ms = moment.ms() + local_zone.offset_at(moment).seconds * 1000
+  local_offset = local_zone.offset_at(moment).seconds
+  local_ms = moment.ms() + local_offset * 1000
   if not time.min_millis <= local_ms <= time.max_millis {
     fail node.error("must be in the years 0 to 9999")
+  }
+
+  if parsed.offset is some(written) and written != 0 and written != local_offset {
+    fail node.error("has an offset that the time zone doesn't have at that moment")
   }
 
   moment

@@ -164,6 +164,95 @@ test "a limit of 0 A leaves no doubt, even if the timeline gives no current" {
   expect read_section(report, "Energy")[0].lines == [expected]
 }
 
+// The car charges from 17:00 to 19:00, and the timeline gives no current.
+fn report_without_amps(elements: [Text], is_brief: Bool = false) -> Text {
+  report_of(elements, charging("2027-01-08 17:00", "2027-01-08 19:00", "22"), is_brief)
+}
+
+// A section of the report, with the minute at which each stretch ends in place of its heading.
+fn outline(report: Str, title: Str) -> Text {
+  read_section(report, title)
+    .map(stretch => "until {stretch.end / 60}\n{stretch.lines.join("\n")}")
+    .join("\n")
+}
+
+test "tiers that cover every current don't end in unpriced" {
+  elements = [
+    element("ENERGY", "0.25", `"max_current": 32`),
+    element("ENERGY", "0.35", `"min_current": 32`),
+  ]
+  expect outline(report_without_amps(elements, is_brief: true), "Energy") == """
+    until 120
+    Undecided: 0.25 EUR per kWh if element 1 applies, or else 0.35 EUR per kWh if element 2 applies
+    """
+}
+
+test "a choice that no current leads to isn't listed, and makes no break" {
+  report = report_without_amps([
+    element("ENERGY", "0.25", `"max_current": 32`),
+    element("ENERGY", "0.20", `"max_current": 16`),
+    element("ENERGY", "0.35", `"min_current": 32`),
+    element("ENERGY", "0.45", `"start_time": "07:00", "end_time": "18:00"`),
+    element("ENERGY", "0.30"),
+  ])
+
+  expect outline(report, "Energy") == """
+    until 120
+    Undecided: 0.25 EUR per kWh if element 1 applies, or else 0.35 EUR per kWh if element 3 applies
+    - element 1 may apply, but the timeline doesn't give the current that max_current needs
+    - element 2 can't win at any current
+    - element 3 may apply, but the timeline doesn't give the current that min_current needs
+    - element 4 matches for some or all of this stretch, but comes later in the list
+    - element 5 matches for some or all of this stretch, but comes later in the list
+    """
+}
+
+test "a gap between tiers leads to a later element, or to no price" {
+  elements = [
+    element("ENERGY", "0.25", `"max_current": 32`),
+    element("ENERGY", "0.35", `"min_current": 32, "start_time": "07:00", "end_time": "18:00"`),
+    element("ENERGY", "0.30"),
+    element("TIME", "1.00", `"max_current": 16`),
+    element("TIME", "2.00", `"min_current": 32`),
+  ]
+
+  report = report_without_amps(elements, is_brief: true)
+  expect outline(report, "Energy") == """
+    until 60
+    Undecided: 0.25 EUR per kWh if element 1 applies, or else 0.35 EUR per kWh if element 2 applies
+    until 120
+    Undecided: 0.25 EUR per kWh if element 1 applies, or else 0.30 EUR per kWh, from element 3
+    """
+  expect outline(report, "Charging time") == """
+    until 120
+    Undecided: 1.00 EUR per hour if element 4 applies, or else 2.00 EUR per hour if element 5 applies, or else unpriced
+    """
+}
+
+test "a single choice isn't a doubt, and an unsupported restriction shuts out no later choice" {
+  report = report_without_amps([
+    element("ENERGY", "0.20", `"min_current": 32, "max_current": 16`),
+    element("ENERGY", "0.30"),
+    element("TIME", "1.00", `"max_current": 32, "members_only": true`),
+    element("TIME", "2.00", `"min_current": 32`),
+    element("FLAT", "0.50", `"min_current": 16, "max_current": 16`),
+  ])
+
+  expect outline(report, "Energy") == """
+    until 120
+    0.30 EUR per kWh, from element 2
+    - element 1 can't win at any current
+    - element 2 applies: it has no restrictions
+    """
+  expect outline(report, "Charging time") == """
+    until 120
+    Undecided: 1.00 EUR per hour if element 3 applies, or else 2.00 EUR per hour if element 4 applies, or else unpriced
+    - element 3 may apply, but the timeline doesn't give the current that max_current needs, and its restriction "members_only" isn't supported
+    - element 4 may apply, but the timeline doesn't give the current that min_current needs
+    """
+  expect outline(report, "Flat fee") == "until 120\nUnpriced\n- element 5 can't win at any current"
+}
+
 // A stretch, as it's read back from the report. Its seconds come from adding up the lengths shown.
 data Printed { heading: Text, start: Int, end: Int, lines: List<Text> }
 

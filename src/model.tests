@@ -49,7 +49,7 @@ pub table Kind | title: Str      | unit: Str {
   flat         | "Flat fee"      | "session"
 }
 
-pub data Element { kinds: (Kind, Kind), rules: List<Rule> } where rules.size <= 3
+pub data Element { kinds: (Kind, Kind), rules: List<Rule> } where rules.size <= 4
 
 type Minutes = Int where 1 <= it <= 150
 
@@ -60,7 +60,10 @@ pub data Step { minutes: Minutes, charge: Small?, kw: Small?, amps: Small? }
 pub data Case { elements: List<Element>, night: Night, hours_early: Small, steps: List<Step> }
   where 1 <= elements.size <= 6, 1 <= steps.size <= 4
 
+pub const drawn_cases = 3000
+
 // Generated values lean small, so they seldom reach midnight or a clock change. These are even.
+// A test should try each seed under `drawn_cases`. Those from 2,000 on have tiers of current.
 pub fn Case.drawn(seed: u64) -> Case {
   var rng = random.new(seed)
   night = Night.all[rng.below(Night.all.size)]
@@ -76,7 +79,17 @@ pub fn Case.drawn(seed: u64) -> Case {
     amps: if rng.below(2) > 0 { rng.below(13) } else { none },
   })
 
-  Case { elements, night, hours_early: rng.below(8), steps }
+  case = Case { elements, night, hours_early: rng.below(8), steps }
+  if seed < 2000 { case } else { Case { ..case, elements: elements.map(each => as_tier(edit rng, each)) } }
+}
+
+// Tiers compete for one dimension, and have so few limits that they often meet, nest or are empty.
+fn as_tier(edit rng: Rng, element: Element) -> Element {
+  var rules = copy element.rules.first_items(1)
+  if rng.below(2) == 0 { rules.push(:min_amps(4 * rng.below(4))) }
+  if rng.below(2) == 0 { rules.push(:max_amps(4 * rng.below(4))) }
+  if rng.below(5) == 0 { rules.push(:vendor_extension) }
+  Element { kinds: (:energy, element.kinds.1), rules }
 }
 
 fn draw_rule(edit rng: Rng, tonight: Night) -> Rule {
@@ -256,39 +269,67 @@ fn Rule.holds(self, at: Instant) -> Bool? {
   }
 }
 
-// The elements that may apply, and then the first that's sure to.
-pub fn Case.contenders(self, kind: Kind, at: Instant) -> (List<Int>, Int?) {
-  var possible = List<Int>()
-  for position, element in @elements {
-    if element.kinds.0 != kind and element.kinds.1 != kind { continue }
-    answers = element.distinct_rules().map(rule => rule.holds(at))
-    if answers.has(false) { continue }
-    if not answers.has(none) { return (possible, position) }
-    possible.push(position)
-  }
-
-  (possible, none)
-}
-
-fn Case.price_of(self, kind: Kind, position: Int) -> Text {
+pub fn Case.price_of(self, kind: Kind, position: Int) -> Text {
   price(position, if @elements[position].kinds.0 == kind { 0 } else { 1 })
 }
 
-// What a timeline may leave out, and the charger's operator knows.
-pub data Hidden { amps: Small, extension_holds: Bool }
+// What a timeline may leave out, and the charger's operator knows. No limit is above 12 A, so that
+// stands for every higher current too.
+pub data Hidden {
+  amps: Small,
+  extension_holds: List<Int>,  // in the elements at these positions
+}
 
-// The element on the bill and its price, as someone who knows what's hidden would find them.
-pub fn Case.billed(self, kind: Kind, at: Instant, hidden: Hidden) -> (Int, Text)? {
-  amps = at.step.amps else if at.step.charge is none { 0 } else { hidden.amps }
-  informed = Instant { ..at, step: Step { ..at.step, amps } }
+// Every way to fill in what's hidden, as far as this tariff can tell them apart.
+pub fn Case.possibilities(self) -> List<Hidden> {
+  var subsets: List<List<Int>> = [[]]
   for position, element in @elements {
-    if element.kinds.0 != kind and element.kinds.1 != kind { continue }
-    if element.distinct_rules().all(rule => rule.holds(informed) else hidden.extension_holds) {
-      return (position, @price_of(kind, position))
-    }
+    if element.rules.has(:vendor_extension) { subsets.append(subsets.map(each => each + [position])) }
   }
 
-  none
+  asks_for_amps = @elements.any(element => element.rules.any(rule => rule is :min_amps(_) | :max_amps(_)))
+  List.filled_by(if asks_for_amps { 13 } else { 1 }, amps => {
+    subsets.map(extension_holds => Hidden { amps, extension_holds })
+  }).flatten()
+}
+
+// The element on the bill in each case, as someone who knows what's hidden would find it.
+pub fn Case.billed(self, kind: Kind, at: Instant, possibilities: [Hidden]) -> List<Int?> {
+  rules = @elements.map(element => element.distinct_rules())
+  possibilities.map(hidden => {
+    amps = at.step.amps else if at.step.charge is none { 0 } else { hidden.amps }
+    informed = Instant { ..at, step: Step { ..at.step, amps } }
+    for position, element in @elements {
+      if element.kinds.0 != kind and element.kinds.1 != kind { continue }
+      if rules[position].all(rule => rule.holds(informed) else hidden.extension_holds.has(position)) {
+        return position
+      }
+    }
+
+    none
+  })
+}
+
+pub type Choice = if_it_applies(Int) | from(Int) | unpriced
+
+// All that could be on the bill at this instant, in the tariff's order.
+pub fn Case.choices(self, kind: Kind, at: Instant) -> List<Choice> {
+  winners = @billed(kind, at, @possibilities())
+  var found = List<Choice>()
+  for position, element in @elements {
+    if not winners.has(position) { continue }
+    is_sure = element.distinct_rules().all(rule => rule.holds(at) == true)
+    found.push(if is_sure { :from(position) } else { :if_it_applies(position) })
+  }
+
+  if winners.has(none) { found.push(:unpriced) }
+  found
+}
+
+// Whether the element could win at this instant at any current, even one that the timeline rules out.
+pub fn Case.wins_at_some_current(self, kind: Kind, at: Instant, position: Int) -> Bool {
+  charging_without_amps = Step { ..at.step, charge: at.step.charge else 0, amps: none }
+  @billed(kind, Instant { ..at, step: charging_without_amps }, @possibilities()).has(position)
 }
 
 // The line under the heading of the stretch that has this instant.
@@ -299,18 +340,16 @@ pub fn Case.price_line(self, kind: Kind, at: Instant) -> Text {
     else => ""
   }
 
-  (possible, sure) = @contenders(kind, at)
-  var line: Text = if possible.is_empty() { "" } else { "Undecided: " }
-  for position in possible {
-    line.add("{@price_of(kind, position)} EUR per {kind.unit}")
-    line.add(" if element {position + 1} applies, or else ")
-  }
+  choices = @choices(kind, at)
+  if choices == [:unpriced] { return "Unpriced{remark}" }
+  texts = choices.map(choice => match choice {
+    :if_it_applies(position) =>
+      "{@price_of(kind, position)} EUR per {kind.unit} if element {position + 1} applies"
+    :from(position) => "{@price_of(kind, position)} EUR per {kind.unit}, from element {position + 1}"
+    :unpriced => "unpriced"
+  })
 
-  if sure is some(position) {
-    return "{line}{@price_of(kind, position)} EUR per {kind.unit}, from element {position + 1}{remark}"
-  }
-
-  if possible.is_empty() { "Unpriced{remark}" } else { "{line}unpriced{remark}" }
+  "{if choices.size > 1 { "Undecided: " } else { "" }}{texts.join(", or else ")}{remark}"
 }
 
 // The local day and time, as in ("Sun 2027-10-31", "02:30:00+01:00"), for any second up to the end.

@@ -68,7 +68,7 @@ fn is_true(reason: Reason, element: Element, moments: [Facts]) -> Bool {
 }
 
 test "each reason is true at the start, the middle and the end of each slice" {
-  case = model.Case.drawn(u64(each(0..2000)))
+  case = model.Case.drawn(u64(each(0..model.drawn_cases)))
   tariff = tariff_json.parse(case.tariff())
   session = session_json.parse(case.timeline())
   for dimension in Dimension.all {

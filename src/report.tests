@@ -304,7 +304,7 @@ fn Printed.inner_seconds(self) -> List<Int> {
 }
 
 test "the printed times, energies and prices agree with the model" {
-  case = model.Case.drawn(u64(each(0..2000)))
+  case = model.Case.drawn(u64(each(0..model.drawn_cases)))
   report =
     write(tariff_json.parse(case.tariff()), session_json.parse(case.timeline()), is_brief: true)
   for kind in model.Kind.all {
@@ -330,6 +330,7 @@ test "the printed times, energies and prices agree with the model" {
       }
     }
 
+    for i in 1..printed.size { expect printed[i - 1].lines != printed[i].lines }
     expect printed[printed.size - 1].end == case.seconds()
     expect energy == case.steps.sum(step => Int(step.charge else 0)) * 10_000
   }
@@ -369,12 +370,13 @@ fn all_among(clauses: Str, statements: [Text]) -> Bool {
 }
 
 fn check_reasons(lines: [Text], case: model.Case, kind: model.Kind, at: model.Instant) {
-  var expected = List<Text>(), is_settled = false, has_doubt = false
+  choices = case.choices(kind, at)
+  var expected = List<Text>(), is_settled = false
   for position, element in case.elements {
     if element.kinds.0 != kind and element.kinds.1 != kind { continue }
     name = "- element {position + 1} "
-    is_ruled_out = not element.statements(false, at).is_empty()
-    does_match = not is_ruled_out and element.statements(none, at).is_empty()
+    does_match =
+      element.statements(false, at).is_empty() and element.statements(none, at).is_empty()
     if is_settled {
       outranked = "{name}matches for some or all of this stretch, but comes later in the list"
 
@@ -382,10 +384,18 @@ fn check_reasons(lines: [Text], case: model.Case, kind: model.Kind, at: model.In
       if does_match or lines.has(outranked) { expected.push(outranked) }
     } else {
       line = lines.first_where(each => each.starts_with(name)) else panic("{name}isn't mentioned")
-      expect is_true(line.trim_prefix(name), element, at, has_doubt)
+      reason = line.trim_prefix(name)
+      choice =
+        choices.find_where(each => each == :if_it_applies(position) or each == :from(position))
+      if reason == "can't win at any current" {
+        expect choice is none and not case.wins_at_some_current(kind, at, position)
+      } else {
+        expect is_true(reason, element, at, follows_doubt: choices.size > 1)
+        expect reason.starts_with("doesn't apply") == (choice is none)
+      }
+
       expected.push(line)
-      is_settled = does_match
-      has_doubt = has_doubt or not is_ruled_out
+      is_settled = choice == choices.size - 1
     }
   }
 
@@ -397,7 +407,7 @@ fn check_reasons(lines: [Text], case: model.Case, kind: model.Kind, at: model.In
 }
 
 test "each printed reason is true in the model, and none is missing" {
-  case = model.Case.drawn(u64(each(0..2000)))
+  case = model.Case.drawn(u64(each(0..model.drawn_cases)))
   report =
     write(tariff_json.parse(case.tariff()), session_json.parse(case.timeline()), is_brief: false)
   for kind in model.Kind.all {
@@ -410,27 +420,29 @@ test "each printed reason is true in the model, and none is missing" {
   }
 }
 
-test "whatever the timeline leaves out, the billed price is shown, and a change of it is a break" {
-  case = model.Case.drawn(u64(each(0..2000)))
-  hidden = model.Hidden { amps: each(0, 6, 12), extension_holds: each(false, true) }
+test "just the prices that could be billed are shown, and a change of the billed one is a break" {
+  case = model.Case.drawn(u64(each(0..model.drawn_cases)))
+  possibilities = case.possibilities()
   report =
     write(tariff_json.parse(case.tariff()), session_json.parse(case.timeline()), is_brief: false)
   for kind in model.Kind.all {
     for stretch in read_section(report, kind.title) {
       instants = case.instants(stretch.inner_seconds())
       for at in instants {
-        billed = case.billed(kind, at, hidden)
-        if billed is some((position, price)) {
-          expect stretch.lines[0].contains("{price} EUR")
-          expect stretch.lines.any(line => line.starts_with("- element {position + 1} "))
-        } else {
-          expect stretch.lines[0].lower_ascii().contains("unpriced")
+        billed = case.billed(kind, at, possibilities)
+        expect stretch.lines[0].lower_ascii().contains("unpriced") == billed.has(none)
+        for position in 0..case.elements.size {
+          expect stretch.lines[0].contains("{case.price_of(kind, position)} EUR")
+            == billed.has(position)
+          if billed.has(position) {
+            expect stretch.lines.any(line => line.starts_with("- element {position + 1} "))
+          }
         }
 
         // The current may change at a reading, so this only compares moments between the same two.
         for other in instants {
           if other.second - other.into_step == at.second - at.into_step {
-            expect case.billed(kind, other, hidden) == billed
+            expect case.billed(kind, other, possibilities) == billed
           }
         }
       }

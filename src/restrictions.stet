@@ -51,6 +51,13 @@ pub data Facts {
   current: Int?,  // none if the timeline doesn't say
 }
 
+pub type Current = Int where it >= 0
+
+// What was really so, if the timeline gives no current and the car drew this one.
+pub spec fn Facts.supposing(self, current: Current) -> Facts {
+  Facts { ..self, current: @current else current }
+}
+
 pub type Verdict = met | unmet | unknown
 
 fn Facts.day(self) -> Int { @clock.floor_div(seconds_per_day) }

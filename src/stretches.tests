@@ -80,6 +80,17 @@ test "an average power that's just under a limit doesn't reach it" {
   expect ends(elements, session) == [(180, :priced(1)), (360, :priced(0))]
 }
 
+fn as_choices(outcome: Outcome) -> List<model.Choice> {
+  match outcome {
+    :priced(position) => [:from(position)]
+    :undecided(doubtful, fallback) => {
+      last = fallback.map(position => model.Choice.from(position)) else :unpriced
+      doubtful.map(position => model.Choice.if_it_applies(position)) + [last]
+    }
+    :unpriced => [:unpriced]
+  }
+}
+
 fn compare_with_model(case: model.Case, kind: model.Kind) {
   dimension = Dimension.all.first_where(each => each.ocpi_name == kind.name.upper_ascii())
     else panic("each kind is a dimension")
@@ -101,14 +112,7 @@ fn compare_with_model(case: model.Case, kind: model.Kind) {
     stretch = found.last_where(
       each => (each.start().second, each.start().energy) <= (at.second, at.energy())
     ) else panic("the first stretch starts at 0")
-    (possible, sure) = case.contenders(kind, at)
-    expect match stretch.outcome {
-      :priced(position) => possible.is_empty() and sure == position
-      :undecided(doubtful, fallback) => not possible.is_empty()
-        and possible == doubtful.map(position => Int(position))
-        and sure == fallback.map(position => Int(position))
-      :unpriced => possible.is_empty() and sure is none
-    }
+    expect as_choices(stretch.outcome) == case.choices(kind, at)
 
     activity: Activity = if at.step.charge is none { :parking } else { :charging }
     expect if kind == :flat { stretch.activity is none } else { stretch.activity == activity }
@@ -123,5 +127,5 @@ test "the stretches agree with a model that looks at one moment at a time" (
 }
 
 test "long nights agree with the model too" {
-  compare_with_model(model.Case.drawn(u64(each(0..2000))), each(model.Kind.all))
+  compare_with_model(model.Case.drawn(u64(each(0..model.drawn_cases))), each(model.Kind.all))
 }

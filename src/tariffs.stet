@@ -1,6 +1,6 @@
 // A tariff, and the rule that chooses its price for one dimension at one moment.
 
-import ./restrictions { Amount, Facts, Restriction, Verdict }
+import ./restrictions { Amount, Current, Facts, Restriction, Verdict }
 
 pub table Dimension | ocpi_name: Str | title: Str      | unit: Str {
   energy            | "ENERGY"       | "Energy"        | "per kWh"
@@ -47,6 +47,12 @@ pub spec fn Outcome.doubts(self, position: Int) -> Bool {
   self is :undecided(doubtful, _) and any each in doubtful { each == position }
 }
 
+pub spec fn Outcome.lists(self, position: Int) -> Bool {
+  @doubts(position) or @first_match() == position
+}
+
+pub spec fn Outcome.lists_unpriced(self) -> Bool { @first_match() is none }
+
 pub spec fn Outcome.is_settled_before(self, position: Int) -> Bool {
   @first_match() is some(first) and first < position
 }
@@ -77,6 +83,7 @@ pub fn Element.verdict(self, facts: Facts) -> Verdict {
 
 pub fn Tariff.winner(self, dimension: Dimension, facts: Facts) -> Outcome {
   claim is_right(self, dimension, facts, result)
+  claim lists_what_could_be_billed(self, dimension, facts, result)
 
   var doubtful = List<Size>()
   for position, element in @elements {
@@ -109,6 +116,44 @@ pub spec fn is_ruled_out(element: Element, facts: Facts) -> Bool {
 
 spec fn is_candidate(element: Element, dimension: Dimension, facts: Facts) -> Bool {
   prices(element, dimension) and not is_ruled_out(element, facts)
+}
+
+spec fn is_match(element: Element, dimension: Dimension, facts: Facts) -> Bool {
+  prices(element, dimension) and all_hold(element, facts)
+}
+
+spec fn has_no_match(tariff: Tariff, dimension: Dimension, facts: Facts, end: Int) -> Bool {
+  every position, element in tariff.elements {
+    if position < end { not is_match(element, dimension, facts) }
+  }
+}
+
+// Once the current is known, only unsupported restrictions are left in doubt. They may all hold in
+// this element, and fail in each earlier one.
+spec fn could_win(tariff: Tariff, dimension: Dimension, facts: Facts, position: Int) -> Bool {
+  0 <= position < tariff.elements.size and any current: Current {
+    is_candidate(tariff.elements[position], dimension, facts.supposing(current))
+      and has_no_match(tariff, dimension, facts.supposing(current), position)
+  }
+}
+
+spec fn could_be_unpriced(tariff: Tariff, dimension: Dimension, facts: Facts) -> Bool {
+  any current: Current {
+    has_no_match(tariff, dimension, facts.supposing(current), tariff.elements.size)
+  }
+}
+
+// Every choice could be the real one, and the real one is always among them.
+spec fn lists_what_could_be_billed(
+  tariff: Tariff,
+  dimension: Dimension,
+  facts: Facts,
+  outcome: Outcome,
+) -> Bool {
+  outcome.lists_unpriced() == could_be_unpriced(tariff, dimension, facts)
+    and every position in 0..tariff.elements.size {
+      outcome.lists(position) == could_win(tariff, dimension, facts, position)
+    }
 }
 
 // The spec's rule: the first element that prices the dimension and whose restrictions all hold

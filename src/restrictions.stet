@@ -1,6 +1,7 @@
 // The restrictions of OCPI 2.2.1, and whether each holds at one moment of a session.
 
 import time
+import ./currents { Current }
 
 pub const seconds_per_day = 86_400
 
@@ -50,8 +51,6 @@ pub data Facts {
   power: Int,
   current: Int?,  // none if the timeline doesn't say
 }
-
-pub type Current = Int where it >= 0
 
 // What was really so, if the timeline gives no current and the car drew this one.
 pub spec fn Facts.supposing(self, current: Current) -> Facts {

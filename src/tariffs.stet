@@ -1,6 +1,7 @@
 // A tariff, and the rule that chooses its price for one dimension at one moment.
 
-import ./restrictions { Amount, Current, Facts, Restriction, Verdict }
+import ./currents { Current }
+import ./restrictions { Amount, Facts, Restriction, Verdict }
 
 pub table Dimension | ocpi_name: Str | title: Str      | unit: Str {
   energy            | "ENERGY"       | "Energy"        | "per kWh"

@@ -1,8 +1,6 @@
 # Notes
 
 ## Open questions about the spec
-- **Should an undecided stretch drop the choices that no current leads to?** Restrictions aren't
-  compared with each other, so it may end in "or else unpriced" after tiers that meet at 32 A.
 - **Which flat fee is billed, if the winner changes during a session?** The report shows the winner
   at each moment, as for any dimension, and doesn't choose among them.
 - **Should the bill be added up?** The spec asks which price applies and why, so it isn't.
@@ -15,13 +13,23 @@
 4. Every moment of the session is in exactly one stretch for each dimension.
 5. A dimension is shown as unpriced when nothing matches, and only then. No price is a guess.
 6. Every reason that I'm given is true, and no element that bears on the price goes unmentioned.
+7. Every choice that I'm shown for an undecided stretch could be the real one, and the real one is
+   always among them.
 
 ## Other rules
 - Elements are numbered from 1 in the report. An error's JSON path counts from 0.
 - A stretch also breaks when the car starts or stops charging, except for the flat fee. Energy and
   charging time are marked as not billed while parking, and parking time while charging.
-- An element after the first known match is only mentioned if all of its restrictions are known to
-  hold at some moment of the stretch.
+- A choice is listed just if it wins at some current of 0 A or more, or at the one that the timeline
+  gives. That goes for each doubtful element, the closing "from element N" and "or else unpriced". An
+  unsupported restriction may hold or not, independently in each element.
+- If one choice is left, it's shown as an ordinary price, or as Unpriced. A stretch doesn't break
+  where only a dropped choice changes.
+- An unlisted element before the last choice "doesn't apply" if at every moment of the stretch one of
+  its restrictions is known to fail. Otherwise it "can't win at any current". Being unpriced comes
+  after every element.
+- An element after the last choice is only mentioned if all of its restrictions are known to hold at
+  some moment of the stretch.
 - Breaks are found exactly, and shown rounded down to the second and to 0.0001 kWh.
 - Duration is real time since the first reading, whatever the clocks do, and includes parking.
 - Times show their offset from UTC only if the clocks change during the session.

@@ -24,10 +24,13 @@ The report begins like this, and all of it is in [examples/report.txt](examples/
 
 For each dimension, the first element that prices it and whose restrictions all hold wins. A stretch
 is **Unpriced** if none does, and **Undecided** if the answer depends on a restriction that can't be
-tested. An undecided stretch lists each price that may apply, in order, and breaks where that list
-changes:
+tested. An undecided stretch lists each price that could be on the bill, in order, and breaks where
+that list changes:
 
     Undecided: 0.20 EUR per kWh if element 1 applies, or else 0.50 EUR per kWh, from element 2
+
+A choice that no current leads to is left out, so tiers that cover every current don't end in "or
+else unpriced".
 
 `--brief` leaves out the reasons and the closing notes.
 

@@ -80,7 +80,11 @@ pub fn Case.drawn(seed: u64) -> Case {
   })
 
   case = Case { elements, night, hours_early: rng.below(8), steps }
-  if seed < 2000 { case } else { Case { ..case, elements: elements.map(each => as_tier(edit rng, each)) } }
+  if seed < 2000 {
+    case
+  } else {
+    Case { ..case, elements: elements.map(each => as_tier(edit rng, each)) }
+  }
 }
 
 // Tiers compete for one dimension, and have so few limits that they often meet, nest or are empty.
@@ -284,13 +288,18 @@ pub data Hidden {
 pub fn Case.possibilities(self) -> List<Hidden> {
   var subsets: List<List<Int>> = [[]]
   for position, element in @elements {
-    if element.rules.has(:vendor_extension) { subsets.append(subsets.map(each => each + [position])) }
+    if element.rules.has(:vendor_extension) {
+      subsets.append(subsets.map(each => each + [position]))
+    }
   }
 
-  asks_for_amps = @elements.any(element => element.rules.any(rule => rule is :min_amps(_) | :max_amps(_)))
-  List.filled_by(if asks_for_amps { 13 } else { 1 }, amps => {
-    subsets.map(extension_holds => Hidden { amps, extension_holds })
-  }).flatten()
+  asks_for_amps =
+    @elements.any(element => element.rules.any(rule => rule is :min_amps(_) | :max_amps(_)))
+  List
+    .filled_by(if asks_for_amps { 13 } else { 1 }, amps => {
+      subsets.map(extension_holds => Hidden { amps, extension_holds })
+    })
+    .flatten()
 }
 
 // The element on the bill in each case, as someone who knows what's hidden would find it.
@@ -301,7 +310,9 @@ pub fn Case.billed(self, kind: Kind, at: Instant, possibilities: [Hidden]) -> Li
     informed = Instant { ..at, step: Step { ..at.step, amps } }
     for position, element in @elements {
       if element.kinds.0 != kind and element.kinds.1 != kind { continue }
-      if rules[position].all(rule => rule.holds(informed) else hidden.extension_holds.has(position)) {
+      if rules[position].all(
+        rule => rule.holds(informed) else hidden.extension_holds.has(position)
+      ) {
         return position
       }
     }
@@ -326,7 +337,8 @@ pub fn Case.choices(self, kind: Kind, at: Instant) -> List<Choice> {
   found
 }
 
-// Whether the element could win at this instant at any current, even one that the timeline rules out.
+// Whether the element could win at this instant at any current, even one that the timeline rules
+// out.
 pub fn Case.wins_at_some_current(self, kind: Kind, at: Instant, position: Int) -> Bool {
   charging_without_amps = Step { ..at.step, charge: at.step.charge else 0, amps: none }
   @billed(kind, Instant { ..at, step: charging_without_amps }, @possibilities()).has(position)
@@ -345,7 +357,8 @@ pub fn Case.price_line(self, kind: Kind, at: Instant) -> Text {
   texts = choices.map(choice => match choice {
     :if_it_applies(position) =>
       "{@price_of(kind, position)} EUR per {kind.unit} if element {position + 1} applies"
-    :from(position) => "{@price_of(kind, position)} EUR per {kind.unit}, from element {position + 1}"
+    :from(position) =>
+      "{@price_of(kind, position)} EUR per {kind.unit}, from element {position + 1}"
     :unpriced => "unpriced"
   })
 

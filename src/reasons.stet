@@ -10,6 +10,7 @@ import ./tariffs { Dimension, Element, Outcome, Tariff, all_hold, is_ruled_out, 
 pub type Reason =
   | ruled_out(unmet: List<Restriction>)
   | ruled_out_in_turn(unmet: List<Restriction>)  // At each moment, at least one of these is unmet.
+  | cannot_win  // It isn't always ruled out, but at each current it fails or an earlier one wins.
   | applies(met: List<Restriction>)
   | may_apply(met: List<Restriction>, unknown: List<Restriction>)
   | applies_otherwise(met: List<Restriction>)  // It wins unless an earlier one that may apply does.
@@ -43,7 +44,7 @@ pub fn find(tariff: Tariff, dimension: Dimension, stretch: Stretch) -> List<Find
   var findings = List<Finding>()
   for position, element in tariff.elements {
     if element.component(dimension) is none { continue }
-    if stretch.outcome.first_match() is some(first) and first < position {
+    if stretch.outcome.last_choice() is some(last) and last < position {
       if matches_somewhere(element, stretch) {
         findings.push(Finding { position, reason: :outranked })
       }
@@ -51,11 +52,13 @@ pub fn find(tariff: Tariff, dimension: Dimension, stretch: Stretch) -> List<Find
       continue
     }
 
-    // Up to the first match, an element's verdict is the same throughout the stretch.
-    reason = match element.verdict(stretch.slices[0].facts()) {
-      :unmet => why_passed_over(element, stretch)
-      :unknown => why_doubtful(element, stretch)
-      :met => why_chosen(element, stretch)
+    // A listed element's verdict is the same throughout the stretch.
+    reason = if not stretch.outcome.lists(position) {
+      why_passed_over(element, stretch)
+    } else if element.verdict(stretch.slices[0].facts()) == :met {
+      why_chosen(element, stretch)
+    } else {
+      why_doubtful(element, stretch)
     }
 
     findings.push(Finding { position, reason })
@@ -66,12 +69,12 @@ pub fn find(tariff: Tariff, dimension: Dimension, stretch: Stretch) -> List<Find
 
 fn why_passed_over(element: Element, stretch: Stretch) -> Reason {
   proved require is_steady(element, stretch)
-  proved require every slice in stretch.slices { is_ruled_out(element, slice.facts()) }
-  claim result is :ruled_out(_) | :ruled_out_in_turn(_)
+  claim result is :ruled_out(_) | :ruled_out_in_turn(_) | :cannot_win
   claim is_exact(result, element, stretch)
 
   unmet = throughout(element, stretch, :unmet)
   if not unmet.is_empty() { return :ruled_out(unmet) }
+  if stretch.slices.any(slice => element.verdict(slice.facts()) != :unmet) { return :cannot_win }
 
   in_turn = ever_unmet(element, stretch)
   prove every slice in stretch.slices {
@@ -148,6 +151,7 @@ spec fn is_exact(reason: Reason, element: Element, stretch: Stretch) -> Bool {
     :ruled_out_in_turn(unmet) => those_always(element, stretch, :unmet).size == 0
       and unmet == those_ever_unmet(element, stretch)
       and at_every_moment(stretch, facts => any each in unmet { each.verdict(facts) == :unmet })
+    :cannot_win => not at_every_moment(stretch, facts => is_ruled_out(element, facts))
     :applies(met) | :applies_otherwise(met) =>
       met == element.restrictions and at_every_moment(stretch, facts => all_hold(element, facts))
     :may_apply(met, unknown) => at_every_moment(stretch, facts => not is_ruled_out(element, facts))
@@ -161,11 +165,11 @@ spec fn is_exact(reason: Reason, element: Element, stretch: Stretch) -> Bool {
 // The reason agrees with the price that it's shown under.
 spec fn suits(finding: Finding, outcome: Outcome) -> Bool {
   match finding.reason {
-    :ruled_out(_) | :ruled_out_in_turn(_) => not outcome.doubts(finding.position)
-      and if outcome.first_match() is some(first) { finding.position < first }
+    :ruled_out(_) | :ruled_out_in_turn(_) | :cannot_win => not outcome.doubts(finding.position)
+      and if outcome.last_choice() is some(last) { finding.position < last }
     :applies(_) => outcome == :priced(finding.position)
     :may_apply(_, _) => outcome.doubts(finding.position)
-    :applies_otherwise(_) => outcome is :undecided(_, fallback) and fallback == finding.position
+    :applies_otherwise(_) => outcome is :undecided(_, :element(last)) and last == finding.position
     :outranked => outcome.is_settled_before(finding.position)
   }
 }

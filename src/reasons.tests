@@ -49,6 +49,22 @@ test "an undecided stretch says what can't be tested" {
     == [(0, :may_apply([:below(:energy, 500_000)], [:below(:current, 160_000)]))]
 }
 
+test "an element that can't win is only said not to apply if it's ruled out throughout" {
+  low = element("ENERGY", "1", `"max_current": 32`)
+  (limits, reason) = each(
+    (`"max_kwh": 5`, Reason.cannot_win),
+    (`"min_kwh": 5`, :cannot_win),
+    (`"min_kwh": 99`, :ruled_out([:at_least(:energy, 990_000)])),
+  )
+
+  expect findings([low, element("ENERGY", "1", `"max_current": 16, ` + limits)])[1] == (1, reason)
+}
+
+test "a doubtful element after the last choice isn't mentioned" {
+  tiers = [`"max_current": 32`, `"min_current": 32`, `"max_current": 16`, `"min_soc": 80`]
+  expect findings(tiers.map(limit => element("ENERGY", "1", limit))).map(each => each.0) == [0, 1]
+}
+
 fn all_are(listed: [Restriction], verdict: Verdict, facts: Facts) -> Bool {
   listed.all(restriction => restriction.verdict(facts) == verdict)
 }
@@ -59,6 +75,7 @@ fn is_true(reason: Reason, element: Element, moments: [Facts]) -> Bool {
       not unmet.is_empty() and moments.all(facts => all_are(unmet, :unmet, facts))
     :ruled_out_in_turn(unmet) =>
       moments.all(facts => unmet.any(each => each.verdict(facts) == :unmet))
+    :cannot_win => moments.any(facts => element.verdict(facts) == :unknown)
     :applies(met) | :applies_otherwise(met) =>
       met == element.restrictions and moments.all(facts => all_are(met, :met, facts))
     :may_apply(met, unknown) => not unknown.is_empty()

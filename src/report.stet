@@ -123,12 +123,17 @@ fn outcome_text(tariff: Tariff, dimension: Dimension, outcome: Outcome) -> Text 
   match outcome {
     :priced(position) => price_from(tariff, dimension, position)
     :undecided(doubtful, fallback) => {
-      choices = doubtful.map(position => {
+      var choices = doubtful.map(position => {
         "{price(tariff, dimension, position)} if {wording.element(position)} applies"
       })
 
-      last = fallback.map(position => price_from(tariff, dimension, position)) else "unpriced"
-      "Undecided: {choices.join(", or else ")}, or else {last}"
+      match fallback {
+        :element(position) => choices.push(price_from(tariff, dimension, position))
+        :unpriced => choices.push("unpriced")
+        :not_needed => {}
+      }
+
+      "Undecided: {choices.join(", or else ")}"
     }
     :unpriced => "Unpriced"
   }

@@ -84,8 +84,13 @@ fn as_choices(outcome: Outcome) -> List<model.Choice> {
   match outcome {
     :priced(position) => [:from(position)]
     :undecided(doubtful, fallback) => {
-      last = fallback.map(position => model.Choice.from(position)) else :unpriced
-      doubtful.map(position => model.Choice.if_it_applies(position)) + [last]
+      last: List<model.Choice> = match fallback {
+        :element(position) => [:from(position)]
+        :unpriced => [:unpriced]
+        :not_needed => []
+      }
+
+      doubtful.map(position => model.Choice.if_it_applies(position)) + last
     }
     :unpriced => [:unpriced]
   }

@@ -1,6 +1,6 @@
 // A tariff, and the rule that chooses its price for one dimension at one moment.
 
-import ./currents { Current }
+import ./currents { Current, Currents, Span }
 import ./restrictions { Amount, Facts, Restriction, Verdict }
 
 pub table Dimension | ocpi_name: Str | title: Str      | unit: Str {
@@ -32,15 +32,28 @@ pub type Outcome =
   | priced(element: Size)
   // Each doubtful element has a restriction that can't be tested. The first of them that really
   // applies wins, and if none does, the fallback wins.
-  | undecided(doubtful: List<Size>, fallback: Size?)
+  | undecided(doubtful: List<Size>, fallback: Fallback)
   | unpriced
 
-// The first element that's known to match. No later one can win.
-pub fn Outcome.first_match(self) -> Size? {
+pub type Fallback =
+  | element(Size)
+  | unpriced
+  | not_needed  // At every current, one of the doubtful elements applies.
+
+// The choice that's known to match, if there is one.
+pub spec fn Outcome.sure_choice(self) -> Size? {
   match self {
-    :priced(position) => position
-    :undecided(_, fallback) => fallback
-    :unpriced => none
+    :priced(position) | :undecided(_, :element(position)) => position
+    else => none
+  }
+}
+
+// No element after this one can win. It's none if the last choice is to be unpriced.
+pub fn Outcome.last_choice(self) -> Size? {
+  match self {
+    :priced(position) | :undecided(_, :element(position)) => position
+    :undecided(doubtful, :not_needed) => doubtful.last()
+    :undecided(_, :unpriced) | :unpriced => none
   }
 }
 
@@ -48,14 +61,29 @@ pub spec fn Outcome.doubts(self, position: Int) -> Bool {
   self is :undecided(doubtful, _) and any each in doubtful { each == position }
 }
 
-pub spec fn Outcome.lists(self, position: Int) -> Bool {
-  @doubts(position) or @first_match() == position
+pub fn Outcome.lists(self, position: Size) -> Bool {
+  proved require @is_in_order()
+  claim result == (@doubts(position) or @sure_choice() == position)
+
+  if @last_choice() == position { return true }
+  :undecided(doubtful, _) = self else return false
+  doubtful.get(doubtful.partition_point(each => each < position)) == position
 }
 
-pub spec fn Outcome.lists_unpriced(self) -> Bool { @first_match() is none }
+pub spec fn Outcome.is_in_order(self) -> Bool {
+  if self is :undecided(doubtful, fallback) {
+    doubtful.size > 0
+      and (every i, each in doubtful {
+        every earlier in 0..i { doubtful[earlier] < each }
+      })
+      and if fallback is :element(last) {
+        every each in doubtful { each < last }
+      }
+  }
+}
 
 pub spec fn Outcome.is_settled_before(self, position: Int) -> Bool {
-  @first_match() is some(first) and first < position
+  @last_choice() is some(last) and last < position
 }
 
 pub fn Element.component(self, dimension: Dimension) -> read Component? {
@@ -82,25 +110,50 @@ pub fn Element.verdict(self, facts: Facts) -> Verdict {
   if @restrictions.any(each => each.verdict(facts) == :unknown) { :unknown } else { :met }
 }
 
+// The currents at which the limits that can't be tested would hold.
+fn Element.currents(self, facts: Facts) -> Span {
+  proved require not is_ruled_out(self, facts)
+  claim every current: Current {
+    result.has(current) == not is_ruled_out(self, facts.supposing(current))
+  }
+
+  var span = currents.every_current
+  for restriction in @restrictions {
+    if restriction.verdict(facts) != :unknown { continue }
+    if restriction is :at_least(:current, limit) { span.low = max(span.low, limit) }
+    if restriction is :below(:current, limit) { span.high = min(span.high, limit - 1) }
+  }
+
+  span
+}
+
+fn Element.is_supported(self) -> Bool { @restrictions.all(each => each is not :unsupported(_)) }
+
 pub fn Tariff.winner(self, dimension: Dimension, facts: Facts) -> Outcome {
   claim is_right(self, dimension, facts, result)
-  claim lists_what_could_be_billed(self, dimension, facts, result)
 
   var doubtful = List<Size>()
+  var unmatched = Currents.all()  // At these, no element so far is sure to apply.
   for position, element in @elements {
     if element.component(dimension) is none { continue }
     match element.verdict(facts) {
       :met => return if doubtful.is_empty() {
         :priced(position)
       } else {
-        :undecided(doubtful, position)
+        :undecided(doubtful, :element(position))
       }
-      :unknown => doubtful.push(position)
+      :unknown => {
+        span = element.currents(facts)
+        if not unmatched.overlaps(span) { continue }
+        doubtful.push(position)
+        if element.is_supported() { unmatched.remove(span) }
+        if unmatched.is_empty() { return :undecided(doubtful, :not_needed) }
+      }
       :unmet => {}
     }
   }
 
-  if doubtful.is_empty() { :unpriced } else { :undecided(doubtful, none) }
+  if doubtful.is_empty() { :unpriced } else { :undecided(doubtful, :unpriced) }
 }
 
 pub spec fn prices(element: Element, dimension: Dimension) -> Bool {
@@ -144,37 +197,20 @@ spec fn could_be_unpriced(tariff: Tariff, dimension: Dimension, facts: Facts) ->
   }
 }
 
-// Every choice could be the real one, and the real one is always among them.
-spec fn lists_what_could_be_billed(
-  tariff: Tariff,
-  dimension: Dimension,
-  facts: Facts,
-  outcome: Outcome,
-) -> Bool {
-  outcome.lists_unpriced() == could_be_unpriced(tariff, dimension, facts)
-    and every position in 0..tariff.elements.size {
-      outcome.lists(position) == could_win(tariff, dimension, facts, position)
-    }
-}
-
-// The spec's rule: the first element that prices the dimension and whose restrictions all hold
-// wins. The doubtful ones are just those before it that aren't ruled out, in order.
+// The spec's rule is that the first element that prices the dimension and whose restrictions all
+// hold wins. Every choice could be that one, and the real one is always among them.
 pub spec fn is_right(tariff: Tariff, dimension: Dimension, facts: Facts, outcome: Outcome) -> Bool {
   elements = tariff.elements
-  end = outcome.first_match() else elements.size
-  (if outcome.first_match() is some(first) {
-    first < elements.size
-      and prices(elements[first], dimension)
-      and all_hold(elements[first], facts)
-  })
-    and (every earlier in 0..end {
-      is_candidate(elements[earlier], dimension, facts) == outcome.doubts(earlier)
-        and not (prices(elements[earlier], dimension) and all_hold(elements[earlier], facts))
+  outcome.is_in_order()
+    and (outcome.last_choice() is none) == could_be_unpriced(tariff, dimension, facts)
+    and (if outcome.last_choice() is some(last) { last < elements.size })
+    and (if outcome is :undecided(doubtful, _) {
+      every each in doubtful { each < elements.size }
     })
-    and if outcome is :undecided(doubtful, _) {
-      doubtful.size > 0
-        and (every each in doubtful { each < end })
-        and every i in 1..doubtful.size { doubtful[i - 1] < doubtful[i] }
+    and every position, element in elements {
+      is_choice = could_win(tariff, dimension, facts, position)
+      (outcome.sure_choice() == position) == (is_choice and all_hold(element, facts))
+        and outcome.doubts(position) == (is_choice and not all_hold(element, facts))
     }
 }
 

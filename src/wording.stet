@@ -25,6 +25,7 @@ pub fn finding(found: Finding) -> Text {
     :ruled_out(unmet) => "doesn't apply: {clauses(unmet, :unmet, ", and ")}"
     :ruled_out_in_turn(unmet) =>
       "doesn't apply: at each moment, either {clauses(unmet, :unmet, ", or ")}"
+    :cannot_win => "can't win at any current"
     :applies([]) => "applies: it has no restrictions"
     :applies(met) => "applies: {clauses(met, :met, ", and ")}"
     :may_apply([], unknown) => "may apply, but {clauses(unknown, :unknown, ", and ")}"

@@ -59,6 +59,7 @@ test "each kind of reason is worded" {
     == "element 2 doesn't apply: the day isn't Sunday, and it prices a reservation"
   expect said(:ruled_out_in_turn([sunday, slow]))
     == "element 2 doesn't apply: at each moment, either the day isn't Sunday, or the current is at least 16 A"
+  expect said(:cannot_win) == "element 2 can't win at any current"
   expect said(:applies([])) == "element 2 applies: it has no restrictions"
   expect said(:applies([sunday, slow]))
     == "element 2 applies: the day is Sunday, and the current is under 16 A"

@@ -28,6 +28,11 @@ pub fn find(tariff: Tariff, dimension: Dimension, stretch: Stretch) -> List<Find
       and is_exact(finding.reason, tariff.elements[finding.position], stretch)
   }
 
+  // "Can't win at any current" is true at every moment, even one whose current is given.
+  claim every finding in result {
+    if finding.reason == :cannot_win { never_wins(tariff, dimension, stretch, finding.position) }
+  }
+
   // No element that bears on the price goes unmentioned, and each is mentioned once, in order.
   claim every position, element in tariff.elements {
     if prices(element, dimension)
@@ -41,6 +46,7 @@ pub fn find(tariff: Tariff, dimension: Dimension, stretch: Stretch) -> List<Find
   // The report says that no element has this price if there are no findings.
   claim result.is_empty() == every element in tariff.elements { not prices(element, dimension) }
 
+  proof choices_agree_throughout(tariff, dimension, stretch)
   var findings = List<Finding>()
   for position, element in tariff.elements {
     if element.component(dimension) is none { continue }
@@ -59,6 +65,10 @@ pub fn find(tariff: Tariff, dimension: Dimension, stretch: Stretch) -> List<Find
       why_chosen(element, stretch)
     } else {
       why_doubtful(element, stretch)
+    }
+
+    prove if reason == :cannot_win { never_wins(tariff, dimension, stretch, position) } by {
+      passed_over_never_wins(tariff, dimension, stretch, position)
     }
 
     findings.push(Finding { position, reason })
@@ -198,6 +208,14 @@ spec fn ever_matches(element: Element, stretch: Stretch) -> Bool {
   not at_every_moment(stretch, facts => not all_hold(element, facts))
 }
 
+spec fn never_wins(tariff: Tariff, dimension: Dimension, stretch: Stretch, position: Int) -> Bool {
+  opaque
+  at_every_moment(
+    stretch,
+    facts => not tariffs.could_win(tariff, dimension, Facts { ..facts, current: none }, position),
+  )
+}
+
 // The code only looks at the start of each slice, and this is why that's enough.
 spec fn is_steady(element: Element, stretch: Stretch) -> Bool {
   every slice in stretch.slices {
@@ -220,4 +238,64 @@ proof fn one_stays_unknown(element: Element, stretch: Stretch) {
   }
 
   claim those_always(element, stretch, :unknown).size > 0
+}
+
+proof fn choices_agree_throughout(tariff: Tariff, dimension: Dimension, stretch: Stretch) {
+  require stretches.is_sound(tariff, dimension, stretch)
+
+  spec outcome = stretch.outcome
+  claim outcome.is_in_order()
+  claim if outcome.last_choice() is some(last) {
+    last < tariff.elements.size and prices(tariff.elements[last], dimension)
+  }
+
+  claim every slice in stretch.slices {
+    every position, element in tariff.elements {
+      tariffs.agrees(outcome, position, element, dimension, slice.facts())
+    }
+  } by {
+    tariffs.choices_agree(tariff, dimension, slice.facts(), outcome)
+  }
+
+  tariffs.choices_agree(tariff, dimension, stretch.slices[0].facts(), outcome)
+}
+
+proof fn passed_over_never_wins(
+  tariff: Tariff,
+  dimension: Dimension,
+  stretch: Stretch,
+  position: Size,
+) {
+  require stretches.is_sound(tariff, dimension, stretch), position < tariff.elements.size
+  require suits(Finding { position, reason: :cannot_win }, stretch.outcome)
+  require is_exact(:cannot_win, tariff.elements[position], stretch)
+  claim never_wins(tariff, dimension, stretch, position)
+
+  element = tariff.elements[position]
+  prove is_steady(element, stretch)
+  if stretch.slices.find_where(slice => not is_ruled_out(element, slice.facts())) is some(open) {
+    prove every slice in stretch.slices {
+      every tick: Tick {
+        if slice.from <= tick < slice.to {
+          not tariffs.could_win(
+            tariff,
+            dimension,
+            Facts { ..slice.leg.facts_at(tick), current: none },
+            position,
+          )
+        }
+      }
+    } by {
+      if slice.from <= tick < slice.to {
+        tariffs.no_current_helps(
+          tariff,
+          dimension,
+          stretch.slices[open].facts(),
+          slice.leg.facts_at(tick),
+          stretch.outcome,
+          position,
+        )
+      }
+    }
+  }
 }

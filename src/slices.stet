@@ -2,7 +2,7 @@
 
 import ./restrictions { Facts, Headroom, is_within }
 import ./sessions { Leg, Point, Session, Tick }
-import ./tariffs { Tariff }
+import ./tariffs { Tariff, same_verdicts }
 
 // The ticks of a leg from `from` up to, but not including, `to`.
 pub data Slice { leg: Leg, from: Tick, to: Tick } where from < to <= leg.end_tick()
@@ -14,12 +14,6 @@ pub fn Slice.start(self) -> Point { @leg.point_at(@from) }
 pub fn Slice.end(self) -> Point { @leg.point_at(@to) }
 
 pub proof fn never_goes_back(slice: Slice) { claim slice.start().is_no_later_than(slice.end()) }
-
-pub spec fn same_verdicts(tariff: Tariff, a: Facts, b: Facts) -> Bool {
-  every element in tariff.elements {
-    every restriction in element.restrictions { restriction.verdict(a) == restriction.verdict(b) }
-  }
-}
 
 // What holds at the start of the slice holds at every moment of it.
 pub spec fn is_steady(tariff: Tariff, slice: Slice) -> Bool {

@@ -58,7 +58,18 @@ fn winner_throughout(tariff: Tariff, dimension: Dimension, slice: Slice) -> Outc
   proved require slices.is_steady(tariff, slice)
   claim is_right_throughout(tariff, dimension, slice, result)
 
-  tariff.winner(dimension, slice.facts())
+  outcome = tariff.winner(dimension, slice.facts())
+  prove every tick: Tick {
+    if slice.from <= tick < slice.to {
+      tariffs.is_right(tariff, dimension, slice.leg.facts_at(tick), outcome)
+    }
+  } by {
+    if slice.from <= tick < slice.to {
+      tariffs.stays_right(tariff, dimension, slice.facts(), slice.leg.facts_at(tick), outcome)
+    }
+  }
+
+  outcome
 }
 
 pub spec fn is_sound(tariff: Tariff, dimension: Dimension, stretch: Stretch) -> Bool {

@@ -135,19 +135,37 @@ pub fn Tariff.winner(self, dimension: Dimension, facts: Facts) -> Outcome {
   var doubtful = List<Size>()
   var unmatched = Currents.all()  // At these, no element so far is sure to apply.
   for position, element in @elements {
+    invariant every current: Current {
+      unmatched.has(current) == has_no_match(self, dimension, facts.supposing(current), position)
+    }
+
+    invariant not unmatched.is_empty()
+    invariant are_doubtful(self, dimension, facts, doubtful, position)
+
+    proof one_more_element(self, dimension, facts, position)
+    proof supposing_only_settles(element, facts)
     if element.component(dimension) is none { continue }
     match element.verdict(facts) {
-      :met => return if doubtful.is_empty() {
-        :priced(position)
-      } else {
-        :undecided(doubtful, :element(position))
+      :met => {
+        proof nothing_is_left(self, dimension, facts, position + 1)
+        prove could_win(self, dimension, facts, position)
+        return if doubtful.is_empty() {
+          :priced(position)
+        } else {
+          :undecided(doubtful, :element(position))
+        }
       }
       :unknown => {
         span = element.currents(facts)
+        prove unmatched.overlaps(span) == could_win(self, dimension, facts, position)
         if not unmatched.overlaps(span) { continue }
         doubtful.push(position)
+        prove are_doubtful(self, dimension, facts, doubtful, position + 1)
         if element.is_supported() { unmatched.remove(span) }
-        if unmatched.is_empty() { return :undecided(doubtful, :not_needed) }
+        if unmatched.is_empty() {
+          proof nothing_is_left(self, dimension, facts, position + 1)
+          return :undecided(doubtful, :not_needed)
+        }
       }
       :unmet => {}
     }
@@ -177,6 +195,7 @@ spec fn is_match(element: Element, dimension: Dimension, facts: Facts) -> Bool {
 }
 
 spec fn has_no_match(tariff: Tariff, dimension: Dimension, facts: Facts, end: Int) -> Bool {
+  opaque
   every position, element in tariff.elements {
     if position < end { not is_match(element, dimension, facts) }
   }
@@ -184,7 +203,8 @@ spec fn has_no_match(tariff: Tariff, dimension: Dimension, facts: Facts, end: In
 
 // Once the current is known, only unsupported restrictions are left in doubt. They may all hold in
 // this element, and fail in each earlier one.
-spec fn could_win(tariff: Tariff, dimension: Dimension, facts: Facts, position: Int) -> Bool {
+pub spec fn could_win(tariff: Tariff, dimension: Dimension, facts: Facts, position: Int) -> Bool {
+  opaque
   0 <= position < tariff.elements.size and any current: Current {
     is_candidate(tariff.elements[position], dimension, facts.supposing(current))
       and has_no_match(tariff, dimension, facts.supposing(current), position)
@@ -200,6 +220,7 @@ spec fn could_be_unpriced(tariff: Tariff, dimension: Dimension, facts: Facts) ->
 // The spec's rule is that the first element that prices the dimension and whose restrictions all
 // hold wins. Every choice could be that one, and the real one is always among them.
 pub spec fn is_right(tariff: Tariff, dimension: Dimension, facts: Facts, outcome: Outcome) -> Bool {
+  opaque
   elements = tariff.elements
   outcome.is_in_order()
     and (outcome.last_choice() is none) == could_be_unpriced(tariff, dimension, facts)
@@ -214,6 +235,59 @@ pub spec fn is_right(tariff: Tariff, dimension: Dimension, facts: Facts, outcome
     }
 }
 
+// Of the elements before `end`, these are the ones that could win, in order, and none is sure to.
+spec fn are_doubtful(
+  tariff: Tariff,
+  dimension: Dimension,
+  facts: Facts,
+  doubtful: [Size],
+  end: Int,
+) -> Bool {
+  (every i, each in doubtful {
+    each < end and every earlier in 0..i { doubtful[earlier] < each }
+  })
+    and every position, element in tariff.elements {
+      if position < end {
+        is_choice = could_win(tariff, dimension, facts, position)
+        (any each in doubtful { each == position }) == is_choice
+          and not (is_choice and all_hold(element, facts))
+      }
+    }
+}
+
+// Learning the current overturns no verdict, and settles all but the unsupported restrictions.
+proof fn supposing_only_settles(element: Element, facts: Facts) {
+  claim every current: Current {
+    supposed = facts.supposing(current)
+    (if all_hold(element, facts) { all_hold(element, supposed) })
+      and (if is_ruled_out(element, facts) { is_ruled_out(element, supposed) })
+      and all_hold(element, supposed)
+        == (element.is_supported() and not is_ruled_out(element, supposed))
+  }
+}
+
+proof fn one_more_element(tariff: Tariff, dimension: Dimension, facts: Facts, position: Size) {
+  require position < tariff.elements.size
+
+  spec element = tariff.elements[position]
+  claim every current: Current {
+    supposed = facts.supposing(current)
+    has_no_match(tariff, dimension, supposed, position + 1)
+      == (has_no_match(tariff, dimension, supposed, position)
+        and not is_match(element, dimension, supposed))
+  }
+}
+
+proof fn nothing_is_left(tariff: Tariff, dimension: Dimension, facts: Facts, end: Size) {
+  require end <= tariff.elements.size
+  require every current: Current {
+    not has_no_match(tariff, dimension, facts.supposing(current), end)
+  }
+
+  claim not could_be_unpriced(tariff, dimension, facts)
+  claim every later in end..tariff.elements.size { not could_win(tariff, dimension, facts, later) }
+}
+
 // A price is given without a doubt just if its element matches and no earlier one might.
 proof fn wins_just_if_first(tariff: Tariff, dimension: Dimension, facts: Facts, position: Size) {
   spec elements = tariff.elements
@@ -221,11 +295,61 @@ proof fn wins_just_if_first(tariff: Tariff, dimension: Dimension, facts: Facts, 
     == (position < elements.size
       and prices(elements[position], dimension)
       and all_hold(elements[position], facts)
-      and every earlier in 0..position { not is_candidate(elements[earlier], dimension, facts) })
+      and every earlier in 0..position {
+        every current: Current {
+          not is_candidate(elements[earlier], dimension, facts.supposing(current))
+        }
+      })
 
   outcome = tariff.winner(dimension, facts)
+  prove every current: Current {
+    every earlier in 0..elements.size {
+      if is_candidate(elements[earlier], dimension, facts.supposing(current)) {
+        any first in 0..earlier + 1 { could_win(tariff, dimension, facts, first) }
+      }
+    }
+  } by {
+    first_candidate_could_win(tariff, dimension, facts, current, earlier)
+  }
+
+  if position < elements.size {
+    supposing_only_settles(elements[position], facts)
+    if is_match(elements[position], dimension, facts) {
+      first_candidate_could_win(tariff, dimension, facts, 0, position)
+      one_more_element(tariff, dimension, facts, position)
+      nothing_is_left(tariff, dimension, facts, position + 1)
+    }
+  }
+
   prove if outcome is :undecided(doubtful, _) {
-    outcome.doubts(doubtful[0]) and is_candidate(elements[doubtful[0]], dimension, facts)
+    outcome.doubts(doubtful[0]) and could_win(tariff, dimension, facts, doubtful[0])
+  }
+}
+
+// At any current, an element that isn't ruled out either could win, or loses to a match that could.
+proof fn first_candidate_could_win(
+  tariff: Tariff,
+  dimension: Dimension,
+  facts: Facts,
+  current: Current,
+  position: Size,
+) {
+  require position < tariff.elements.size
+  decreases position
+
+  spec supposed = facts.supposing(current)
+  claim if is_candidate(tariff.elements[position], dimension, supposed) {
+    any first in 0..position + 1 {
+      (first == position or is_match(tariff.elements[first], dimension, supposed))
+        and could_win(tariff, dimension, facts, first)
+    }
+  }
+
+  if tariff.elements[..position].find_where(each => is_match(each, dimension, supposed))
+      is some(earlier) {
+    first_candidate_could_win(tariff, dimension, facts, current, earlier)
+  } else {
+    prove has_no_match(tariff, dimension, supposed, position)
   }
 }
 
@@ -261,6 +385,190 @@ pub proof fn doubt_hides_no_change(
       == (tariff.winner(dimension, Facts { ..b, current }) == :priced(position))
   }
 
-  wins_just_if_first(tariff, dimension, Facts { ..a, current }, position)
-  wins_just_if_first(tariff, dimension, Facts { ..b, current }, position)
+  if tariff.winner(dimension, a) == tariff.winner(dimension, b) {
+    winner_carries_over(tariff, dimension, a, b, current, position)
+    winner_carries_over(tariff, dimension, b, a, current, position)
+  }
+}
+
+proof fn winner_carries_over(
+  tariff: Tariff,
+  dimension: Dimension,
+  a: Facts,
+  b: Facts,
+  current: Current,
+  position: Size,
+) {
+  spec elements = tariff.elements
+
+  require a.current is none, b.current is none
+  require every each in 0..elements.size {
+    could_win(tariff, dimension, a, each) == could_win(tariff, dimension, b, each)
+  }
+
+  claim if tariff.winner(dimension, Facts { ..a, current }) == :priced(position) {
+    tariff.winner(dimension, Facts { ..b, current }) == :priced(position)
+  }
+
+  wins_just_if_first(tariff, dimension, a.supposing(current), position)
+  wins_just_if_first(tariff, dimension, b.supposing(current), position)
+  if tariff.winner(dimension, a.supposing(current)) == :priced(position) {
+    prove every each, element in elements {
+      if could_win(tariff, dimension, a, each) {
+        is_ruled_out(element, a.supposing(current)) == is_ruled_out(element, b.supposing(current))
+          and all_hold(element, a.supposing(current)) == all_hold(element, b.supposing(current))
+      }
+    } by {
+      supposing_only_settles(element, a)
+      supposing_only_settles(element, b)
+    }
+
+    prove every earlier in 0..position {
+      not is_candidate(elements[earlier], dimension, a.supposing(current))
+    }
+
+    prove has_no_match(tariff, dimension, a.supposing(current), position)
+    prove could_win(tariff, dimension, a, position)
+    prove every earlier in 0..position {
+      not is_candidate(elements[earlier], dimension, b.supposing(current))
+    } by {
+      first_candidate_could_win(tariff, dimension, b, current, earlier)
+    }
+  }
+}
+
+// A stretch is only undecided if there's more than one choice.
+pub proof fn doubt_has_two_choices(tariff: Tariff, dimension: Dimension, facts: Facts) {
+  claim if tariff.winner(dimension, facts) is :undecided(doubtful, fallback) {
+    doubtful.size >= if fallback == :not_needed { 2 } else { 1 }
+  }
+
+  outcome = tariff.winner(dimension, facts)
+  if outcome is :undecided(doubtful, :not_needed) {
+    only = tariff.elements[doubtful[0]]
+    prove outcome.doubts(doubtful[0]) and not all_hold(only, facts)
+    escape_exists(only, facts)
+    prove every current: Current {
+      not has_no_match(tariff, dimension, facts.supposing(current), tariff.elements.size)
+    }
+
+    prove every current: Current {
+      every position, element in tariff.elements {
+        if is_match(element, dimension, facts.supposing(current)) {
+          any first in 0..position + 1 {
+            is_match(tariff.elements[first], dimension, facts.supposing(current))
+              and could_win(tariff, dimension, facts, first)
+          }
+        }
+      }
+    } by {
+      first_candidate_could_win(tariff, dimension, facts, current, position)
+    }
+  }
+}
+
+proof fn escape_exists(element: Element, facts: Facts) {
+  require not all_hold(element, facts)
+  claim not (all_hold(element, facts.supposing(0))
+    and all_hold(element, facts.supposing(Int.max_value())))
+}
+
+pub spec fn same_verdicts(tariff: Tariff, a: Facts, b: Facts) -> Bool {
+  every element in tariff.elements {
+    every restriction in element.restrictions { restriction.verdict(a) == restriction.verdict(b) }
+  }
+}
+
+// An outcome stays right for as long as no verdict changes, and nor does the current.
+pub proof fn stays_right(
+  tariff: Tariff,
+  dimension: Dimension,
+  a: Facts,
+  b: Facts,
+  outcome: Outcome,
+) {
+  require same_verdicts(tariff, b, a), a.current == b.current
+  require is_right(tariff, dimension, a, outcome)
+  claim is_right(tariff, dimension, b, outcome)
+
+  prove every current: Current {
+    same_verdicts(tariff, a.supposing(current), b.supposing(current))
+  }
+
+  prove every current: Current {
+    every end in 0..tariff.elements.size + 1 {
+      has_no_match(tariff, dimension, a.supposing(current), end)
+        == has_no_match(tariff, dimension, b.supposing(current), end)
+    }
+  }
+
+  prove every position in 0..tariff.elements.size {
+    could_win(tariff, dimension, a, position) == could_win(tariff, dimension, b, position)
+  }
+}
+
+// What a right outcome says about one element's own restrictions.
+pub spec fn agrees(
+  outcome: Outcome,
+  position: Int,
+  element: Element,
+  dimension: Dimension,
+  facts: Facts,
+) -> Bool {
+  (if outcome.sure_choice() == position { is_match(element, dimension, facts) })
+    and if outcome.doubts(position) {
+      is_candidate(element, dimension, facts) and not all_hold(element, facts)
+    }
+}
+
+pub proof fn choices_agree(tariff: Tariff, dimension: Dimension, facts: Facts, outcome: Outcome) {
+  require is_right(tariff, dimension, facts, outcome)
+  claim outcome.is_in_order()
+  claim every position, element in tariff.elements {
+    agrees(outcome, position, element, dimension, facts)
+  } by {
+    supposing_only_settles(element, facts)
+  }
+
+  claim if outcome.last_choice() is some(last) { last < tariff.elements.size }
+}
+
+// A stretch may have a current for just some of its moments. If an element is passed over at `a`
+// without being ruled out, then at `b` it couldn't win even with another current than the one
+// given.
+pub proof fn no_current_helps(
+  tariff: Tariff,
+  dimension: Dimension,
+  a: Facts,
+  b: Facts,
+  outcome: Outcome,
+  position: Size,
+) {
+  require position < tariff.elements.size
+  require is_right(tariff, dimension, a, outcome), is_right(tariff, dimension, b, outcome)
+  require not outcome.doubts(position), if outcome.last_choice() is some(last) { position < last }
+  require not is_ruled_out(tariff.elements[position], a)
+  claim not could_win(tariff, dimension, Facts { ..b, current: none }, position)
+
+  element = tariff.elements[position]
+  prove not could_win(tariff, dimension, a, position)
+    and not could_win(tariff, dimension, b, position)
+  if b.current is not none {
+    choices_agree(tariff, dimension, b, outcome)
+    prove every first in 0..position {
+      if could_win(tariff, dimension, a, first) {
+        outcome.doubts(first) and not tariff.elements[first].is_supported()
+      }
+    }
+
+    prove every current: Current { not is_candidate(element, dimension, a.supposing(current)) } by {
+      first_candidate_could_win(tariff, dimension, a, current, position)
+    }
+
+    prove every current: Current {
+      not is_candidate(element, dimension, Facts { ..b, current: none }.supposing(current))
+    } by {
+      prove not is_candidate(element, dimension, a.supposing(current))
+    }
+  }
 }

@@ -272,7 +272,6 @@ proof fn passed_over_never_wins(
   claim never_wins(tariff, dimension, stretch, position)
 
   element = tariff.elements[position]
-  prove is_steady(element, stretch)
   if stretch.slices.find_where(slice => not is_ruled_out(element, slice.facts())) is some(open) {
     prove every slice in stretch.slices {
       every tick: Tick {

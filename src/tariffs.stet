@@ -142,7 +142,6 @@ pub fn Tariff.winner(self, dimension: Dimension, facts: Facts) -> Outcome {
     invariant not unmatched.is_empty()
     invariant are_doubtful(self, dimension, facts, doubtful, position)
 
-    proof one_more_element(self, dimension, facts, position)
     proof supposing_only_settles(element, facts)
     if element.component(dimension) is none { continue }
     match element.verdict(facts) {
@@ -160,7 +159,6 @@ pub fn Tariff.winner(self, dimension: Dimension, facts: Facts) -> Outcome {
         prove unmatched.overlaps(span) == could_win(self, dimension, facts, position)
         if not unmatched.overlaps(span) { continue }
         doubtful.push(position)
-        prove are_doubtful(self, dimension, facts, doubtful, position + 1)
         if element.is_supported() { unmatched.remove(span) }
         if unmatched.is_empty() {
           proof nothing_is_left(self, dimension, facts, position + 1)
@@ -266,18 +264,7 @@ proof fn supposing_only_settles(element: Element, facts: Facts) {
   }
 }
 
-proof fn one_more_element(tariff: Tariff, dimension: Dimension, facts: Facts, position: Size) {
-  require position < tariff.elements.size
-
-  spec element = tariff.elements[position]
-  claim every current: Current {
-    supposed = facts.supposing(current)
-    has_no_match(tariff, dimension, supposed, position + 1)
-      == (has_no_match(tariff, dimension, supposed, position)
-        and not is_match(element, dimension, supposed))
-  }
-}
-
+// Once every current has a match, nothing later could be on the bill.
 proof fn nothing_is_left(tariff: Tariff, dimension: Dimension, facts: Facts, end: Size) {
   require end <= tariff.elements.size
   require every current: Current {
@@ -302,23 +289,8 @@ proof fn wins_just_if_first(tariff: Tariff, dimension: Dimension, facts: Facts, 
       })
 
   outcome = tariff.winner(dimension, facts)
-  prove every current: Current {
-    every earlier in 0..elements.size {
-      if is_candidate(elements[earlier], dimension, facts.supposing(current)) {
-        any first in 0..earlier + 1 { could_win(tariff, dimension, facts, first) }
-      }
-    }
-  } by {
-    first_candidate_could_win(tariff, dimension, facts, current, earlier)
-  }
-
-  if position < elements.size {
-    supposing_only_settles(elements[position], facts)
-    if is_match(elements[position], dimension, facts) {
-      first_candidate_could_win(tariff, dimension, facts, 0, position)
-      one_more_element(tariff, dimension, facts, position)
-      nothing_is_left(tariff, dimension, facts, position + 1)
-    }
+  if position < elements.size and is_match(elements[position], dimension, facts) {
+    first_candidate_could_win(tariff, dimension, facts, 0, position)
   }
 
   prove if outcome is :undecided(doubtful, _) {
@@ -348,8 +320,6 @@ proof fn first_candidate_could_win(
   if tariff.elements[..position].find_where(each => is_match(each, dimension, supposed))
       is some(earlier) {
     first_candidate_could_win(tariff, dimension, facts, current, earlier)
-  } else {
-    prove has_no_match(tariff, dimension, supposed, position)
   }
 }
 
@@ -467,6 +437,7 @@ pub proof fn doubt_has_two_choices(tariff: Tariff, dimension: Dimension, facts: 
   }
 }
 
+// An element that's in doubt may fail, at the lowest current or at the highest.
 proof fn escape_exists(element: Element, facts: Facts) {
   require not all_hold(element, facts)
   claim not (all_hold(element, facts.supposing(0))
@@ -526,8 +497,6 @@ pub proof fn choices_agree(tariff: Tariff, dimension: Dimension, facts: Facts, o
   claim outcome.is_in_order()
   claim every position, element in tariff.elements {
     agrees(outcome, position, element, dimension, facts)
-  } by {
-    supposing_only_settles(element, facts)
   }
 
   claim if outcome.last_choice() is some(last) { last < tariff.elements.size }
@@ -551,14 +520,13 @@ pub proof fn no_current_helps(
   claim not could_win(tariff, dimension, Facts { ..b, current: none }, position)
 
   element = tariff.elements[position]
-  prove not could_win(tariff, dimension, a, position)
-    and not could_win(tariff, dimension, b, position)
   if b.current is not none {
     choices_agree(tariff, dimension, b, outcome)
+
+    // With a current given, only an unsupported restriction leaves a doubt. So no earlier choice is
+    // sure to beat this element, and it's the element's own limits that no current meets.
     prove every first in 0..position {
-      if could_win(tariff, dimension, a, first) {
-        outcome.doubts(first) and not tariff.elements[first].is_supported()
-      }
+      if could_win(tariff, dimension, a, first) { not tariff.elements[first].is_supported() }
     }
 
     prove every current: Current { not is_candidate(element, dimension, a.supposing(current)) } by {
@@ -567,8 +535,6 @@ pub proof fn no_current_helps(
 
     prove every current: Current {
       not is_candidate(element, dimension, Facts { ..b, current: none }.supposing(current))
-    } by {
-      prove not is_candidate(element, dimension, a.supposing(current))
     }
   }
 }

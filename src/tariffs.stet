@@ -52,6 +52,12 @@ pub spec fn Outcome.sure_choice(self) -> Size? {
 
 // No element after this one can win. It's none if the last choice is to be unpriced.
 pub fn Outcome.last_choice(self) -> Size? {
+  claim if @is_in_order() and result is some(last) {
+    (@doubts(last) or @sure_choice() == last) and every later: Size {
+      if later > last { not @doubts(later) and @sure_choice() != later }
+    }
+  }
+
   match self {
     :priced(position) | :undecided(_, :element(position)) => position
     :undecided(doubtful, :not_needed) => doubtful.last()

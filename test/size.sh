@@ -24,3 +24,17 @@ awk 'BEGIN {
 "$PROGRAM" tariff.json session.json > report
 [ "$(grep -c 'EUR per kWh' report)" = $((30 * 96)) ]
 [ "$(grep -c '0.95 EUR per kWh, from element 96' report)" = 30 ]
+
+# The same readings give no current. These tiers are an ampere wide, and leave no gap.
+awk 'BEGIN {
+  print "{\"currency\": \"EUR\", \"elements\": ["
+  for (n = 0; n < 96; n++) {
+    printf "%s{\"price_components\": [{\"type\": \"ENERGY\", \"price\": 0.%02d}], ", n ? "," : "", n
+    printf "\"restrictions\": {\"min_current\": %d, \"max_current\": %s}}\n", n, n < 95 ? n + 1 : "null"
+  }
+  print "]}"
+}' > tariff.json
+
+"$PROGRAM" tariff.json session.json > report
+[ "$(grep -c 'may apply' report)" = 96 ]
+[ "$(grep -c '0.95 EUR per kWh if element 96 applies$' report)" = 1 ]

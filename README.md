@@ -83,11 +83,12 @@ These are left out:
 
 Proved, for any tariff and list of readings, once they've been read from the files:
 - **The price.** At every moment of a stretch, even between readings, its winner is the first element
-  that prices the dimension and whose restrictions all hold. It's unpriced only if every such element
-  is ruled out, and undecided only if the first that isn't has a restriction that can't be tested.
-  It then lists every element that isn't ruled out, up to the first match, so a missing current
-  hides no change of winner, unless the current itself changes. Elements that price other dimensions
-  never hide a price. Of an element's two prices for one dimension, the first is used.
+  that prices the dimension and whose restrictions all hold. An element is a choice just if it could
+  be that one, at the current that's given or else at some current of 0 A or more, with each
+  unsupported restriction free to hold or not. The same goes for being unpriced. A stretch is
+  undecided just if there are two choices or more. A missing current hides no change of winner,
+  unless the current itself changes. Elements that price other dimensions never hide a price. Of an
+  element's two prices for one dimension, the first is used.
 - **The stretches.** For each dimension they run from the first reading to the last, in order, with
   no gap or overlap, however often the clocks change. Except for the flat fee's, each is all charging
   or all parking, as the readings say. Two in a row differ in that, or in who wins or may win.
@@ -99,9 +100,10 @@ Proved, for any tariff and list of readings, once they've been read from the fil
   or one whose answer depends on a current that isn't given. Two tiers that share a limit, or a day
   and a night rate that share their times, leave no gap and don't overlap.
 - **The reasons.** Each is true of its stretch and agrees with its winner. They mention each element
-  that prices the dimension, up to the first match, and each later one that matches at any moment.
-  An element that's passed over has just the restrictions listed that fail throughout, or if there
-  are none, just those that fail at some moment.
+  that prices the dimension, up to the last choice, and each later one that matches at any moment.
+  An element that's ruled out at every moment has just the restrictions listed that fail throughout,
+  or if there are none, just those that fail at some moment. Any other that's passed over "can't win
+  at any current", which is true even at a moment whose current is given.
 
 The proofs begin after the JSON is read, and end before any text is written. They trust Stet's
 libraries for the calendar and the zones' offsets. They don't show that the program finishes, or
@@ -110,10 +112,10 @@ that it never panics: ranges and indexes that aren't proved are checked as it ru
 Only tested:
 - **Reading both files,** with every time of day and weekday, generated limits, right and wrong
   offsets as the clocks change, and long tariffs and timelines.
-- **The printed text.** For 2,000 drawn sessions in four time zones, the report is read back, and its
-  times, energies, prices and reasons are compared with a separate model that looks at one moment at
-  a time. The model also fills in what the timeline leaves out, and the price that it then finds has
-  to be among those shown.
+- **The printed text.** For 3,000 drawn sessions in four time zones, a third of them with tiers of
+  current, the report is read back, and its times, energies, prices and reasons are compared with a
+  separate model that looks at one moment at a time. The model fills in what the timeline leaves out
+  in every way that matters, and the prices that it then finds have to be just those shown.
 - **The warnings, the refusals and the exit codes,** by examples, and by drawn elements with unknown
   fields.
 

@@ -20,9 +20,9 @@
 - Elements are numbered from 1 in the report. An error's JSON path counts from 0.
 - A stretch also breaks when the car starts or stops charging, except for the flat fee. Energy and
   charging time are marked as not billed while parking, and parking time while charging.
-- A choice is listed just if it wins at some current of 0 A or more, or at the one that the timeline
-  gives. That goes for each doubtful element, the closing "from element N" and "or else unpriced". An
-  unsupported restriction may hold or not, independently in each element.
+- A choice is listed just if it wins at the current that the timeline gives, or if there's none, at
+  some current of 0 A or more. That goes for each doubtful element, the closing "from element N" and
+  "or else unpriced". An unsupported restriction may hold or not, independently in each element.
 - If one choice is left, it's shown as an ordinary price, or as Unpriced. A stretch doesn't break
   where only a dropped choice changes.
 - An unlisted element before the last choice "doesn't apply" if at every moment of the stretch one of

@@ -1,9 +1,7 @@
 # Notes
 
 ## Open questions about the spec
-- **Which flat fee is billed, if the winner changes during a session?** The report shows the winner
-  at each moment, as for any dimension, and doesn't choose among them.
-- **Should the bill be added up?** The spec asks which price applies and why, so it isn't.
+None.
 
 ## Rules that must always hold
 1. The price that I'm shown is from the first element that prices that dimension and whose
@@ -15,6 +13,11 @@
 6. Every reason that I'm given is true, and no element that bears on the price goes unmentioned.
 7. Every choice that I'm shown for an undecided stretch could be the real one, and the real one is
    always among them.
+8. The bill agrees with the report: every billed kWh and second is on exactly one line, at the price
+   that the report shows for it, and only `step_size` adds more, by less than one step.
+9. Before any limit, the lines add up exactly to the totals, and no total is a guess.
+10. Without `--bill`, a tariff's `vat`, `step_size` and price limits are never refused, and nor is a
+    price for its size or its digits.
 
 ## Other rules
 - Elements are numbered from 1 in the report. An error's JSON path counts from 0.
@@ -56,3 +59,34 @@
   written. Unknown fields of the tariff itself, or of a component, get none.
 - A price is shown as it's written. Other kWh, kW and amperes are refused if they're negative, have
   more than OCPI's four decimal places, or exceed 100 billion.
+
+## Other rules of the bill
+- A stretch's quantity is the difference between its ends, as the report shows them. A stretch that
+  isn't billed, or whose quantity is zero, plays no part, even if it's undecided.
+- Dimensions come in the report's order. Each has one line for each winning element, one for all
+  that's unpriced and one for all that's undecided, in order of first appearance. Unpriced costs
+  nothing.
+- The flat fee has exactly one line: its first stretch, however short, that isn't Unpriced, or else
+  "Flat fee: unpriced".
+- A cost is the line's quantity times the exact price, which may be negative. It's rounded once to
+  four decimals, halves away from zero, and is never shown as `-0.0000`.
+- The cost with VAT is that rounded cost plus the component's `vat` percent, rounded likewise. A rate
+  is shown as it's written. Without `vat`, the line ends "(no VAT)", and its cost counts in both
+  totals.
+- `step_size` is in Wh or seconds, and applies once for a session. All priced energy together is
+  rounded up to a multiple of the `step_size` of its last priced stretch. Any extra is billed at that
+  stretch's price and VAT, on a line that ends the dimension.
+- The same goes for parking time if any is priced, and otherwise for charging time, never both. A
+  missing or zero `step_size` rounds nothing, and a flat fee is never stepped.
+- `min_price` is applied, and then `max_price`. A limit's `excl_vat` bounds the first total and its
+  `incl_vat` the second, independently. If a limit without `incl_vat` changes the first, the second
+  becomes "(VAT unknown)", and stays so. Each limit that changes a total adds a "Before" line.
+- If any line is undecided, so is the total, and there are no `step_size` or limit lines. The exit
+  code is still 0.
+- The bill has no warning about `min_price` or `max_price`, and no note on what's left out.
+- These are refused anywhere in the tariff, even in a component that's never used. Null counts as
+  missing.
+  - A `step_size` that isn't a whole number from 0 to 100 billion.
+  - A `vat`, `excl_vat` or `incl_vat` that wouldn't be accepted as a kWh limit.
+  - A price with a nonzero digit beyond 20 decimals, or beyond 100 billion either way.
+  - A limit without `excl_vat`, or a `min_price` amount above the same amount of `max_price`.

@@ -1,14 +1,20 @@
 // Reads an OCPI 2.2.1 Tariff object. Only the fields that bear on the explanation are required.
 
+import decimal
 import json { Node }
 import time
 import zone { Zone }
-import ./restrictions { Quantity, Restriction, SecondOfDay, Weekday, amount_places, max_amount }
-import ./tariffs { Component, Dimension, Element, Tariff }
+import ./money { Price, Vat, price_places }
+import ./restrictions {
+  Amount, Quantity, Restriction, SecondOfDay, Weekday, amount_places, max_amount,
+}
+import ./tariffs { Component, Dimension, Element, Rate, StepSize, Tariff }
 
-pub fn parse(source: [u8]) -> Tariff {
+// What only a bill needs is read, and may be refused, only if `is_for_bill`.
+pub fn parse(source: [u8], is_for_bill: Bool = false) -> Tariff {
   document = json.parse(source)
-  elements = document.at("elements").list(min_items: 1, f: element => read_element(element))
+  elements =
+    document.at("elements").list(min_items: 1, f: element => read_element(element, is_for_bill))
   Tariff {
     currency: document.at("currency").text(3, 3),
     elements,
@@ -27,9 +33,10 @@ fn read_date_time(node: Node) -> Moment? {
   moment
 }
 
-fn read_element(node: Node) -> Element {
+fn read_element(node: Node, is_for_bill: Bool) -> Element {
   Element {
-    components: node.at("price_components").list(min_items: 1, f: each => read_component(each)),
+    components: node.at("price_components")
+      .list(min_items: 1, f: each => read_component(each, is_for_bill)),
     restrictions: read_restrictions(node.at("restrictions")),
     unknown_fields: node.entries().filter_map(member => match member.name {
       "price_components" | "restrictions" => none
@@ -38,13 +45,56 @@ fn read_element(node: Node) -> Element {
   }
 }
 
-fn read_component(node: Node) -> Component {
+fn read_component(node: Node, is_for_bill: Bool) -> Component {
   name = node.at("type").text()
   dimension = Dimension.all.first_where(each => each.ocpi_name == name)
     else fail node.at("type").error("must be ENERGY, TIME, PARKING_TIME or FLAT")
   :number(price) = node.at("price").value() else fail node.at("price").error("must be a number")
-  Component { dimension, price }
+  Component { dimension, price, rate: if is_for_bill { read_rate(node, price) } else { none } }
 }
+
+fn read_rate(component: Node, written_price: Str) -> Rate {
+  price = exact_price(written_price) else fail component.at("price")
+    .error("must be from -100000000000 to 100000000000, with at most 20 decimal places")
+
+  Rate {
+    price,
+    vat: read_vat(component.at("vat")),
+    step_size: read_step_size(component.at("step_size")),
+  }
+}
+
+// Node.decimal stops at 18 digits, and a price may have 32.
+fn exact_price(written: Str) -> Price? {
+  number = try decimal.split(written)
+  (digits, exponent) = number.significant()
+  zeros = exponent + price_places
+  if zeros < 0 { return none }
+
+  var units: i128 = 0
+  for digit in digits.bytes {
+    units = try (try units.checked_mul(10)).checked_add(digit - '0')
+  }
+
+  for _ in 0..zeros { units = try units.checked_mul(10) }
+  Price.of(if number.is_negative { -units } else { units })
+}
+
+fn read_vat(node: Node) -> Vat? {
+  if not node.has_value() { return none }
+  percent = read_amount(node)
+
+  // As with a kWh limit, a number of many digits may be in quotes.
+  Vat { percent, written: node.as_text() else node.as_written() }
+}
+
+fn read_step_size(node: Node) -> StepSize {
+  if not node.has_value() { return 0 }
+  if node.as_text() is not none { fail node.error("must be a number") }
+  node.decimal(0, tariffs.max_step_size, 0)
+}
+
+fn read_amount(node: Node) -> Amount { node.decimal(0, max_amount, amount_places) }
 
 fn read_restrictions(node: Node) -> List<Restriction> {
   var found = List<Restriction>()
@@ -107,6 +157,6 @@ fn read_limit(quantity: Quantity, node: Node) -> Int {
       date.day_number()
     }
     :duration => node.decimal(0, Int.max_value(), 0)
-    :energy | :power | :current => node.decimal(0, max_amount, amount_places)
+    :energy | :power | :current => read_amount(node)
   }
 }

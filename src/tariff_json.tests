@@ -200,3 +200,87 @@ test "a bad tariff is refused, with its place" {
   expect refusal(with_element(`{"price_components": [{"type": "TIME", "price": "1"}]}`))
     == "elements[0].price_components[0].price: must be a number"
 }
+
+fn with_component(members: Str) -> Text {
+  with_element(`{"price_components": [{"type": "ENERGY", ` + members + "}]}")
+}
+
+fn rate_of(members: Str) -> Rate {
+  parse(with_component(members), is_for_bill: true).elements[0].components[0].rate
+    else panic("it was read for a bill")
+}
+
+fn refusal_of_bill(source: Str) -> Text {
+  _ = parse(source, is_for_bill: true) catch e { return "{e.path}: {e.reason}" }
+  "accepted"
+}
+
+test "for a bill, a price is read to its 20th decimal" (price: Price) {
+  sign = if price < 0 { "-" } else { "" }
+  digits = "{price.abs()}".pad_start(21, '0')
+  (whole, fraction) = (digits[..digits.size - 20], digits[digits.size - 20..])
+  for written in ["{whole}.{fraction}", "{whole}.{fraction}000", "{price.abs()}e-20"] {
+    expect rate_of("\"price\": {sign}{written}").price == price
+  }
+}
+
+test "a price may be at its limits, and be written in any way that JSON allows" {
+  expect rate_of(`"price": 100000000000`).price == money.max_price
+  expect rate_of(`"price": -1E+11`).price == -money.max_price
+  expect rate_of(`"price": 99999999999.99999999999999999999`).price == money.max_price - 1
+  expect rate_of(`"price": 0.00000000000000000001`).price == 1
+  for zero in ["0", "-0.0", "0e99999999999999999999", "0e-99999999999999999999"] {
+    expect rate_of("\"price\": {zero}").price == 0
+  }
+}
+
+test "a VAT rate is kept as it's written" {
+  for (written, percent) in [
+    ("0", 0),
+    ("5.50", 55_000),
+    ("2.1e1", 210_000),
+    ("100000000000", max_amount),
+    (`"21.0000000000000000"`, 210_000),
+  ] {
+    expect rate_of("\"price\": 1, \"vat\": {written}").vat
+      == Vat { percent, written: written.replace("\"", "") }
+  }
+}
+
+test "a step is a whole number, and null counts as missing" {
+  for (written, size) in [("0", 0), ("300.0", 300), ("1e11", 100_000_000_000), ("null", 0)] {
+    expect rate_of("\"price\": 1, \"step_size\": {written}").step_size == size
+  }
+
+  expect rate_of(each(`"price": 0`, `"price": 0, "vat": null`))
+    == Rate { price: 0, vat: none, step_size: 0 }
+}
+
+test "a bad price, VAT rate or step is refused for a bill alone, even if it's never used" {
+  others = ["-1", "100000000001", `"21"`, `"21%"`, "true", "[]", `{}`]
+  bad: [(Str, [Str])] = [
+    ("price", ["1e-21", "0.100000000000000000001", "1e-99999999999999999999"]),
+    ("price", ["100000000000.00000000000000000001", "-100000000001", "1e99999999999999999999"]),
+    ("price", ["1234567890123456789012345678901234567890123456789"]),
+    ("vat", ["21.00001", "100000000000.0001"]),
+    ("vat", others),
+    ("step_size", ["0.5", `"300.0000000000000000"`]),
+    ("step_size", others),
+  ]
+
+  for (name, values) in bad {
+    for value in values {
+      price = if name == "price" { "" } else { `"price": 1, ` }
+      tariff = with_element(
+        `{"price_components": [{"type": "FLAT", "price": 1}]}, `
+          + `{"price_components": [{"type": "FLAT", "price": 1}, {"type": "FLAT", `
+          + "{price}\"{name}\": {value}}]}"
+      )
+
+      expect (value, refusal(tariff)) == (value, "accepted")
+      expect "{value} {refusal_of_bill(tariff)}".starts_with(
+        "{value} elements[1].price_components[1].{name}: must be "
+      )
+    }
+  }
+}

@@ -3,6 +3,7 @@
 part tariff_proofs
 
 import ./currents { Current, Currents, Span }
+import ./money { Price, Vat }
 import ./restrictions { Amount, Facts, Restriction, Verdict }
 
 pub table Dimension | ocpi_name: Str | title: Str      | unit: Str {
@@ -12,8 +13,20 @@ pub table Dimension | ocpi_name: Str | title: Str      | unit: Str {
   flat_fee          | "FLAT"         | "Flat fee"      | "per session"
 }
 
-// A price is only ever shown, so it's kept as the tariff wrote it, with all of its digits.
-pub data Component { dimension: Dimension, price: Text }
+// `price` is shown, so it's kept as the tariff wrote it, with all of its digits.
+pub data Component {
+  dimension: Dimension,
+  price: Text,
+  rate: Rate? = none,  // only if the tariff was read for a bill
+}
+
+pub const max_step_size = 100_000_000_000
+
+// In Wh or seconds. A step of 0 rounds nothing.
+pub type StepSize = Int where 0 <= it <= max_step_size
+
+// What a bill needs of a component.
+pub data Rate { price: Price, vat: Vat?, step_size: StepSize }
 
 pub data Element {
   components: List<Component>,

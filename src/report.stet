@@ -4,9 +4,10 @@ import printf
 import zone
 import ./caveats
 import ./reasons
-import ./sessions { Activity, Elapsed, Session }
+import ./sessions { Elapsed, Session }
 import ./stretches { Stretch }
 import ./tariffs { Dimension, Outcome, Tariff }
+import ./usage
 import ./wording
 
 // Writes a session's times as the local clock showed them.
@@ -73,7 +74,7 @@ pub fn write(tariff: Tariff, session: Session, is_brief: Bool) -> Text {
     for stretch in stretches.find(tariff, session, dimension) {
       report.add("  {heading(calendar, stretch)}\n")
       report.add("    {outcome_text(tariff, dimension, stretch.outcome)}")
-      if stretch.activity is some(activity) and not is_billed(dimension, activity) {
+      if stretch.activity is some(activity) and not usage.is_billed(dimension, activity) {
         report.add(" (not billed while {activity})")
       }
 
@@ -90,14 +91,6 @@ pub fn write(tariff: Tariff, session: Session, is_brief: Bool) -> Text {
   }
 
   report
-}
-
-table is_billed(dimension: Dimension, activity: Activity) -> Bool {
-  :energy or :charging_time | :charging => true
-  :energy or :charging_time | :parking  => false
-  :parking_time             | :charging => false
-  :parking_time             | :parking  => true
-  :flat_fee                 | _         => true
 }
 
 fn heading(calendar: Calendar, stretch: Stretch) -> Text {

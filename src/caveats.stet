@@ -11,10 +11,13 @@ pub const general: List<Text> = [
   "Between readings, energy is taken to flow steadily, so amounts and times there are estimates.",
   "Power is the average between two readings, unless the timeline gives it.",
   "A flat fee is billed once for a session, and not once for each stretch.",
-  "Prices exclude VAT. Taxes, reservations, step_size rounding and totals are left out.",
 ]
 
-pub fn warnings(tariff: Tariff, session: Session) -> List<Text> {
+// This follows them, except under a bill.
+pub const left_out =
+  "Prices exclude VAT. Taxes, reservations, step_size rounding and totals are left out."
+
+pub fn warnings(tariff: Tariff, session: Session, is_for_bill: Bool = false) -> List<Text> {
   var found = List<Text>()
   if tariff.valid_from is some(from) and session.began < from {
     found.push(
@@ -26,7 +29,7 @@ pub fn warnings(tariff: Tariff, session: Session) -> List<Text> {
     found.push("the session ends after the tariff's end_date_time, so another tariff may apply")
   }
 
-  if tariff.has_price_limits {
+  if tariff.has_price_limits and not is_for_bill {
     found.push("the tariff's min_price or max_price may change the total, and is left out")
   }
 

@@ -1,4 +1,4 @@
-// explain-tariff [--brief] TARIFF SESSION
+// explain-tariff [--bill] [--brief] TARIFF SESSION
 
 import cli
 import io
@@ -12,6 +12,7 @@ import ./tariff_json
 data Options {
   tariff: cli.File,   // an OCPI 2.2.1 Tariff object, as JSON
   session: cli.File,  // the session's time zone and meter readings, as JSON
+  bill: Bool,         // add up the bill, in place of the stretches
   brief: Bool,        // leave out the reasons and the notes
 }
 
@@ -35,9 +36,15 @@ fn load<T: Owned>(file: cli.File, parse: fn([u8]) -> T fails json.Error) -> T {
 }
 
 fn run(options: Options) {
-  tariff = load(options.tariff, source => tariff_json.parse(source))
+  tariff = load(options.tariff, source => tariff_json.parse(source, options.bill))
   session = load(options.session, source => session_json.parse(source))
-  io.write_stdout(report.write(tariff, session, options.brief)) catch e {
+  text = if options.bill {
+    report.write_bill(tariff, session, options.brief)
+  } else {
+    report.write(tariff, session, options.brief)
+  }
+
+  io.write_stdout(text) catch e {
     fail Failure { exit_code: lost_output, message: "the report is incomplete: {e.reason}" }
   }
 }

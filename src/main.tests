@@ -1,6 +1,6 @@
 // These tests run the real main on a simulated machine.
 import server/scenarios { CommandResult, run_command }
-import ./samples { element, reading }
+import ./samples { component, element, element_of, reading }
 
 fn with_files(scene: fn()) {
   tariff = samples.tariff([
@@ -139,4 +139,100 @@ test "a reading may have the zone's offset, or be in UTC" with scenarios {
           0.25 EUR per kWh, from element 1
       """
   })
+}
+
+// Runs the command on a whole tariff, and on these readings of Friday 2027-01-08.
+fn check_bill(flags: Str, tariff: Text, readings: [(Str, Str, Str)], check: fn(CommandResult)) {
+  session =
+    samples.timeline(readings.map(((at, kwh, state)) => reading("2027-01-08 {at}", kwh, state)))
+  files: [(Str, [u8])] = [("tariff", tariff), ("session", session)]
+  scenarios.run(main, autostart: false, files: files, () => {
+    check(run_command("{flags} tariff session"))
+  })
+}
+
+test "--bill prints a bill in place of the dimensions, and drops the last note" with scenarios {
+  terms = `"vat": 21, "step_size": 1`
+  tariff = samples.tariff([
+    element_of([component("ENERGY", "0.45", terms)], `"start_time": "07:00", "end_time": "18:00"`),
+    element_of([component("ENERGY", "0.25", terms)], `"min_kwh": 16.5`),
+    element_of([component("ENERGY", "0.30", terms), component("FLAT", "0.50", terms)]),
+    element_of(
+      [component("PARKING_TIME", "2.00", `"vat": 21, "step_size": 300`)],
+      `"min_duration": 9000, "day_of_week": ["FRIDAY", "SATURDAY"]`,
+    ),
+  ])
+
+  readings = [
+    ("17:00", "1200", "charging"),
+    ("19:00", "1222", "parking"),
+    ("20:00", "1222", "ended"),
+  ]
+  bill = """
+    Session: Fri 2027-01-08 17:00:00 to 20:00:00 (3h, 22 kWh)
+
+    Bill
+      Energy: 11 kWh at 0.45 EUR per kWh, from element 1: 4.9500 (5.9895 with 21% VAT)
+      Energy: 5.5 kWh at 0.30 EUR per kWh, from element 3: 1.6500 (1.9965 with 21% VAT)
+      Energy: 5.5 kWh at 0.25 EUR per kWh, from element 2: 1.3750 (1.6638 with 21% VAT)
+      Charging time: 2h unpriced
+      Parking time: 30m unpriced
+      Parking time: 30m at 2.00 EUR per hour, from element 4: 1.0000 (1.2100 with 21% VAT)
+      Flat fee: 0.50 EUR per session, from element 3: 0.5000 (0.6050 with 21% VAT)
+      Total: 9.4750 EUR (11.4648 with VAT)
+
+    """
+  notes = """
+
+    Notes
+      For each dimension, the first element that prices it and whose restrictions all hold wins.
+      Between readings, energy is taken to flow steadily, so amounts and times there are estimates.
+      Power is the average between two readings, unless the timeline gives it.
+      A flat fee is billed once for a session, and not once for each stretch.
+
+    """
+  (flags, stdout) = each(("--bill", bill + notes), ("--bill --brief", bill + ""))
+  check_bill(flags, tariff, readings, ran => {
+    expect ran == CommandResult { exit_code: 0, stdout }
+  })
+}
+
+test "a bad VAT rate is refused with --bill, and only then" with scenarios {
+  tariff = samples.tariff(
+    [
+      element("ENERGY", "0.40", `"max_kwh": 50`),
+      element_of([component("ENERGY", "0.30", `"vat": "21%", "step_size": 1`)]),
+    ],
+    `, "max_price": {"excl_vat": 30}`,
+  )
+
+  refusal = "explain-tariff: tariff: elements[1].price_components[0].vat: must be a number\n"
+  stdout = """
+    Session: Fri 2027-01-08 09:00:00 to 10:00:00 (1h, 11 kWh)
+    Warning: the tariff's min_price or max_price may change the total, and is left out
+
+    Energy
+      Fri 2027-01-08 09:00:00 to 10:00:00 (charging for 1h, 0 to 11 kWh)
+        0.40 EUR per kWh, from element 1
+
+    Charging time
+      Fri 2027-01-08 09:00:00 to 10:00:00 (charging for 1h, 0 to 11 kWh)
+        Unpriced
+
+    Parking time
+      Fri 2027-01-08 09:00:00 to 10:00:00 (charging for 1h, 0 to 11 kWh)
+        Unpriced (not billed while charging)
+
+    Flat fee
+      Fri 2027-01-08 09:00:00 to 10:00:00 (1h, 0 to 11 kWh)
+        Unpriced
+
+    """
+  (flags, expected) = each(
+    ("--bill", CommandResult { exit_code: 1, stderr: refusal }),
+    ("--brief", CommandResult { exit_code: 0, stdout }),
+  )
+
+  readings = [("09:00", "0", "charging"), ("10:00", "11", "ended")]
+  check_bill(flags, tariff, readings, ran => { expect ran == expected })
 }

@@ -1,7 +1,10 @@
-// Lays out the report, which has a section for each dimension.
+// Lays out the report, which has a section for each dimension, or else one for the bill.
+
+part bill_text
 
 import printf
 import zone
+import ./bills { Bill, Line }
 import ./caveats
 import ./reasons
 import ./sessions { Elapsed, Session }
@@ -64,11 +67,7 @@ fn Calendar.span(self, from: Elapsed, to: Elapsed) -> Text {
 
 pub fn write(tariff: Tariff, session: Session, is_brief: Bool) -> Text {
   calendar = Calendar(session)
-  end = session.end()
-  var report = "Session: {calendar.span(0, end.second)}"
-  report.add(" ({wording.duration(end.second)}, {wording.amount(end.energy)} kWh)\n")
-  for warning in caveats.warnings(tariff, session) { report.add("Warning: {warning}\n") }
-
+  var report = opening(calendar, caveats.warnings(tariff, session))
   for dimension in Dimension.all {
     report.add("\n{dimension.title}\n")
     for stretch in stretches.find(tariff, session, dimension) {
@@ -86,11 +85,31 @@ pub fn write(tariff: Tariff, session: Session, is_brief: Bool) -> Text {
   }
 
   if not is_brief {
-    report.add("\nNotes\n")
-    for note in caveats.general { report.add("  {note}\n") }
+    report.add(titled("Notes", caveats.general + [caveats.left_out]))
   }
 
   report
+}
+
+pub fn write_bill(tariff: Tariff, session: Session, is_brief: Bool) -> Text {
+  var report = opening(Calendar(session), caveats.warnings(tariff, session, is_for_bill: true))
+  report.add(titled("Bill", bill_lines(tariff, bills.make(tariff, session))))
+  if not is_brief { report.add(titled("Notes", caveats.general)) }
+  report
+}
+
+fn opening(calendar: Calendar, warnings: [Text]) -> Text {
+  end = calendar.session.end()
+  var text = "Session: {calendar.span(0, end.second)}"
+  text.add(" ({wording.duration(end.second)}, {wording.amount(end.energy)} kWh)\n")
+  for warning in warnings { text.add("Warning: {warning}\n") }
+  text
+}
+
+fn titled(title: Str, lines: [Text]) -> Text {
+  var text = "\n{title}\n"
+  for line in lines { text.add("  {line}\n") }
+  text
 }
 
 fn heading(calendar: Calendar, stretch: Stretch) -> Text {
@@ -150,5 +169,7 @@ fn explanation(tariff: Tariff, dimension: Dimension, stretch: Stretch) -> List<T
 fn price(tariff: Tariff, dimension: Dimension, position: Size) -> Text {
   component =
     tariff.elements[position].component(dimension) else panic("a winner prices its dimension")
-  "{component.price} {printf.replace_control_chars(tariff.currency)} {dimension.unit}"
+  "{component.price} {currency(tariff)} {dimension.unit}"
 }
+
+fn currency(tariff: Tariff) -> Text { printf.replace_control_chars(tariff.currency) }

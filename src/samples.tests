@@ -27,3 +27,12 @@ pub fn evening() -> Text {
     reading("2027-01-08 20:00", "122", "ended"),
   ])
 }
+
+// A component with any other members, such as `component("TIME", "2", `"vat": 21`)`.
+pub fn component(dimension: Str, price: Str, more: Str) -> Text {
+  "\{\"type\": \"{dimension}\", \"price\": {price}, {more}}"
+}
+
+pub fn element_of(components: [Text], restrictions: Str = "") -> Text {
+  "\{\"price_components\": [{components.join(", ")}], \"restrictions\": \{{restrictions}}}"
+}

@@ -6,11 +6,13 @@ import ./currents { Current, Currents, Span }
 import ./money { Price, Vat }
 import ./restrictions { Amount, Facts, Restriction, Verdict }
 
-pub table Dimension | ocpi_name: Str | title: Str      | unit: Str {
-  energy            | "ENERGY"       | "Energy"        | "per kWh"
-  charging_time     | "TIME"         | "Charging time" | "per hour"
-  parking_time      | "PARKING_TIME" | "Parking time"  | "per hour"
-  flat_fee          | "FLAT"         | "Flat fee"      | "per session"
+// Quantities are in ten-thousandths of a kWh, seconds or sessions. A price is for `per_price` of
+// them.
+pub table Dimension | ocpi_name: Str | title: Str      | unit: Str     | per_price: Int {
+  energy            | "ENERGY"       | "Energy"        | "per kWh"     | 10_000
+  charging_time     | "TIME"         | "Charging time" | "per hour"    | 3600
+  parking_time      | "PARKING_TIME" | "Parking time"  | "per hour"    | 3600
+  flat_fee          | "FLAT"         | "Flat fee"      | "per session" | 1
 }
 
 // `price` is shown, so it's kept as the tariff wrote it, with all of its digits.

@@ -9,6 +9,13 @@ fn bill_lines(tariff: Tariff, bill: Bill) -> List<Text> {
       quantity = if dimension == :flat_fee { "" } else { "{quantity_text(dimension, line)} " }
       lines.push("{dimension.title}: {quantity}{charge_text(tariff, dimension, line)}")
     }
+
+    if section.step is some(line) {
+      quantity = quantity_text(dimension, line)
+      lines.push(
+        "{dimension.title}: {quantity} for step_size {charge_text(tariff, dimension, line)}"
+      )
+    }
   }
 
   total = bill.total else return lines + ["Total: undecided"]

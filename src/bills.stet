@@ -4,12 +4,15 @@ import ./money { Cost }
 import ./sessions { Session }
 import ./stretches
 import ./tariffs { Dimension, Rate, Tariff }
-import ./usage { Share }
+import ./usage { Share, Usage }
+
+const units_per_wh = 10
 
 // Only a priced line has a cost.
 pub data Line { share: Share, cost: Cost? }
 
-pub data Section { dimension: Dimension, lines: List<Line> }
+// `step` is what step_size adds.
+pub data Section { dimension: Dimension, lines: List<Line>, step: Line? }
 
 // The total is none if it's undecided.
 pub data Bill { sections: List<Section>, total: Cost? }
@@ -20,12 +23,37 @@ pub fn make(tariff: Tariff, session: Session) -> Bill {
     dimension => usage.measure(dimension, stretches.find(tariff, session, dimension))
   )
   is_decided = usages.all(used => used.shares.all(share => share.pricing is not :undecided))
-  sections = Dimension.all.map(dimension => Section {
-    dimension,
-    lines: usages[Int(dimension)].shares.map(share => line_for(tariff, dimension, share)),
+  is_parking_priced = usages[Int(Dimension.parking_time)].last_priced is not none
+  sections = Dimension.all.map(dimension => {
+    used = usages[Int(dimension)]
+    has_step = is_decided and is_stepped(dimension, is_parking_priced)
+    Section {
+      dimension,
+      lines: used.shares.map(share => line_for(tariff, dimension, share)),
+      step: if has_step { step_line(tariff, dimension, used) } else { none },
+    }
   })
 
   Bill { sections, total: if is_decided { sum_of(sections) } else { none } }
+}
+
+table is_stepped(dimension: Dimension, is_parking_priced: Bool) -> Bool {
+  :energy        | _ => true
+  :charging_time | _ => not is_parking_priced
+  :parking_time  | _ => is_parking_priced
+  :flat_fee      | _ => false
+}
+
+fn step_line(tariff: Tariff, dimension: Dimension, used: Usage) -> Line? {
+  element = try used.last_priced
+  step_size = rate_of(tariff, dimension, element).step_size
+  if step_size == 0 { return none }
+
+  step = if dimension == :energy { step_size * units_per_wh } else { step_size }
+  priced = used.shares.sum(share => if share.pricing is :priced(_) { share.quantity } else { 0 })
+  extra = priced.round_up(step) - priced
+  if extra == 0 { return none }
+  line_for(tariff, dimension, Share { pricing: :priced(element), quantity: extra })
 }
 
 fn line_for(tariff: Tariff, dimension: Dimension, share: Share) -> Line {
@@ -41,6 +69,11 @@ pub fn rate_of(tariff: Tariff, dimension: Dimension, element: Size) -> read Rate
 }
 
 fn sum_of(sections: [Section]) -> Cost {
-  costs = sections.flat_map(section => section.lines.filter_map(line => line.cost))
+  var costs = List<Cost>()
+  for section in sections {
+    costs.extend(section.lines.filter_map(line => line.cost))
+    if section.step?.cost is some(cost) { costs.push(cost) }
+  }
+
   Cost { excl_vat: costs.sum(cost => cost.excl_vat), incl_vat: costs.sum(cost => cost.incl_vat) }
 }

@@ -49,3 +49,118 @@ test "an undecided flat fee leaves the total undecided" {
     Total: undecided
     """
 }
+
+test "step_size rounds all priced energy together, and parking time in place of charging time" {
+  elements = [
+    element_of(
+      [component("ENERGY", "0.20", `"vat": 21, "step_size": 1000`)],
+      `"end_time": "17:00"`,
+    ),
+    element_of([
+      component("ENERGY", "0.27", `"vat": 21, "step_size": 500`),
+      component("TIME", "1.00", `"vat": 5.5, "step_size": 600`),
+    ]),
+    element_of([component("PARKING_TIME", "2.00", `"step_size": 900`)], `"end_time": "17:30"`),
+  ]
+
+  session = friday([
+    ("16:30", "100", "charging"),
+    ("17:00", "104.3", "charging"),
+    ("17:22", "105.4", "parking"),
+    ("17:41", "105.4", "ended"),
+  ])
+
+  expect bill_of(elements, session) == """
+    Energy: 4.3 kWh at 0.20 EUR per kWh, from element 1: 0.8600 (1.0406 with 21% VAT)
+    Energy: 1.1 kWh at 0.27 EUR per kWh, from element 2: 0.2970 (0.3594 with 21% VAT)
+    Energy: 0.1 kWh for step_size at 0.27 EUR per kWh, from element 2: 0.0270 (0.0327 with 21% VAT)
+    Charging time: 52m at 1.00 EUR per hour, from element 2: 0.8667 (0.9144 with 5.5% VAT)
+    Parking time: 8m at 2.00 EUR per hour, from element 3: 0.2667 (no VAT)
+    Parking time: 11m unpriced
+    Parking time: 7m for step_size at 2.00 EUR per hour, from element 3: 0.2333 (no VAT)
+    Flat fee: unpriced
+    Total: 2.5507 EUR (2.8471 with VAT)
+    """
+}
+
+test "the step is that of the last priced stretch, which needn't be the last line's" {
+  elements = [
+    element_of(
+      [
+        component("ENERGY", "-0.01235", `"vat": 0, "step_size": 0`),
+        component("TIME", "0.60", `"vat": 0, "step_size": 60`),
+      ],
+      `"start_time": "13:00", "end_time": "14:00"`,
+    ),
+    element_of([component("FLAT", "2.00", `"vat": 21, "step_size": 0`)], `"min_duration": 7200`),
+    element_of([component("FLAT", "0.75", `"vat": 21, "step_size": 0`)], `"min_kwh": 0.1`),
+    element_of([
+      component("ENERGY", "0.30", `"vat": 21, "step_size": 1`),
+      component("TIME", "1.20", `"vat": 21, "step_size": 900`),
+    ]),
+  ]
+
+  session = friday([
+    ("12:30", "0", "charging"),
+    ("13:00", "3.5", "charging"),
+    ("14:00", "10.5", "charging"),
+    ("14:40", "15.0004", "parking"),
+    ("15:00", "15.0004", "ended"),
+  ])
+
+  expect bill_of(elements, session) == """
+    Energy: 8.0004 kWh at 0.30 EUR per kWh, from element 4: 2.4001 (2.9041 with 21% VAT)
+    Energy: 7 kWh at -0.01235 EUR per kWh, from element 1: -0.0865 (-0.0865 with 0% VAT)
+    Energy: 0.0006 kWh for step_size at 0.30 EUR per kWh, from element 4: 0.0002 (0.0002 with 21% VAT)
+    Charging time: 1h 10m at 1.20 EUR per hour, from element 4: 1.4000 (1.6940 with 21% VAT)
+    Charging time: 1h at 0.60 EUR per hour, from element 1: 0.6000 (0.6000 with 0% VAT)
+    Charging time: 5m for step_size at 1.20 EUR per hour, from element 4: 0.1000 (0.1210 with 21% VAT)
+    Parking time: 20m unpriced
+    Flat fee: 0.75 EUR per session, from element 3: 0.7500 (0.9075 with 21% VAT)
+    Total: 5.1638 EUR (6.1403 with VAT)
+    """
+}
+
+test "priced parking stops charging time being stepped, even if it's free or has no step" {
+  time = element_of([component("TIME", "1", `"step_size": 7000`)])
+  parking = element_of([component("PARKING_TIME", "0", `"step_size": null`)])
+  expect not bill_of([time, parking]).contains("step_size")
+
+  // Here the price of parking is never billed.
+  expect bill_of([time, parking], friday([("17:00", "0", "charging"), ("18:00", "3", "ended")]))
+    .contains("Charging time: 56m 40s for step_size at 1 EUR per hour")
+}
+
+test "a flat fee is never stepped" {
+  expect bill_of([element_of([component("FLAT", "2", `"step_size": 5`)])]).ends_with("""
+    Flat fee: 2 EUR per session, from element 1: 2.0000 (no VAT)
+    Total: 2.0000 EUR (2.0000 with VAT)
+    """)
+}
+
+fn tiers_and_parking() -> List<Text> {
+  [
+    element_of([component("ENERGY", "0.25", `"vat": 21, "step_size": 1000`)], `"max_current": 32`),
+    element_of([component("ENERGY", "0.35", `"vat": 21, "step_size": 1000`)], `"min_current": 32`),
+    element_of([component("PARKING_TIME", "3.00", `"vat": 21, "step_size": 900`)]),
+  ]
+}
+
+test "an undecided bill has no step and no limit" {
+  session = timeline([
+    reading("2027-01-08 09:00", "0", "charging", `, "amps": 16`),
+    reading("2027-01-08 10:00", "3.7", "charging"),
+    reading("2027-01-08 11:00", "11", "parking"),
+    reading("2027-01-08 11:10", "11", "ended"),
+  ])
+
+  limit = `, "min_price": {"excl_vat": 20.00, "incl_vat": 24.20}`
+  expect bill_of(tiers_and_parking(), session, limit) == """
+    Energy: 3.7 kWh at 0.25 EUR per kWh, from element 1: 0.9250 (1.1193 with 21% VAT)
+    Energy: 7.3 kWh undecided
+    Charging time: 2h unpriced
+    Parking time: 10m at 3.00 EUR per hour, from element 3: 0.5000 (0.6050 with 21% VAT)
+    Flat fee: unpriced
+    Total: undecided
+    """
+}

@@ -18,11 +18,26 @@ fn bill_lines(tariff: Tariff, bill: Bill) -> List<Text> {
     }
   }
 
-  total = bill.total else return lines + ["Total: undecided"]
-  lines.push(
-    "Total: {wording.money(total.excl_vat)} {currency(tariff)} ({wording.money(total.incl_vat)} with VAT)"
-  )
+  settled = bill.settlement else return lines + ["Total: undecided"]
+  for (title, shown) in [
+    ("Before min_price", settled.before_min),
+    ("Before max_price", settled.before_max),
+    ("Total", some(settled.due)),
+  ] {
+    if shown is some(amounts) { lines.push("{title}: {totals_text(tariff, amounts)}") }
+  }
+
   lines
+}
+
+fn totals_text(tariff: Tariff, amounts: Totals) -> Text {
+  vat = if amounts.incl_vat is some(total) {
+    "{wording.money(total)} with VAT"
+  } else {
+    "VAT unknown"
+  }
+
+  "{wording.money(amounts.excl_vat)} {currency(tariff)} ({vat})"
 }
 
 fn quantity_text(dimension: Dimension, line: Line) -> Text {

@@ -4,6 +4,7 @@ import ./money { Cost }
 import ./sessions { Session }
 import ./stretches
 import ./tariffs { Dimension, Rate, Tariff }
+import ./totals { Settlement }
 import ./usage { Share, Usage }
 
 const units_per_wh = 10
@@ -14,8 +15,8 @@ pub data Line { share: Share, cost: Cost? }
 // `step` is what step_size adds.
 pub data Section { dimension: Dimension, lines: List<Line>, step: Line? }
 
-// The total is none if it's undecided.
-pub data Bill { sections: List<Section>, total: Cost? }
+// There's no settlement if the total is undecided.
+pub data Bill { sections: List<Section>, settlement: Settlement? }
 
 // The tariff has to have been read for a bill.
 pub fn make(tariff: Tariff, session: Session) -> Bill {
@@ -34,7 +35,9 @@ pub fn make(tariff: Tariff, session: Session) -> Bill {
     }
   })
 
-  Bill { sections, total: if is_decided { sum_of(sections) } else { none } }
+  if not is_decided { return Bill { sections, settlement: none } }
+  settlement = totals.settle(sum_of(sections), tariff.min_price, tariff.max_price)
+  Bill { sections, settlement }
 }
 
 table is_stepped(dimension: Dimension, is_parking_priced: Bool) -> Bool {

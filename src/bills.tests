@@ -164,3 +164,48 @@ test "an undecided bill has no step and no limit" {
     Total: undecided
     """
 }
+
+test "a limit bounds each total by itself" {
+  session = timeline([
+    reading("2027-01-08 09:00", "0", "charging", `, "amps": 48`),
+    reading("2027-01-08 11:30", "27.2", "charging"),
+    reading("2027-01-08 11:35", "27.2", "ended"),
+  ])
+
+  limit = `, "max_price": {"excl_vat": 10.00, "incl_vat": 11.00}`
+  expect bill_of(tiers_and_parking(), session, limit) == """
+    Energy: 27.2 kWh at 0.35 EUR per kWh, from element 2: 9.5200 (11.5192 with 21% VAT)
+    Energy: 0.8 kWh for step_size at 0.35 EUR per kWh, from element 2: 0.2800 (0.3388 with 21% VAT)
+    Charging time: 2h 35m unpriced
+    Flat fee: unpriced
+    Before max_price: 9.8000 EUR (11.8580 with VAT)
+    Total: 9.8000 EUR (11.0000 with VAT)
+    """
+}
+
+// What follows a flat fee of 10 EUR, which is 12 with VAT.
+fn totals_with(min_price: Str, max_price: Str) -> Text {
+  fee = element_of([component("FLAT", "10", `"vat": 20`)])
+  bill = bill_of([fee], more: ", \"min_price\": {min_price}, \"max_price\": {max_price}")
+  bill.lines()[4..].join("\n")
+}
+
+test "a limit that changes nothing adds no line, and leaves the VAT known" {
+  limit = each("null", `{"excl_vat": 10}`, `{"excl_vat": 10, "incl_vat": 12}`)
+  expect totals_with(limit, limit) == "Total: 10.0000 EUR (12.0000 with VAT)"
+}
+
+test "both limits may change a total, min_price first" {
+  expect totals_with(`{"excl_vat": 1, "incl_vat": 13}`, `{"excl_vat": 9}`) == """
+    Before min_price: 10.0000 EUR (12.0000 with VAT)
+    Before max_price: 10.0000 EUR (13.0000 with VAT)
+    Total: 9.0000 EUR (VAT unknown)
+    """
+}
+
+test "unknown VAT stays unknown" {
+  expect totals_with(`{"excl_vat": 11}`, `{"excl_vat": 11, "incl_vat": 11}`) == """
+    Before min_price: 10.0000 EUR (12.0000 with VAT)
+    Total: 11.0000 EUR (VAT unknown)
+    """
+}

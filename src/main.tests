@@ -236,3 +236,30 @@ test "a bad VAT rate is refused with --bill, and only then" with scenarios {
   readings = [("09:00", "0", "charging"), ("10:00", "11", "ended")]
   check_bill(flags, tariff, readings, ran => { expect ran == expected })
 }
+
+test "a bill applies min_price in place of warning of it, and keeps the other warnings"
+    with scenarios {
+  tariff = samples.tariff(
+    [
+      `{"price_components": [{"type": "ENERGY", "price": 0.25, "vat": 10, "step_size": 1}], "id": "a"}`,
+    ],
+    `, "min_price": {"excl_vat": 0.50}`,
+  )
+
+  stdout = """
+    Session: Fri 2027-01-08 09:00:00 to 09:05:00 (5m, 1 kWh)
+    Warning: element 1 has an unknown field "id", which is ignored
+
+    Bill
+      Energy: 1 kWh at 0.25 EUR per kWh, from element 1: 0.2500 (0.2750 with 10% VAT)
+      Charging time: 5m unpriced
+      Flat fee: unpriced
+      Before min_price: 0.2500 EUR (0.2750 with VAT)
+      Total: 0.5000 EUR (VAT unknown)
+
+    """
+  readings = [("09:00", "0", "charging"), ("09:05", "1", "ended")]
+  check_bill("--bill --brief", tariff, readings, ran => {
+    expect ran == CommandResult { exit_code: 0, stdout }
+  })
+}

@@ -10,6 +10,7 @@ import ./reasons
 import ./sessions { Elapsed, Session }
 import ./stretches { Stretch }
 import ./tariffs { Dimension, Outcome, Tariff }
+import ./totals { Totals }
 import ./usage
 import ./wording
 

@@ -8,19 +8,51 @@ import ./money { Price, Vat, price_places }
 import ./restrictions {
   Amount, Quantity, Restriction, SecondOfDay, Weekday, amount_places, max_amount,
 }
-import ./tariffs { Component, Dimension, Element, Rate, StepSize, Tariff }
+import ./tariffs { Component, Dimension, Element, PriceLimit, Rate, StepSize, Tariff }
 
 // What only a bill needs is read, and may be refused, only if `is_for_bill`.
 pub fn parse(source: [u8], is_for_bill: Bool = false) -> Tariff {
   document = json.parse(source)
   elements =
     document.at("elements").list(min_items: 1, f: element => read_element(element, is_for_bill))
+  (min_price, max_price) = if is_for_bill {
+    read_price_limits(document.root())
+  } else {
+    (none, none)
+  }
+
   Tariff {
     currency: document.at("currency").text(3, 3),
     elements,
     valid_from: read_date_time(document.at("start_date_time")),
     valid_until: read_date_time(document.at("end_date_time")),
     has_price_limits: document.at("min_price").has_value() or document.at("max_price").has_value(),
+    min_price,
+    max_price,
+  }
+}
+
+fn read_price_limits(tariff: Node) -> (PriceLimit?, PriceLimit?) {
+  min_price = read_price_limit(tariff.at("min_price"))
+  max_price = read_price_limit(tariff.at("max_price"))
+  if min_price is some(low) and max_price is some(high) {
+    if low.excl_vat > high.excl_vat {
+      fail tariff.at("min_price").error("has an excl_vat above that of max_price")
+    }
+
+    if low.incl_vat is some(least) and high.incl_vat is some(most) and least > most {
+      fail tariff.at("min_price").error("has an incl_vat above that of max_price")
+    }
+  }
+
+  (min_price, max_price)
+}
+
+fn read_price_limit(node: Node) -> PriceLimit? {
+  if not node.has_value() { return none }
+  PriceLimit {
+    excl_vat: read_amount(node.at("excl_vat")),
+    incl_vat: if node.at("incl_vat").has_value() { read_amount(node.at("incl_vat")) } else { none },
   }
 }
 

@@ -284,3 +284,44 @@ test "a bad price, VAT rate or step is refused for a bill alone, even if it's ne
     }
   }
 }
+
+fn with_limits(members: Str) -> Text {
+  `{"currency": "EUR", "elements": [{"price_components": [{"type": "FLAT", "price": 1}]}], `
+    + members
+    + "}"
+}
+
+test "a limit's amounts are only compared with the same amounts of the other" {
+  tariff = parse(
+    with_limits(
+      `"min_price": {"excl_vat": 1.5, "incl_vat": 9}, "max_price": {"excl_vat": 1.50, "incl_vat": null}`
+    ),
+    is_for_bill: true,
+  )
+
+  expect tariff.min_price == PriceLimit { excl_vat: 15_000, incl_vat: 90_000 }
+  expect tariff.max_price == PriceLimit { excl_vat: 15_000, incl_vat: none }
+}
+
+test "a bad limit is refused for a bill alone, with its place" {
+  bad_amount = "must be a number from 0.0000 to 100000000000.0000, with at most 4 decimal places"
+  (members, reason) = each(
+    (`"min_price": 5`, "min_price: must be an object"),
+    (`"min_price": {"incl_vat": 5}`, "min_price.excl_vat: is needed"),
+    (`"max_price": {"excl_vat": null}`, "max_price.excl_vat: is needed"),
+    (`"max_price": {"excl_vat": "5"}`, "max_price.excl_vat: must be a number"),
+    (`"min_price": {"excl_vat": -1}`, "min_price.excl_vat: {bad_amount}"),
+    (`"max_price": {"excl_vat": 1, "incl_vat": 1.00001}`, "max_price.incl_vat: {bad_amount}"),
+    (
+      `"min_price": {"excl_vat": 1.0001}, "max_price": {"excl_vat": 1}`,
+      "min_price: has an excl_vat above that of max_price",
+    ),
+    (
+      `"min_price": {"excl_vat": 1, "incl_vat": 3}, "max_price": {"excl_vat": 2, "incl_vat": 2.9999}`,
+      "min_price: has an incl_vat above that of max_price",
+    ),
+  )
+
+  expect refusal(with_limits(members)) == "accepted"
+  expect refusal_of_bill(with_limits(members)) == reason
+}

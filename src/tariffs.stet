@@ -36,12 +36,17 @@ pub data Element {
   unknown_fields: List<Text> = [],  // These names only serve a warning.
 }
 
+// In ten-thousandths of the currency.
+pub data PriceLimit { excl_vat: Amount, incl_vat: Amount? }
+
 pub data Tariff {
   currency: Text,
   elements: List<Element>,
   valid_from: Moment? = none,
   valid_until: Moment? = none,
   has_price_limits: Bool = false,  // on the session's total
+  min_price: PriceLimit? = none,   // These two are only read for a bill.
+  max_price: PriceLimit? = none,
 }
 
 // The numbers are positions in the tariff's list of elements, from 0.

@@ -160,9 +160,9 @@ fn Element.distinct_rules(self) -> List<Rule> {
 // No two components of a tariff have the same price. `slot` is 0 or 1.
 fn price(position: Int, slot: Int) -> Text { "{position}.{slot}0" }
 
-fn Element.json(self, position: Int) -> Text {
+fn Element.json(self, prices: [Text]) -> Text {
   components = [(@kinds.0, 0), (@kinds.1, 1)].map(((kind, slot)) => {
-    "\{\"type\": \"{kind.name.upper_ascii()}\", \"price\": {price(position, slot)}}"
+    "\{\"type\": \"{kind.name.upper_ascii()}\", \"price\": {prices[slot]}}"
   })
 
   members = @distinct_rules().map(rule => rule.members()).join(", ")
@@ -170,7 +170,12 @@ fn Element.json(self, position: Int) -> Text {
 }
 
 pub fn Case.tariff(self) -> Text {
-  samples.tariff(List.filled_by(@elements.size, i => @elements[i].json(i)))
+  @tariff_with(List.filled_by(2 * @elements.size, i => price(i / 2, i % 2)), "")
+}
+
+// Each element takes two of `prices`, which may go on with other members, as `more` does.
+pub fn Case.tariff_with(self, prices: [Text], more: Str) -> Text {
+  samples.tariff(List.filled_by(@elements.size, i => @elements[i].json(prices[2 * i..])), more)
 }
 
 fn Case.began(self) -> Moment {

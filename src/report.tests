@@ -1,3 +1,4 @@
+import ./bill_model { Shown, Terms }
 import ./model
 import ./samples { element, evening, reading, timeline }
 import ./session_json
@@ -448,4 +449,25 @@ test "just the prices that could be billed are shown, and a change of the billed
       }
     }
   }
+}
+
+test "the bill is the one that the model works out from the printed report" {
+  seed = u64(each(0..model.drawn_cases))
+  case = model.Case.drawn(seed)
+  terms = Terms.drawn(seed, case)
+  session = session_json.parse(case.timeline())
+  report = write(tariff_json.parse(terms.tariff(case)), session, is_brief: true)
+  shown = model.Kind.all.flat_map(kind => read_section(report, kind.title).map(stretch => {
+    (first, last) = energies_in(stretch.heading)
+    Shown {
+      kind,
+      seconds: stretch.end - stretch.start,
+      energy: last - first,
+      price_line: stretch.lines[0],
+    }
+  }))
+
+  bill =
+    write_bill(tariff_json.parse(terms.tariff(case), is_for_bill: true), session, is_brief: true)
+  expect bill.cut_text("\nBill\n").1 == terms.bill(case, shown).map(line => "  {line}\n").join("")
 }

@@ -24,12 +24,29 @@ pub table is_billed(dimension: Dimension, activity: Activity) -> Bool {
 }
 
 pub fn measure(dimension: Dimension, found: [Stretch]) -> Usage {
+  proved require every stretch in found { stretch.start().is_no_later_than(stretch.end()) }
+  proved require dimension == :flat_fee or every stretch in found { stretch.activity is not none }
+  claim are_shares_of(result.shares, dimension, found)
+  claim if dimension != :flat_fee { is_last_priced(result.last_priced, dimension, found) }
+
   if dimension == :flat_fee {
     return Usage { shares: [Share { pricing: flat_fee(found), quantity: 1 }] }
   }
 
   var shares = List<Share>(), last_priced: Size? = none
-  for stretch in found {
+  for done, stretch in found {
+    invariant adds_up(shares, dimension, found[..done])
+    invariant is_in_order(shares, dimension, found[..done])
+    invariant every share in shares {
+      any at in 0..done { is_in(share.pricing, dimension, found[at]) }
+    }
+
+    invariant every at in 0..done {
+      billed(dimension, found[at]) == 0 or any share in shares { shows(found[at], share.pricing) }
+    }
+
+    invariant is_last_priced(last_priced, dimension, found[..done])
+
     quantity = billed_quantity(dimension, stretch)
     if quantity == 0 { continue }
     pricing = pricing_of(stretch.outcome)
@@ -62,5 +79,87 @@ fn pricing_of(outcome: Outcome) -> Pricing {
     :priced(element) => :priced(element)
     :undecided(_, _) => :undecided
     :unpriced => :unpriced
+  }
+}
+
+// The quantity of a stretch that the report shows as billed.
+pub spec fn billed(dimension: Dimension, stretch: Stretch) -> Int {
+  match (dimension, stretch.activity) {
+    (:energy, some(:charging)) => stretch.end().energy - stretch.start().energy
+    (:charging_time, some(:charging)) | (:parking_time, some(:parking)) =>
+      stretch.end().second - stretch.start().second
+    else => 0
+  }
+}
+
+spec fn shows(stretch: Stretch, pricing: Pricing) -> Bool {
+  match pricing {
+    :priced(element) => stretch.outcome == :priced(element)
+    :undecided => stretch.outcome is :undecided(_, _)
+    :unpriced => stretch.outcome is :unpriced
+  }
+}
+
+spec fn billed_at(pricing: Pricing, dimension: Dimension, found: [Stretch]) -> Int {
+  found.sum(stretch => if shows(stretch, pricing) { billed(dimension, stretch) } else { 0 })
+}
+
+pub spec fn priced_quantity(dimension: Dimension, found: [Stretch]) -> Int {
+  found.sum(stretch => if stretch.outcome is :priced(_) { billed(dimension, stretch) } else { 0 })
+}
+
+pub spec fn are_shares_of(shares: [Share], dimension: Dimension, found: [Stretch]) -> Bool {
+  if dimension != :flat_fee {
+    return adds_up(shares, dimension, found) and is_in_order(shares, dimension, found)
+  }
+
+  shares.size == 1
+    and shares[0].quantity == 1
+    and match found.find_where(stretch => stretch.outcome is not :unpriced) {
+      some(first) => shows(found[first], shares[0].pricing)
+      none => shares[0].pricing is :unpriced
+    }
+}
+
+// All that's billed is in exactly one share, with the price that's shown for it, and nothing else
+// is.
+spec fn adds_up(shares: [Share], dimension: Dimension, found: [Stretch]) -> Bool {
+  (every share in shares {
+    share.quantity > 0 and share.quantity == billed_at(share.pricing, dimension, found)
+  })
+    and (every pricing: Pricing {
+      billed_at(pricing, dimension, found) == 0 or any share in shares { share.pricing == pricing }
+    })
+    and (every i, share in shares {
+      every earlier in 0..i { shares[earlier].pricing != share.pricing }
+    })
+    and shares.sum(share => share.quantity) == found.sum(stretch => billed(dimension, stretch))
+    and shares.sum(share => if share.pricing is :priced(_) { share.quantity } else { 0 })
+      == priced_quantity(dimension, found)
+}
+
+// Before any stretch of a share, there's one of each earlier share.
+spec fn is_in_order(shares: [Share], dimension: Dimension, found: [Stretch]) -> Bool {
+  every at, stretch in found {
+    every i, share in shares {
+      if is_in(share.pricing, dimension, stretch) {
+        every earlier in 0..i {
+          any before in 0..at { is_in(shares[earlier].pricing, dimension, found[before]) }
+        }
+      }
+    }
+  }
+}
+
+spec fn is_in(pricing: Pricing, dimension: Dimension, stretch: Stretch) -> Bool {
+  shows(stretch, pricing) and billed(dimension, stretch) != 0
+}
+
+pub spec fn is_last_priced(element: Size?, dimension: Dimension, found: [Stretch]) -> Bool {
+  match found.find_last_where(
+    stretch => stretch.outcome is :priced(_) and billed(dimension, stretch) != 0
+  ) {
+    some(last) => element is some(winner) and found[last].outcome == :priced(winner)
+    none => element is none
   }
 }

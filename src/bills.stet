@@ -20,19 +20,52 @@ pub data Bill { sections: List<Section>, settlement: Settlement? }
 
 // The tariff has to have been read for a bill.
 pub fn make(tariff: Tariff, session: Session) -> Bill {
+  claim result.sections.size == Dimension.all.size
+
+  // The lines have just the quantities and the prices of the report's stretches.
+  claim every i, section in result.sections {
+    dimension = Dimension.all[i]
+    found = stretches.find(tariff, session, dimension)
+    section.dimension == dimension and usage.are_shares_of(section.shares(), dimension, found)
+  }
+
+  claim every i, section in result.sections {
+    dimension = Dimension.all[i]
+    found = stretches.find(tariff, session, dimension)
+    if may_be_stepped(result, dimension) {
+      has_right_step(
+        section,
+        tariff,
+        usage.last_priced_winner(dimension, found),
+        usage.priced_quantity(dimension, found),
+      )
+    } else {
+      section.step is none
+    }
+  }
+
+  claim every section in result.sections { has_right_costs(section, tariff) }
+
+  // The lines add up exactly, and there's no total if any of them is in doubt.
+  claim (result.settlement is none) == is_undecided(result)
+  claim if result.settlement is some(settled) {
+    totals.is_settlement(
+      settled,
+      result.sections.sum(section => section.excl_vat()),
+      result.sections.sum(section => section.incl_vat()),
+      tariff.min_price,
+      tariff.max_price,
+    )
+  }
+
   usages = Dimension.all.map(
     dimension => usage.measure(dimension, stretches.find(tariff, session, dimension))
   )
   is_decided = usages.all(used => used.shares.all(share => share.pricing is not :undecided))
   is_parking_priced = usages[Int(Dimension.parking_time)].last_priced is not none
   sections = Dimension.all.map(dimension => {
-    used = usages[Int(dimension)]
     has_step = is_decided and is_stepped(dimension, is_parking_priced)
-    Section {
-      dimension,
-      lines: used.shares.map(share => line_for(tariff, dimension, share)),
-      step: if has_step { step_line(tariff, dimension, used) } else { none },
-    }
+    section_for(tariff, dimension, usages[Int(dimension)], has_step)
   })
 
   if not is_decided { return Bill { sections, settlement: none } }
@@ -45,6 +78,22 @@ table is_stepped(dimension: Dimension, is_parking_priced: Bool) -> Bool {
   :charging_time | _ => not is_parking_priced
   :parking_time  | _ => is_parking_priced
   :flat_fee      | _ => false
+}
+
+fn section_for(tariff: Tariff, dimension: Dimension, used: Usage, has_step: Bool) -> Section {
+  claim result.dimension == dimension and result.shares() == used.shares
+  claim has_right_costs(result, tariff)
+  claim if has_step {
+    has_right_step(result, tariff, used.last_priced, usage.priced_part(used.shares))
+  } else {
+    result.step is none
+  }
+
+  Section {
+    dimension,
+    lines: used.shares.map(share => line_for(tariff, dimension, share)),
+    step: if has_step { step_line(tariff, dimension, used) } else { none },
+  }
 }
 
 fn step_line(tariff: Tariff, dimension: Dimension, used: Usage) -> Line? {
@@ -60,6 +109,8 @@ fn step_line(tariff: Tariff, dimension: Dimension, used: Usage) -> Line? {
 }
 
 fn line_for(tariff: Tariff, dimension: Dimension, share: Share) -> Line {
+  claim result.share == share and has_right_cost(result, tariff, dimension)
+
   :priced(element) = share.pricing else return Line { share, cost: none }
   rate = rate_of(tariff, dimension, element)
   Line { share, cost: money.cost(share.quantity, dimension.per_price, rate.price, rate.vat) }
@@ -72,11 +123,85 @@ pub fn rate_of(tariff: Tariff, dimension: Dimension, element: Size) -> read Rate
 }
 
 fn sum_of(sections: [Section]) -> Cost {
-  var costs = List<Cost>()
+  claim result.excl_vat == sections.sum(section => section.excl_vat())
+  claim result.incl_vat == sections.sum(section => section.incl_vat())
+
+  var sum = Cost { excl_vat: 0, incl_vat: 0 }
   for section in sections {
-    costs.extend(section.lines.filter_map(line => line.cost))
-    if section.step?.cost is some(cost) { costs.push(cost) }
+    for line in section.lines { add_line(edit sum, line) }
+    if section.step is some(line) { add_line(edit sum, line) }
   }
 
-  Cost { excl_vat: costs.sum(cost => cost.excl_vat), incl_vat: costs.sum(cost => cost.incl_vat) }
+  sum
+}
+
+fn add_line(edit sum: Cost, line: Line) {
+  cost = line.cost else return
+  sum.excl_vat += cost.excl_vat
+  sum.incl_vat += cost.incl_vat
+}
+
+spec fn Section.shares(self) -> [Share] { @lines.map(line => line.share) }
+
+spec fn Section.excl_vat(self) -> Int {
+  @lines.sum(line => line.cost?.excl_vat else 0) + (@step?.cost?.excl_vat else 0)
+}
+
+spec fn Section.incl_vat(self) -> Int {
+  @lines.sum(line => line.cost?.incl_vat else 0) + (@step?.cost?.incl_vat else 0)
+}
+
+spec fn is_undecided(bill: Bill) -> Bool {
+  any section in bill.sections {
+    any share in section.shares() { share.pricing is :undecided }
+  }
+}
+
+spec fn may_be_stepped(bill: Bill, dimension: Dimension) -> Bool {
+  has_priced_parking = any section in bill.sections {
+    section.dimension == :parking_time
+      and any share in section.shares() { share.pricing is :priced(_) }
+  }
+
+  time: Dimension = if has_priced_parking { :parking_time } else { :charging_time }
+  not is_undecided(bill) and (dimension == :energy or dimension == time)
+}
+
+// The rate of the component whose price the report shows.
+spec fn shown_rate(tariff: Tariff, dimension: Dimension, element: Size) -> Rate? {
+  (try (try tariff.elements.get(element)).component(dimension)).rate
+}
+
+// Less than one step is added, at the last priced stretch's price, and that makes whole steps.
+spec fn has_right_step(section: Section, tariff: Tariff, last_priced: Size?, priced: Int) -> Bool {
+  opaque
+  dimension = section.dimension
+  element = last_priced else return section.step is none
+  rate = shown_rate(tariff, dimension, element) else return false
+  step = rate.step_size * if dimension == :energy { 10 } else { 1 }
+  match section.step {
+    some(line) => line.share.pricing == :priced(element)
+      and 0 < line.share.quantity < step
+      and (priced + line.share.quantity) % step == 0
+    none => step == 0 or priced % step == 0
+  }
+}
+
+spec fn has_right_costs(section: Section, tariff: Tariff) -> Bool {
+  opaque
+  (every line in section.lines { has_right_cost(line, tariff, section.dimension) })
+    and if section.step is some(line) { has_right_cost(line, tariff, section.dimension) }
+}
+
+spec fn has_right_cost(line: Line, tariff: Tariff, dimension: Dimension) -> Bool {
+  :priced(element) = line.share.pricing else return line.cost is none
+  per = match dimension {
+    :energy => 10_000
+    :charging_time | :parking_time => 60 * 60
+    :flat_fee => 1
+  }
+
+  shown_rate(tariff, dimension, element) is some(rate)
+    and line.cost is some(cost)
+    and money.is_cost_of(cost, line.share.quantity, per, rate.price, rate.vat)
 }

@@ -94,7 +94,7 @@ spec fn is_right_throughout(
 }
 
 // The stretches run forward from the first reading to `end`, each from where the one before ends.
-spec fn reaches(stretches: [Stretch], end: Point) -> Bool {
+pub spec fn reaches(stretches: [Stretch], end: Point) -> Bool {
   if stretches.size == 0 { return end == origin }
   stretches[0].start() == origin
     and stretches[stretches.size - 1].end() == end

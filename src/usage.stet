@@ -1,6 +1,6 @@
 // Adds up a dimension's stretches into the quantities that go on the bill.
 
-import ./sessions { Activity }
+import ./sessions { Activity, Point }
 import ./stretches { Stretch }
 import ./tariffs { Dimension, Outcome }
 
@@ -27,7 +27,14 @@ pub fn measure(dimension: Dimension, found: [Stretch]) -> Usage {
   proved require every stretch in found { stretch.start().is_no_later_than(stretch.end()) }
   proved require dimension == :flat_fee or every stretch in found { stretch.activity is not none }
   claim are_shares_of(result.shares, dimension, found)
-  claim if dimension != :flat_fee { is_last_priced(result.last_priced, dimension, found) }
+  claim if dimension != :flat_fee {
+    result.last_priced == last_priced_winner(dimension, found)
+      and priced_part(result.shares) == priced_quantity(dimension, found)
+  }
+
+  claim if dimension != :flat_fee {
+    (result.last_priced is not none) == any share in result.shares { share.pricing is :priced(_) }
+  }
 
   if dimension == :flat_fee {
     return Usage { shares: [Share { pricing: flat_fee(found), quantity: 1 }] }
@@ -45,7 +52,7 @@ pub fn measure(dimension: Dimension, found: [Stretch]) -> Usage {
       billed(dimension, found[at]) == 0 or any share in shares { shows(found[at], share.pricing) }
     }
 
-    invariant is_last_priced(last_priced, dimension, found[..done])
+    invariant last_priced == last_priced_winner(dimension, found[..done])
 
     quantity = billed_quantity(dimension, stretch)
     if quantity == 0 { continue }
@@ -104,11 +111,16 @@ spec fn billed_at(pricing: Pricing, dimension: Dimension, found: [Stretch]) -> I
   found.sum(stretch => if shows(stretch, pricing) { billed(dimension, stretch) } else { 0 })
 }
 
+pub spec fn priced_part(shares: [Share]) -> Int {
+  shares.sum(share => if share.pricing is :priced(_) { share.quantity } else { 0 })
+}
+
 pub spec fn priced_quantity(dimension: Dimension, found: [Stretch]) -> Int {
   found.sum(stretch => if stretch.outcome is :priced(_) { billed(dimension, stretch) } else { 0 })
 }
 
 pub spec fn are_shares_of(shares: [Share], dimension: Dimension, found: [Stretch]) -> Bool {
+  opaque
   if dimension != :flat_fee {
     return adds_up(shares, dimension, found) and is_in_order(shares, dimension, found)
   }
@@ -134,8 +146,7 @@ spec fn adds_up(shares: [Share], dimension: Dimension, found: [Stretch]) -> Bool
       every earlier in 0..i { shares[earlier].pricing != share.pricing }
     })
     and shares.sum(share => share.quantity) == found.sum(stretch => billed(dimension, stretch))
-    and shares.sum(share => if share.pricing is :priced(_) { share.quantity } else { 0 })
-      == priced_quantity(dimension, found)
+    and priced_part(shares) == priced_quantity(dimension, found)
 }
 
 // Before any stretch of a share, there's one of each earlier share.
@@ -155,11 +166,35 @@ spec fn is_in(pricing: Pricing, dimension: Dimension, stretch: Stretch) -> Bool 
   shows(stretch, pricing) and billed(dimension, stretch) != 0
 }
 
-pub spec fn is_last_priced(element: Size?, dimension: Dimension, found: [Stretch]) -> Bool {
-  match found.find_last_where(
+pub spec fn last_priced_winner(dimension: Dimension, found: [Stretch]) -> Size? {
+  last = try found.find_last_where(
     stretch => stretch.outcome is :priced(_) and billed(dimension, stretch) != 0
-  ) {
-    some(last) => element is some(winner) and found[last].outcome == :priced(winner)
-    none => element is none
+  )
+  found[last].outcome.sure_choice()
+}
+
+// Apart from step_size, nobody is billed for more energy or time than the whole session has.
+pub proof fn bills_no_more_than_was_used(
+  shares: [Share],
+  dimension: Dimension,
+  found: [Stretch],
+  end: Point,
+) {
+  require dimension != :flat_fee,
+    stretches.reaches(found, end),
+    are_shares_of(shares, dimension, found)
+  claim shares.sum(share => share.quantity)
+    <= if dimension == :energy { end.energy } else { end.second }
+
+  stays_within(dimension, found, end)
+}
+
+proof fn stays_within(dimension: Dimension, found: [Stretch], end: Point) {
+  require stretches.reaches(found, end)
+  claim found.sum(stretch => billed(dimension, stretch))
+    <= if dimension == :energy { end.energy } else { end.second }
+
+  if found.last() is some(last) {
+    stays_within(dimension, found[..found.size - 1], last.start())
   }
 }

@@ -6,6 +6,9 @@ examples=$(dirname "$0")/../examples
 "$PROGRAM" "$examples/tariff.json" "$examples/session.json" > report
 diff "$examples/report.txt" report
 
+"$PROGRAM" --bill "$examples/tariff.json" "$examples/session.json" > bill
+diff "$examples/bill.txt" bill
+
 # A report that can't be written is a failure.
 if [ -c /dev/full ]; then
   code=0

@@ -25,6 +25,11 @@ awk 'BEGIN {
 [ "$(grep -c 'EUR per kWh' report)" = $((30 * 96)) ]
 [ "$(grep -c '0.95 EUR per kWh, from element 96' report)" = 30 ]
 
+# Each price gets 27 kWh, and the prices add up to 45.60.
+"$PROGRAM" --bill tariff.json session.json > bill
+[ "$(grep -c 'Energy: 27 kWh at' bill)" = 96 ]
+grep -qxF '  Total: 1231.2000 EUR (1231.2000 with VAT)' bill
+
 # The same readings give no current. These tiers are an ampere wide, and leave no gap.
 awk 'BEGIN {
   print "{\"currency\": \"EUR\", \"elements\": ["

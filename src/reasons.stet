@@ -256,8 +256,6 @@ proof fn choices_agree_throughout(tariff: Tariff, dimension: Dimension, stretch:
   } by {
     tariffs.choices_agree(tariff, dimension, slice.facts(), outcome)
   }
-
-  tariffs.choices_agree(tariff, dimension, stretch.slices[0].facts(), outcome)
 }
 
 proof fn passed_over_never_wins(

@@ -30,7 +30,11 @@ pub fn find(tariff: Tariff, session: Session, dimension: Dimension) -> List<Stre
     invariant reaches(found, if done == 0 { origin } else { all_slices[done - 1].end() })
     invariant found.flat_map(stretch => stretch.slices) == all_slices[..done]
     invariant every stretch in found { is_sound(tariff, dimension, stretch) }
+
+    // A slice only joins a stretch that has its activity.
     invariant every stretch in found { has_right_activity(stretch, dimension) }
+
+    // It only begins a stretch if it differs from the last one.
     invariant every i in 1..found.size { differ(found[i - 1], found[i]) }
 
     activity: Activity? = if dimension == :flat_fee { none } else { slice.leg.interval.activity }

@@ -264,8 +264,6 @@ pub proof fn no_current_helps(
 
   element = tariff.elements[position]
   if b.current is not none {
-    choices_agree(tariff, dimension, b, outcome)
-
     // With a current given, only an unsupported restriction leaves a doubt. So no earlier choice is
     // sure to beat this element, and it's the element's own limits that no current meets.
     prove every first in 0..position {
@@ -274,10 +272,6 @@ pub proof fn no_current_helps(
 
     prove every current: Current { not is_candidate(element, dimension, a.supposing(current)) } by {
       first_candidate_could_win(tariff, dimension, a, current, position)
-    }
-
-    prove every current: Current {
-      not is_candidate(element, dimension, Facts { ..b, current: none }.supposing(current))
     }
   }
 }

@@ -87,6 +87,7 @@ None.
 - These are refused anywhere in the tariff, even in a component that's never used. Null counts as
   missing.
   - A `step_size` that isn't a whole number from 0 to 100 billion.
-  - A `vat`, `excl_vat` or `incl_vat` that wouldn't be accepted as a kWh limit.
+  - A `vat`, `excl_vat` or `incl_vat` that wouldn't be accepted as a kWh limit. Like one, it may
+    be in quotes if it has 16 digits or more, which a price or a `step_size` may not.
   - A price with a nonzero digit beyond 20 decimals, or beyond 100 billion either way.
   - A limit without `excl_vat`, or a `min_price` amount above the same amount of `max_price`.

@@ -2,7 +2,7 @@
 
 Explains an electric car's charging bill. It reads an OCPI 2.2.1 tariff and a session's timeline,
 and shows which price applies to energy, charging time, parking time and the flat fee over each
-stretch of the session, and why.
+stretch of the session, and why. With `--bill`, it adds up [the bill](#the-bill).
 
     stet build
     tmp/main examples/tariff.json examples/session.json
@@ -36,6 +36,36 @@ else unpriced".
 
 It exits with 1 for a mistake in a file, 2 for a wrong command line or a file that can't be read,
 and 3 if the report can't be written.
+
+## The bill
+
+    tmp/main --bill examples/tariff.json examples/session.json
+
+This prints a bill in place of the four dimensions, and then the notes, unless `--brief` is given.
+
+    Session: Fri 2027-01-08 17:00:00 to 20:00:00 (3h, 22 kWh)
+
+    Bill
+      Energy: 11 kWh at 0.45 EUR per kWh, from element 1: 4.9500 (5.9895 with 21% VAT)
+      Energy: 5.5 kWh at 0.30 EUR per kWh, from element 3: 1.6500 (1.9965 with 21% VAT)
+      Energy: 5.5 kWh at 0.25 EUR per kWh, from element 2: 1.3750 (1.6638 with 21% VAT)
+      Charging time: 2h unpriced
+      Parking time: 30m unpriced
+      Parking time: 30m at 2.00 EUR per hour, from element 4: 1.0000 (1.2100 with 21% VAT)
+      Flat fee: 0.50 EUR per session, from element 3: 0.5000 (0.6050 with 21% VAT)
+      Total: 9.4750 EUR (11.4648 with VAT)
+
+The bill has a limit: an operator that rounds to cents, or has more meter readings, may bill a
+different amount.
+
+Each line adds up the report's billed stretches for one element, and its cost is rounded to four
+decimals. The flat fee is billed once, by its first stretch that isn't Unpriced. What `step_size`
+adds has a line of its own, and a `min_price` or `max_price` that changes a total adds a `Before`
+line. If the limit changes the first total and has no `incl_vat`, the second is `(VAT unknown)`. If
+any line is undecided, the bill ends in `Total: undecided`, and the exit code is still 0.
+
+With `--bill`, a tariff is also refused for a bad `step_size`, `vat`, `min_price` or `max_price`, or
+a price that's too large or too fine. [NOTES.md](NOTES.md) has the exact rules.
 
 ## The timeline
 
@@ -72,8 +102,8 @@ value, and an end or a maximum doesn't. Hours may wrap past midnight.
 
 These are left out:
 - **Reservations.** An element with a `reservation` restriction never applies.
-- **Taxes.** Prices are shown as the tariff gives them, without VAT.
-- **The total,** and with it `step_size` rounding, `min_price` and `max_price`.
+- **Without `--bill`, taxes and the total,** and with it `step_size` rounding, `min_price` and
+  `max_price`. Prices are shown as the tariff gives them, without VAT.
 - **Choosing a tariff.** Its `type` is ignored. If the session isn't within its `start_date_time`
   and `end_date_time`, the report has a warning and uses it anyway.
 
@@ -104,6 +134,18 @@ Proved, for any tariff and list of readings, once they've been read from the fil
   An element that's ruled out at every moment has just the restrictions listed that fail throughout,
   or if there are none, just those that fail at some moment. Any other that's passed over "can't win
   at any current", which is true even at a moment whose current is given.
+- **The bill's quantities.** The billed energy or time of each stretch is on exactly one line, which
+  has that stretch's winner, or is unpriced or undecided as the stretch is. Apart from `step_size`,
+  the lines hold nothing else, are in order of first appearance, and for no dimension come to more
+  than the session's energy or length. The flat fee is its first stretch that isn't Unpriced.
+- **The steps.** `step_size` adds less than one step, at the last priced stretch's price, and makes
+  the priced quantity a whole number of steps. It does so just for energy, and for parking time if
+  any is priced or else for charging time, and never on an undecided bill.
+- **The money.** Each cost is the quantity times the price of the winner's component, rounded once,
+  with halves away from zero. VAT is added to that, and rounded likewise. Before any limit, the
+  totals are the exact sums of the lines. There's no total just if a line is undecided. `min_price`
+  and then `max_price` bound each total by itself, and leave the VAT unknown just as is said above.
+  So each final total that's known is the sum or a limit's amount, and isn't above `max_price`'s.
 
 The proofs begin after the JSON is read, and end before any text is written. They trust Stet's
 libraries for the calendar and the zones' offsets. They don't show that the program finishes, or
@@ -111,13 +153,17 @@ that it never panics: ranges and indexes that aren't proved are checked as it ru
 
 Only tested:
 - **Reading both files,** with every time of day and weekday, generated limits, right and wrong
-  offsets as the clocks change, and long tariffs and timelines.
+  offsets as the clocks change, and long tariffs and timelines. That includes a price's exact value
+  being the one that's written.
 - **The printed text.** For 3,000 drawn sessions in four time zones, a third of them with tiers of
   current, the report is read back, and its times, energies, prices and reasons are compared with a
   separate model that looks at one moment at a time. The model fills in what the timeline leaves out
   in every way that matters, and the prices that it then finds have to be just those shown.
+- **The printed bill.** For those sessions, with drawn prices, VAT, steps and limits, it's compared
+  with one that a second model works out from the printed report. That the largest amounts don't
+  overflow is tested by an example.
 - **The warnings, the refusals and the exit codes,** by examples, and by drawn elements with unknown
   fields.
 
-The claims and the model share one reading of OCPI. It hasn't been compared with another
+The claims and the models share one reading of OCPI. It hasn't been compared with another
 implementation.

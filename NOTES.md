@@ -1,7 +1,11 @@
 # Notes
 
 ## Open questions about the spec
-None.
+- With `--cents`, lines that are each rounded to the nearest cent may not add up to the total, which
+  rule 9 forbids. So on just those bills, some costs are rounded the other way, and may differ by a
+  cent from the same line of an invoice. Where even that can't work, the bill gets a "Rounding" line,
+  which the ticket doesn't mention. Would staff rather have such a line whenever the nearest cents
+  don't add up?
 
 ## Rules that must always hold
 1. The price that I'm shown is from the first element that prices that dimension and whose
@@ -15,9 +19,13 @@ None.
    always among them.
 8. The bill agrees with the report: every billed kWh and second is on exactly one line, at the price
    that the report shows for it, and only `step_size` adds more, by less than one step.
-9. Before any limit, the lines add up exactly to the totals, and no total is a guess.
+9. Before any limit, the lines add up exactly to the totals, also in cents, and no total is a guess.
 10. Without `--bill`, a tariff's `vat`, `step_size` and price limits are never refused, and nor is a
     price for its size or its digits.
+11. With `--cents`, the total that I'm shown is the four-decimal total, to the nearest cent.
+12. With `--cents`, no amount moves by a cent or more, and one that's already in whole cents doesn't
+    move.
+13. Without `--cents`, nothing is rounded to cents.
 
 ## Other rules
 - Elements are numbered from 1 in the report. An error's JSON path counts from 0.
@@ -91,3 +99,19 @@ None.
     be in quotes if it has 16 digits or more, which a price or a `step_size` may not.
   - A price with a nonzero digit beyond 20 decimals, or beyond 100 billion either way.
   - A limit without `excl_vat`, or a `min_price` amount above the same amount of `max_price`.
+
+## Other rules of `--cents`
+- Every cost and total has two decimals, whatever the currency, and is never shown as `-0.00`.
+  Quantities, prices and VAT rates keep their digits.
+- The bill is worked out at four decimals first, with its VAT and limits. So a "Before" line stays
+  even if it now reads the same as the total, and a limit that isn't in whole cents is rounded too.
+- Each total, also on a "Before" line, goes to the nearest cent, halves away from zero. So does each
+  cost, if the lines then add up to both totals, or if the total is undecided.
+- Otherwise the costs take turns, beginning with those closest to a whole cent, and in the order
+  printed if they tie. Each gets its nearest cent if the rest can still make up both totals, and
+  otherwise the cent on its other side.
+- A line whose two costs are equal, as with "(no VAT)" or 0% VAT, keeps them equal. On other lines
+  they may become equal, but never change places.
+- Just if no such rounding adds up, "Rounding: 0.00 (0.01 with VAT)", or -0.01, follows the lines.
+  That takes totals of opposite signs that both end in exactly half a cent.
+- `--cents` without `--bill` is a wrong command line.

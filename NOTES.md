@@ -107,9 +107,10 @@
   even if it now reads the same as the total, and a limit that isn't in whole cents is rounded too.
 - Each total, also on a "Before" line, goes to the nearest cent, halves away from zero. So does each
   cost, if the lines then add up to both totals, or if the total is undecided.
-- Otherwise the costs take turns, beginning with those closest to a whole cent, and in the order
-  printed if they tie. Each gets its nearest cent if the rest can still make up both totals, and
-  otherwise the cent on its other side.
+- Otherwise the costs take turns. Each gets its nearest cent if the rest can still make up both
+  totals, and otherwise the cent on its other side. If the costs without VAT, or those with it,
+  already add up, they go first. Apart from that, those closest to a whole cent go first, and ties
+  go in the order printed.
 - A line whose two costs are equal, as with "(no VAT)" or 0% VAT, keeps them equal. On other lines
   they may become equal, but never change places.
 - Just if no such rounding adds up, "Rounding: 0.00 (0.01 with VAT)", or -0.01, follows the lines.

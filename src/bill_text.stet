@@ -1,43 +1,38 @@
 // The lines of the report's Bill section.
 part of report
 
-fn bill_lines(tariff: Tariff, bill: Bill) -> List<Text> {
-  var lines = List<Text>()
-  for section in bill.sections {
-    dimension = section.dimension
-    for line in section.lines {
-      quantity = if dimension == :flat_fee { "" } else { "{quantity_text(dimension, line)} " }
-      lines.push("{dimension.title}: {quantity}{charge_text(tariff, dimension, line)}")
-    }
-
-    if section.step is some(line) {
-      quantity = quantity_text(dimension, line)
-      lines.push(
-        "{dimension.title}: {quantity} for step_size {charge_text(tariff, dimension, line)}"
-      )
-    }
-  }
-
-  settled = bill.settlement else return lines + ["Total: undecided"]
+fn bill_lines(tariff: Tariff, statement: Statement) -> List<Text> {
+  places = statement.places
+  var lines = statement.rows.map(row => row_text(tariff, row, places))
+  settled = statement.settlement else return lines + ["Total: undecided"]
   for (title, shown) in [
     ("Before min_price", settled.before_min),
     ("Before max_price", settled.before_max),
     ("Total", some(settled.due)),
   ] {
-    if shown is some(amounts) { lines.push("{title}: {totals_text(tariff, amounts)}") }
+    if shown is some(amounts) {
+      lines.push("{title}: {totals_text(tariff, amounts, places)}")
+    }
   }
 
   lines
 }
 
-fn totals_text(tariff: Tariff, amounts: Totals) -> Text {
+fn row_text(tariff: Tariff, row: Row, places: Places) -> Text {
+  dimension = row.dimension
+  quantity = if dimension == :flat_fee { "" } else { "{quantity_text(dimension, row.line)} " }
+  purpose = if row.is_for_step { "for step_size " } else { "" }
+  "{dimension.title}: {quantity}{purpose}{charge_text(tariff, dimension, row.line, places)}"
+}
+
+fn totals_text(tariff: Tariff, amounts: Totals, places: Places) -> Text {
   vat = if amounts.incl_vat is some(total) {
-    "{wording.money(total)} with VAT"
+    "{decimal.text(total, places)} with VAT"
   } else {
     "VAT unknown"
   }
 
-  "{wording.money(amounts.excl_vat)} {currency(tariff)} ({vat})"
+  "{decimal.text(amounts.excl_vat, places)} {currency(tariff)} ({vat})"
 }
 
 fn quantity_text(dimension: Dimension, line: Line) -> Text {
@@ -45,7 +40,7 @@ fn quantity_text(dimension: Dimension, line: Line) -> Text {
   if dimension == :energy { "{wording.amount(quantity)} kWh" } else { wording.duration(quantity) }
 }
 
-fn charge_text(tariff: Tariff, dimension: Dimension, line: Line) -> Text {
+fn charge_text(tariff: Tariff, dimension: Dimension, line: Line, places: Places) -> Text {
   element = match line.share.pricing {
     :priced(position) => position
     :undecided => return "undecided"
@@ -54,10 +49,10 @@ fn charge_text(tariff: Tariff, dimension: Dimension, line: Line) -> Text {
 
   cost = line.cost else panic("a priced line has a cost")
   vat = match bills.rate_of(tariff, dimension, element).vat {
-    some(rate) => "{wording.money(cost.incl_vat)} with {rate.written}% VAT"
+    some(rate) => "{decimal.text(cost.incl_vat, places)} with {rate.written}% VAT"
     none => "no VAT"
   }
 
   at = if dimension == :flat_fee { "" } else { "at " }
-  "{at}{price_from(tariff, dimension, element)}: {wording.money(cost.excl_vat)} ({vat})"
+  "{at}{price_from(tariff, dimension, element)}: {decimal.text(cost.excl_vat, places)} ({vat})"
 }

@@ -2,12 +2,14 @@
 
 part bill_text
 
+import decimal { Places }
 import printf
 import zone
-import ./bills { Bill, Line }
+import ./bills { Line }
 import ./caveats
 import ./reasons
 import ./sessions { Elapsed, Session }
+import ./statements { Row, Statement }
 import ./stretches { Stretch }
 import ./tariffs { Dimension, Outcome, Tariff }
 import ./totals { Totals }
@@ -94,7 +96,8 @@ pub fn write(tariff: Tariff, session: Session, is_brief: Bool) -> Text {
 
 pub fn write_bill(tariff: Tariff, session: Session, is_brief: Bool) -> Text {
   var report = opening(Calendar(session), caveats.warnings(tariff, session, is_for_bill: true))
-  report.add(titled("Bill", bill_lines(tariff, bills.make(tariff, session))))
+  statement = statements.of(bills.make(tariff, session))
+  report.add(titled("Bill", bill_lines(tariff, statement)))
   if not is_brief { report.add(titled("Notes", caveats.general)) }
   report
 }

@@ -3,13 +3,10 @@
 import decimal
 import printf
 import time
-import ./money { Money }
 import ./reasons { Finding }
 import ./restrictions { Quantity, Restriction, SecondOfDay, Verdict, amount_places }
 
 pub fn amount(units: Int) -> Text { decimal.text(units, amount_places).without_trailing_zeros() }
-
-pub fn money(units: Money) -> Text { decimal.text(units, amount_places) }
 
 pub fn duration(seconds: Int) -> Text {
   parts = [(seconds / 3600, "h"), (seconds / 60 % 60, "m"), (seconds % 60, "s")]

@@ -4,6 +4,11 @@ part of report
 fn bill_lines(tariff: Tariff, statement: Statement) -> List<Text> {
   places = statement.places
   var lines = statement.rows.map(row => row_text(tariff, row, places))
+  if statement.rounding != 0 {
+    with_vat = decimal.text(statement.rounding, places)
+    lines.push("Rounding: {decimal.text(0, places)} ({with_vat} with VAT)")
+  }
+
   settled = statement.settlement else return lines + ["Total: undecided"]
   for (title, shown) in [
     ("Before min_price", settled.before_min),

@@ -5,9 +5,15 @@ import ./session_json
 import ./tariff_json
 
 // All that follows the session's line and the warnings.
-fn bill_of(elements: [Text], session: Text = evening(), more: Str = "") -> Text {
+fn bill_of(
+  elements: [Text],
+  session: Text = evening(),
+  more: Str = "",
+  is_in_cents: Bool = false,
+) -> Text {
   tariff = tariff_json.parse(samples.tariff(elements, more), is_for_bill: true)
-  printed = report.write_bill(tariff, session_json.parse(session), is_brief: true)
+  printed =
+    report.write_bill(tariff, session_json.parse(session), is_brief: true, is_in_cents: is_in_cents)
   lines = (printed.cut_text("\nBill\n").1 else panic("there's a bill")).lines()
   lines.map(line => line.trim()).join("\n")
 }
@@ -207,5 +213,114 @@ test "unknown VAT stays unknown" {
   expect totals_with(`{"excl_vat": 11}`, `{"excl_vat": 11, "incl_vat": 11}`) == """
     Before min_price: 10.0000 EUR (12.0000 with VAT)
     Total: 11.0000 EUR (VAT unknown)
+    """
+}
+
+// The bill for an hour of charging.
+fn cents_of(elements: [Text], kwh: Str, more: Str = "") -> Text {
+  session = friday([("17:00", "0", "charging"), ("18:00", kwh, "ended")])
+  bill_of(elements, session, more, is_in_cents: true)
+}
+
+test "in cents, a half goes away from zero, and nothing has no sign" {
+  expect cents_of([element_of([component("ENERGY", "0.25", `"vat": 21`)])], "0.5") == """
+    Energy: 0.5 kWh at 0.25 EUR per kWh, from element 1: 0.13 (0.15 with 21% VAT)
+    Charging time: 1h unpriced
+    Flat fee: unpriced
+    Total: 0.13 EUR (0.15 with VAT)
+    """
+
+  refunds = [
+    component("ENERGY", "-0.05", `"step_size": 1`),
+    component("TIME", "-0.004", `"step_size": 1`),
+  ]
+  expect cents_of([element_of(refunds)], "2.5") == """
+    Energy: 2.5 kWh at -0.05 EUR per kWh, from element 1: -0.13 (no VAT)
+    Charging time: 1h at -0.004 EUR per hour, from element 1: 0.00 (no VAT)
+    Flat fee: unpriced
+    Total: -0.13 EUR (-0.13 with VAT)
+    """
+
+  expect cents_of([element("FLAT", "-0.0049")], "1").ends_with("Total: 0.00 EUR (0.00 with VAT)")
+}
+
+test "in cents, VAT isn't worked out again" {
+  components = [
+    component("ENERGY", "0.333", `"vat": 5.5`),
+    component("FLAT", "9", `"step_size": 1`),
+  ]
+  expect cents_of([element_of(components)], "3") == """
+    Energy: 3 kWh at 0.333 EUR per kWh, from element 1: 1.00 (1.05 with 5.5% VAT)
+    Charging time: 1h unpriced
+    Flat fee: 9 EUR per session, from element 1: 9.00 (no VAT)
+    Total: 10.00 EUR (10.05 with VAT)
+    """
+}
+
+test "in cents, unknown VAT stays unknown" {
+  energy = element_of([component("ENERGY", "0.27", `"vat": 21`)])
+  expect cents_of([energy], "1.1", `, "min_price": {"excl_vat": 0.8264}`) == """
+    Energy: 1.1 kWh at 0.27 EUR per kWh, from element 1: 0.30 (0.36 with 21% VAT)
+    Charging time: 1h unpriced
+    Flat fee: unpriced
+    Before min_price: 0.30 EUR (0.36 with VAT)
+    Total: 0.83 EUR (VAT unknown)
+    """
+}
+
+test "in cents, a Before line stays though it reads the same as the total" {
+  energy = element_of([component("ENERGY", "0.50", `"vat": 20`)])
+  expect cents_of([energy], "20.004", `, "max_price": {"excl_vat": 10, "incl_vat": 12}`) == """
+    Energy: 20.004 kWh at 0.50 EUR per kWh, from element 1: 10.00 (12.00 with 20% VAT)
+    Charging time: 1h unpriced
+    Flat fee: unpriced
+    Before max_price: 10.00 EUR (12.00 with VAT)
+    Total: 10.00 EUR (12.00 with VAT)
+    """
+}
+
+test "in cents, an undecided bill has each cost's nearest cent" {
+  elements = [
+    element_of([component("ENERGY", "0.4132", `"vat": 21`)]),
+    element_of([component("TIME", "1.00", `"vat": 21`)], `"max_current": 32`),
+  ]
+
+  expect cents_of(elements, "11") == """
+    Energy: 11 kWh at 0.4132 EUR per kWh, from element 1: 4.55 (5.50 with 21% VAT)
+    Charging time: 1h undecided
+    Flat fee: unpriced
+    Total: undecided
+    """
+
+  // With a total to meet, one of 4.5452 and 0.005 would be rounded down.
+  bill = cents_of(elements + [element("FLAT", "0.005")], "11")
+  expect bill.contains(": 4.55 (5.50 with 21% VAT)") and bill.contains(": 0.01 (no VAT)")
+}
+
+test "in cents, the lines add up to the totals before any limit" {
+  components = [
+    component("ENERGY", "0.25", `"vat": 21`),
+    component("TIME", "0.126", `"vat": 21`),
+    component("FLAT", "0.507", `"vat": null`),
+  ]
+
+  // The costs are 0.1250 (0.1513), 0.1260 (0.1525) and 0.5070.
+  expect cents_of([element_of(components)], "0.5", `, "min_price": {"excl_vat": 1}`) == """
+    Energy: 0.5 kWh at 0.25 EUR per kWh, from element 1: 0.12 (0.15 with 21% VAT)
+    Charging time: 1h at 0.126 EUR per hour, from element 1: 0.13 (0.15 with 21% VAT)
+    Flat fee: 0.507 EUR per session, from element 1: 0.51 (no VAT)
+    Before min_price: 0.76 EUR (0.81 with VAT)
+    Total: 1.00 EUR (VAT unknown)
+    """
+}
+
+test "in cents, a cent that no line can take has a line of its own" {
+  elements = [element_of([component("ENERGY", "1", `"vat": 21`)]), element("FLAT", "-1.105")]
+  expect cents_of(elements, "1") == """
+    Energy: 1 kWh at 1 EUR per kWh, from element 1: 1.00 (1.21 with 21% VAT)
+    Charging time: 1h unpriced
+    Flat fee: -1.105 EUR per session, from element 2: -1.11 (no VAT)
+    Rounding: 0.00 (0.01 with VAT)
+    Total: -0.11 EUR (0.11 with VAT)
     """
 }

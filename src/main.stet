@@ -1,4 +1,4 @@
-// explain-tariff [--bill] [--brief] TARIFF SESSION
+// explain-tariff [--bill [--cents]] [--brief] TARIFF SESSION
 
 import cli
 import io
@@ -13,8 +13,9 @@ data Options {
   tariff: cli.File,   // an OCPI 2.2.1 Tariff object, as JSON
   session: cli.File,  // the session's time zone and meter readings, as JSON
   bill: Bool,         // add up the bill, in place of the stretches
+  cents: Bool,        // with --bill, show the costs and the totals with two decimals
   brief: Bool,        // leave out the reasons and the notes
-}
+} where bill or not cents, "--cents needs --bill"
 
 Options is cli.Cli { tariff as "TARIFF", session as "SESSION" }
 
@@ -39,7 +40,7 @@ fn run(options: Options) {
   tariff = load(options.tariff, source => tariff_json.parse(source, options.bill))
   session = load(options.session, source => session_json.parse(source))
   text = if options.bill {
-    report.write_bill(tariff, session, options.brief)
+    report.write_bill(tariff, session, options.brief, options.cents)
   } else {
     report.write(tariff, session, options.brief)
   }

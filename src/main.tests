@@ -230,6 +230,7 @@ test "a bad VAT rate is refused with --bill, and only then" with scenarios {
     """
   (flags, expected) = each(
     ("--bill", CommandResult { exit_code: 1, stderr: refusal }),
+    ("--bill --cents", CommandResult { exit_code: 1, stderr: refusal }),
     ("--brief", CommandResult { exit_code: 0, stdout }),
   )
 
@@ -261,5 +262,71 @@ test "a bill applies min_price in place of warning of it, and keeps the other wa
   readings = [("09:00", "0", "charging"), ("09:05", "1", "ended")]
   check_bill("--bill --brief", tariff, readings, ran => {
     expect ran == CommandResult { exit_code: 0, stdout }
+  })
+}
+
+test "--cents shows the bill in cents, wherever it comes among the options" with scenarios {
+  terms = `"vat": 21, "step_size": 1`
+  tariff = samples.tariff([
+    element_of([component("FLAT", "0.35", terms)]),
+    element_of(
+      [component("ENERGY", "0.2893", terms)],
+      `"start_time": "23:00", "end_time": "07:00"`,
+    ),
+    element_of([component("ENERGY", "0.4132", terms)]),
+    element_of(
+      [component("PARKING_TIME", "2.4793", `"vat": 21, "step_size": 300`)],
+      `"start_time": "08:00", "end_time": "22:00", "min_duration": 14400`,
+    ),
+  ])
+
+  session = samples.timeline([
+    reading("2027-01-08 18:12:41", "15234.112", "charging"),
+    reading("2027-01-08 23:47:10", "15277.700", "parking"),
+    reading("2027-01-09 09:21:33", "15277.700", "ended"),
+  ])
+
+  bill = """
+    Session: Fri 2027-01-08 18:12:41 to Sat 2027-01-09 09:21:33 (15h 8m 52s, 43.588 kWh)
+
+    Bill
+      Energy: 37.4415 kWh at 0.4132 EUR per kWh, from element 3: 15.47 (18.72 with 21% VAT)
+      Energy: 6.1465 kWh at 0.2893 EUR per kWh, from element 2: 1.78 (2.15 with 21% VAT)
+      Charging time: 5h 34m 29s unpriced
+      Parking time: 8h 12m 50s unpriced
+      Parking time: 1h 21m 33s at 2.4793 EUR per hour, from element 4: 3.37 (4.08 with 21% VAT)
+      Parking time: 3m 27s for step_size at 2.4793 EUR per hour, from element 4: 0.14 (0.17 with 21% VAT)
+      Flat fee: 0.35 EUR per session, from element 1: 0.35 (0.42 with 21% VAT)
+      Total: 21.11 EUR (25.54 with VAT)
+
+    """
+  notes = """
+
+    Notes
+      For each dimension, the first element that prices it and whose restrictions all hold wins.
+      Between readings, energy is taken to flow steadily, so amounts and times there are estimates.
+      Power is the average between two readings, unless the timeline gives it.
+      A flat fee is billed once for a session, and not once for each stretch.
+
+    """
+  (flags, stdout) = each(
+    ("--bill --cents", bill + notes),
+    ("--bill --cents --brief", bill + ""),
+    ("--cents --brief --bill", bill + ""),
+  )
+
+  files: [(Str, [u8])] = [("tariff", tariff), ("session", session)]
+  scenarios.run(main, autostart: false, files: files, () => {
+    expect run_command("{flags} tariff session") == CommandResult { exit_code: 0, stdout }
+  })
+}
+
+test "--cents without --bill is a wrong command line, whatever the files hold" with scenarios {
+  arguments =
+    each("--cents tariff session", "--brief --cents tariff session", "bad session --cents")
+  with_files(() => {
+    ran = run_command(arguments)
+    expect (ran.exit_code, ran.stdout) == (2, "")
+    expect ran.stderr.contains("--cents needs --bill")
   })
 }

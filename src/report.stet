@@ -94,9 +94,15 @@ pub fn write(tariff: Tariff, session: Session, is_brief: Bool) -> Text {
   report
 }
 
-pub fn write_bill(tariff: Tariff, session: Session, is_brief: Bool) -> Text {
+pub fn write_bill(
+  tariff: Tariff,
+  session: Session,
+  is_brief: Bool,
+  is_in_cents: Bool = false,
+) -> Text {
   var report = opening(Calendar(session), caveats.warnings(tariff, session, is_for_bill: true))
-  statement = statements.of(bills.make(tariff, session))
+  exact = statements.of(bills.make(tariff, session))
+  statement = if is_in_cents { statements.in_cents(exact) } else { exact }
   report.add(titled("Bill", bill_lines(tariff, statement)))
   if not is_brief { report.add(titled("Notes", caveats.general)) }
   report

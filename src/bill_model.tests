@@ -238,3 +238,73 @@ fn totals(first: Number, second: Number?) -> Text {
   vat = if second is some(total) { "{total.written()} with VAT" } else { "VAT unknown" }
   "{first.written()} EUR ({vat})"
 }
+
+// A printed line, and the same with a # for each of its costs or totals.
+data Printed { shape: Text, amounts: List<Integer> }
+
+// The amounts have to have that many decimals, and are given in ten-thousandths.
+fn read_line(line: Str, places: Size) -> Printed {
+  (opening, some(ending)) = line.cut_last(':') else return Printed { shape: line, amounts: [] }
+  if not ending.contains("(") { return Printed { shape: line, amounts: [] } }
+
+  var words = List<Text>(), amounts = List<Integer>()
+  for word in ending.words() {
+    written = word.trim_prefix("(")
+    if written.ends_with("%") or not written.contains(".") {
+      words.push(word)
+      continue
+    }
+
+    digits = i128.parse(written.replace(".", ""))
+    amount = Integer.from_i128(digits)
+    expect written == Number { digits: amount, places }.written()
+    words.push(word.replace(written, "#"))
+    amounts.push(amount.mul(ten_to(4 - places)))
+  }
+
+  Printed { shape: "{opening}: {words.join(" ")}", amounts }
+}
+
+fn Printed.is_total(self) -> Bool { @shape.starts_with("Before") or @shape.starts_with("Total") }
+
+fn Printed.to_the_cent(self) -> List<Integer> {
+  @amounts.map(digits => {
+    Number { digits, places: 4 }.times(ten_to(0), ten_to(2)).digits.mul(ten_to(2))
+  })
+}
+
+// A line with one cost counts in both sums.
+fn sums_of(lines: [List<Integer>]) -> List<Integer> {
+  var first = Integer.from_int(0), second = Integer.from_int(0)
+  for amounts in lines {
+    if amounts.is_empty() { continue }
+    first = first.add(amounts[0])
+    second = second.add(amounts[amounts.size - 1])
+  }
+
+  [first, second]
+}
+
+// Checks a bill's lines in cents against those at four decimals, as a driver could.
+pub fn check_cents(at_four_decimals: [Text], in_cents: [Text]) {
+  exact = at_four_decimals.map(line => read_line(line, 4))
+  shown = in_cents.map(line => read_line(line, 2))
+  expect shown.map(line => line.shape) == exact.map(line => line.shape)
+
+  end = exact.find_where(line => line.is_total()) else panic("a bill has a total")
+  for at in end..exact.size { expect shown[at].amounts == exact[at].to_the_cent() }
+  for at in 0..end {
+    for column, amount in exact[at].amounts {
+      expect shown[at].amounts[column].sub(amount).abs().compare(ten_to(2)) == -1
+    }
+  }
+
+  costs = shown[..end].map(line => line.amounts)
+  nearest = exact[..end].map(line => line.to_the_cent())
+  first_totals = shown[end].amounts
+  if first_totals.is_empty() or sums_of(nearest) == first_totals {
+    expect costs == nearest
+  } else {
+    expect sums_of(costs) == first_totals
+  }
+}

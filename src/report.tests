@@ -471,3 +471,19 @@ test "the bill is the one that the model works out from the printed report" {
     write_bill(tariff_json.parse(terms.tariff(case), is_for_bill: true), session, is_brief: true)
   expect bill.cut_text("\nBill\n").1 == terms.bill(case, shown).map(line => "  {line}\n").join("")
 }
+
+test "the bill in cents agrees with the one at four decimals, and adds up" {
+  seed = u64(each(0..model.drawn_cases))
+  case = model.Case.drawn(seed)
+  tariff = tariff_json.parse(Terms.drawn(seed, case).tariff(case), is_for_bill: true)
+  session = session_json.parse(case.timeline())
+  exact = write_bill(tariff, session, is_brief: true)
+  in_cents = write_bill(tariff, session, is_brief: true, is_in_cents: true)
+  expect in_cents.cut_text("\nBill\n").0 == exact.cut_text("\nBill\n").0
+  bill_model.check_cents(bill_section(exact), bill_section(in_cents))
+}
+
+fn bill_section(report: Str) -> List<Text> {
+  lines = (report.cut_text("\nBill\n").1 else panic("there's a bill")).lines()
+  lines.map(line => copy line.trim())
+}

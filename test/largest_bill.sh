@@ -17,3 +17,6 @@ END
 # This total was worked out separately, in exact fractions.
 "$PROGRAM" --bill tariff.json session.json > bill
 grep -qxF '  Total: 10021111111110900000000.0000 EUR (10021111121132011111110900000000.0000 with VAT)' bill
+
+"$PROGRAM" --bill --cents tariff.json session.json > bill
+grep -qxF '  Total: 10021111111110900000000.00 EUR (10021111121132011111110900000000.00 with VAT)' bill

@@ -9,6 +9,9 @@ diff "$examples/report.txt" report
 "$PROGRAM" --bill "$examples/tariff.json" "$examples/session.json" > bill
 diff "$examples/bill.txt" bill
 
+"$PROGRAM" --bill --cents "$examples/tariff.json" "$examples/session.json" > bill
+diff "$examples/bill_in_cents.txt" bill
+
 # A report that can't be written is a failure.
 if [ -c /dev/full ]; then
   code=0

@@ -30,6 +30,13 @@ awk 'BEGIN {
 [ "$(grep -c 'Energy: 27 kWh at' bill)" = 96 ]
 grep -qxF '  Total: 1231.2000 EUR (1231.2000 with VAT)' bill
 
+# With another 0.005 EUR for each kWh, all 96 costs end in half a cent, so the last 48 go down.
+sed 's/"price": 0\.[0-9]*/&5/' tariff.json > halves.json
+"$PROGRAM" --bill --cents halves.json session.json > bill
+grep -qF 'from element 48: 12.83 (no VAT)' bill
+grep -qF 'from element 49: 13.09 (no VAT)' bill
+grep -qxF '  Total: 1244.16 EUR (1244.16 with VAT)' bill
+
 # The same readings give no current. These tiers are an ampere wide, and leave no gap.
 awk 'BEGIN {
   print "{\"currency\": \"EUR\", \"elements\": ["

@@ -3,6 +3,8 @@
 // The two totals can't be met one at a time, since a cost without VAT counts in both. So each line
 // has a Leeway, and its costs are fixed one by one, always leaving the totals within reach.
 
+part cent_proofs
+
 import ./money { Cost, Money }
 
 pub const places = 2
@@ -10,6 +12,8 @@ pub const places = 2
 const units_per_cent = 100
 
 pub fn nearest(amount: Money) -> Money {
+  claim result == nearest_cent(amount)
+
   amount.div_round(units_per_cent, :half_up) else panic("a quotient is no larger than its amount")
 }
 
@@ -22,25 +26,101 @@ pub data Apportioned { costs: List<Cost>, rounding: Money }
 
 // Rounds each cost up or down, so that together they make the nearest cents to their sums.
 pub fn apportion(costs: [Cost]) -> Apportioned {
-  var leeways = costs.map(cost => Leeway.of(cost))
-  var whole = sum_of(leeways)
-  var target = nearest_cost(total_of(costs))
+  claim result.costs.size == costs.size
+  claim every i, cost in costs { is_rounding_of(result.costs[i], cost) }
+  claim excl_vat_of(result.costs) == nearest_cent(excl_vat_of(costs))
+  claim incl_vat_of(result.costs) + result.rounding == nearest_cent(incl_vat_of(costs))
+  claim is_left_over(result.rounding, excl_vat_of(costs), incl_vat_of(costs))
 
-  // Totals of -0.105 and 0.105 are rounded a whole cent further apart, which may be out of reach.
-  vat = target.incl_vat - target.excl_vat
-  rounding = vat - vat.clamp(whole.vat.low, whole.vat.high)
-  target.incl_vat -= rounding
-
-  for turn in turns(costs, target) {
-    leeway = leeways[turn.line]
-    others = whole.without(leeway)
-    amount = amount_in(costs[turn.line], turn.column)
-    fixed = fix(leeway, turn.column, nearest(amount), others, target)
-    leeways[turn.line] = fixed
-    whole = others.plus(fixed)
+  // Nothing gives way unless it has to.
+  claim if nearest_cents_add_up(costs) {
+    result.rounding == 0 and every i, cost in costs { is_nearest_to(result.costs[i], cost) }
   }
 
-  Apportioned { costs: leeways.map(leeway => leeway.lowest()), rounding }
+  var plan = Plan(costs)
+  spec first = plan
+  order = turns(costs, plan.target)
+  for done, turn in order {
+    invariant plan.is_sound(costs) and plan.leeways.size == costs.size
+    invariant plan.target == first.target and plan.rounding == first.rounding
+    invariant every at in 0..done { is_fixed(plan.leeways[order[at].line], order[at].column) }
+    invariant if nearest_cents_add_up(costs) { plan.has_nearest(costs) }
+
+    plan.take_turn(costs, turn)
+  }
+
+  Apportioned { costs: plan.finish(costs), rounding: plan.rounding }
+}
+
+// `whole` is the sum of the lines' leeways, and always has the target in it.
+data Plan { leeways: List<Leeway>, whole: Leeway, target: Cost, rounding: Money }
+
+fn Plan.new(costs: [Cost]) -> Plan {
+  claim result.leeways.size == costs.size and result.is_sound(costs)
+  claim result.target.excl_vat == nearest_cent(excl_vat_of(costs))
+  claim result.target.incl_vat + result.rounding == nearest_cent(incl_vat_of(costs))
+  claim is_left_over(result.rounding, excl_vat_of(costs), incl_vat_of(costs))
+  claim if nearest_cents_add_up(costs) { result.rounding == 0 and result.has_nearest(costs) }
+
+  leeways = costs.map(cost => Leeway.of(cost))
+  whole = sum_of(leeways)
+  proof sum_is_tight(leeways)
+  proof sum_surrounds(leeways, costs)
+  proof sum_has_nearest(leeways, costs)
+  (target, rounding) = aim(whole, total_of(costs))
+  Plan { leeways, whole, target, rounding }
+}
+
+// Totals of -0.105 and 0.105 are rounded a whole cent further apart, which may be out of reach.
+fn aim(whole: Leeway, total: Cost) -> (Cost, Money) {
+  proved require is_tight(whole), holds(whole, 100, total.excl_vat, total.incl_vat)
+  claim holds(whole, 1, result.0.excl_vat, result.0.incl_vat)
+  claim result.0.excl_vat == nearest_cent(total.excl_vat)
+  claim result.0.incl_vat + result.1 == nearest_cent(total.incl_vat)
+  claim is_left_over(result.1, total.excl_vat, total.incl_vat)
+  claim if has_nearest(whole, total) { result.1 == 0 }
+
+  Cost { excl_vat, incl_vat } = nearest_cost(total)
+  vat = (incl_vat - excl_vat).clamp(whole.vat.low, whole.vat.high)
+  (Cost { excl_vat, incl_vat: excl_vat + vat }, incl_vat - excl_vat - vat)
+}
+
+fn Plan.take_turn(edit self, costs: [Cost], turn: Turn) {
+  proved require @leeways.size == costs.size, turn.line < costs.size, @is_sound(costs)
+  claim @leeways.size == costs.size and @is_sound(costs)
+  claim @target == old @target and @rounding == old @rounding
+  claim is_fixed(@leeways[turn.line], turn.column)
+  claim every i, leeway in @leeways { is_inside(leeway, (old @leeways)[i]) }
+  claim if (old self).has_nearest(costs) { @has_nearest(costs) }
+
+  leeway = @leeways[turn.line]
+  others = @whole.without(leeway)
+  prove is_sum_of(others, @leeways.without(turn.line))
+  prove is_tight(others) by { sum_is_tight(@leeways.without(turn.line)) }
+  prove if @has_nearest(costs) { can_be_nearest(leeway, costs[turn.line], others, @target) } by {
+    sum_has_nearest(@leeways.without(turn.line), costs.without(turn.line))
+  }
+
+  fixed = fix(leeway, costs[turn.line], turn.column, others, @target)
+  @leeways[turn.line] = fixed
+  @whole = others.plus(fixed)
+}
+
+fn Plan.finish(self, costs: [Cost]) -> List<Cost> {
+  proved require @leeways.size == costs.size, @is_sound(costs)
+  proved require every leeway in @leeways {
+    is_fixed(leeway, :excl_vat) and is_fixed(leeway, :incl_vat)
+  }
+
+  claim result.size == costs.size and every i, cost in costs { is_rounding_of(result[i], cost) }
+  claim excl_vat_of(result) == @target.excl_vat and incl_vat_of(result) == @target.incl_vat
+  claim if @has_nearest(costs) {
+    every i, cost in costs { is_nearest_to(result[i], cost) }
+  }
+
+  proof sum_same(@leeways, each => each.excl_vat.low, each => each.excl_vat.high)
+  proof sum_same(@leeways, each => each.incl_vat.low, each => each.incl_vat.high)
+  @leeways.map(leeway => Cost { excl_vat: leeway.excl_vat.low, incl_vat: leeway.incl_vat.low })
 }
 
 fn total_of(costs: [Cost]) -> Cost {
@@ -54,6 +134,11 @@ data Turn { line: Size, column: Column }
 // The last turns may have to give way. So a column that adds up as it is goes first, and then the
 // amounts that are closest to a whole cent.
 fn turns(costs: [Cost], target: Cost) -> List<Turn> {
+  claim every turn in result { turn.line < costs.size }
+  claim every line in 0..costs.size {
+    result.has(Turn { line, column: :excl_vat }) and result.has(Turn { line, column: :incl_vat })
+  }
+
   var listed = List<Turn>()
   for line in 0..costs.size {
     listed.push(Turn { line, column: :excl_vat })
@@ -68,8 +153,14 @@ fn turns(costs: [Cost], target: Cost) -> List<Turn> {
   })
 }
 
-// Fixes one of a line's costs, at `wanted` unless the other lines then couldn't make up the target.
-fn fix(leeway: Leeway, column: Column, wanted: Money, others: Leeway, target: Cost) -> Leeway {
+// Fixes one of a line's costs, at its nearest cent unless the others then couldn't make the target.
+fn fix(leeway: Leeway, cost: Cost, column: Column, others: Leeway, target: Cost) -> Leeway {
+  proved require is_leeway_for(leeway, cost), is_tight(others), reaches(leeway, others, target)
+  claim is_leeway_for(result, cost) and is_inside(result, leeway) and is_fixed(result, column)
+  claim reaches(result, others, target)
+  claim if can_be_nearest(leeway, cost, others, target) { has_nearest(result, cost) }
+
+  wanted = nearest(amount_in(cost, column))
   span = leeway.span(column)
   (first, second) = if wanted <= span.low { (span.low, span.high) } else { (span.high, span.low) }
   preferred = leeway.fixed_at(column, first)
@@ -106,6 +197,9 @@ data Leeway { excl_vat: Span, incl_vat: Span, vat: Span }
 
 // Rounding may hide a line's VAT, but never makes some up or turns it round.
 fn Leeway.of(cost: Cost) -> Leeway {
+  claim is_leeway_for(result, cost) and has_nearest(result, cost)
+  claim holds(result, 100, cost.excl_vat, cost.incl_vat)
+
   excl_vat = Span.around(cost.excl_vat)
   incl_vat = Span.around(cost.incl_vat)
   var vat = incl_vat.minus(excl_vat)
@@ -126,8 +220,6 @@ fn Leeway.has(self, cost: Cost) -> Bool {
     and @incl_vat.has(cost.incl_vat)
     and @vat.has(cost.incl_vat - cost.excl_vat)
 }
-
-fn Leeway.lowest(self) -> Cost { Cost { excl_vat: @excl_vat.low, incl_vat: @incl_vat.low } }
 
 fn Leeway.fixed_at(self, column: Column, cents: Money) -> Leeway {
   point = Span { low: cents, high: cents }
@@ -156,6 +248,8 @@ fn Leeway.without(self, other: Leeway) -> Leeway {
 }
 
 fn sum_of(leeways: [Leeway]) -> Leeway {
+  claim is_sum_of(result, leeways)
+
   var sum = Leeway.of(Cost { excl_vat: 0, incl_vat: 0 })
   for leeway in leeways { sum = sum.plus(leeway) }
   sum

@@ -143,11 +143,11 @@ fn add_line(edit sum: Cost, line: Line) {
 
 spec fn Section.shares(self) -> [Share] { @lines.map(line => line.share) }
 
-spec fn Section.excl_vat(self) -> Int {
+pub spec fn Section.excl_vat(self) -> Int {
   @lines.sum(line => line.cost?.excl_vat else 0) + (@step?.cost?.excl_vat else 0)
 }
 
-spec fn Section.incl_vat(self) -> Int {
+pub spec fn Section.incl_vat(self) -> Int {
   @lines.sum(line => line.cost?.incl_vat else 0) + (@step?.cost?.incl_vat else 0)
 }
 

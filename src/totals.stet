@@ -60,6 +60,12 @@ fn bounded(total: Money, side: Side, bound: Money) -> Money {
   }
 }
 
+// These are the first totals that are shown.
+pub spec fn Settlement.starts_from(self, excl_vat: Int, incl_vat: Int) -> Bool {
+  first = @before_min else @before_max else @due
+  first.excl_vat == excl_vat and first.incl_vat is some(total) and total == incl_vat
+}
+
 // The first totals that are shown are the sums, and each limit leads from one pair to the next.
 pub spec fn is_settlement(
   settled: Settlement,

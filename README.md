@@ -67,6 +67,34 @@ any line is undecided, the bill ends in `Total: undecided`, and the exit code is
 With `--bill`, a tariff is also refused for a bad `step_size`, `vat`, `min_price` or `max_price`, or
 a price that's too large or too fine. [NOTES.md](NOTES.md) has the exact rules.
 
+### In cents
+
+    tmp/main --bill --cents examples/tariff.json examples/session.json
+
+`--cents` shows every cost and total with two decimals, whatever the currency. It needs `--bill`.
+The bill above becomes:
+
+    Bill
+      Energy: 11 kWh at 0.45 EUR per kWh, from element 1: 4.95 (5.99 with 21% VAT)
+      Energy: 5.5 kWh at 0.30 EUR per kWh, from element 3: 1.65 (2.00 with 21% VAT)
+      Energy: 5.5 kWh at 0.25 EUR per kWh, from element 2: 1.38 (1.66 with 21% VAT)
+      Charging time: 2h unpriced
+      Parking time: 30m unpriced
+      Parking time: 30m at 2.00 EUR per hour, from element 4: 1.00 (1.21 with 21% VAT)
+      Flat fee: 0.50 EUR per session, from element 3: 0.50 (0.60 with 21% VAT)
+      Total: 9.48 EUR (11.46 with VAT)
+
+Each total is the four-decimal total to the nearest cent, with halves away from zero. VAT and the
+limits are still worked out at four decimals, and quantities, prices and VAT rates keep their digits.
+
+The lines still add up to the totals before any limit. Each cost gets its nearest cent if those add
+up, and otherwise some go to the cent on their other side. Here the flat fee's 0.6050 is shown as
+0.60, since 0.61 would make the lines come to 11.47. So a line may differ by a cent from the same
+line of an invoice.
+
+If the two totals have opposite signs and both end in exactly half a cent, there may be a cent that
+no line can take. It then gets a line of its own, such as `Rounding: 0.00 (0.01 with VAT)`.
+
 ## The timeline
 
     {
@@ -146,6 +174,12 @@ Proved, for any tariff and list of readings, once they've been read from the fil
   totals are the exact sums of the lines. There's no total just if a line is undecided. `min_price`
   and then `max_price` bound each total by itself, and leave the VAT unknown just as is said above.
   So each final total that's known is the sum or a limit's amount, and isn't above `max_price`'s.
+- **The bill in cents.** Each total, also on a `Before` line, is the four-decimal one to the nearest
+  cent, and what's undecided or unknown stays so. Only the costs of the lines change. None moves by
+  a cent or more, so one in whole cents doesn't move, and a line's two costs stay equal if they were.
+  Before any limit, the lines add up exactly to the totals. That counts the `Rounding` line, which is
+  one cent, and appears only for totals like those above. Each cost has its nearest cent if those
+  add up, or if the total is undecided.
 
 The proofs begin after the JSON is read, and end before any text is written. They trust Stet's
 libraries for the calendar and the zones' offsets. They don't show that the program finishes, or
@@ -162,6 +196,10 @@ Only tested:
 - **The printed bill.** For those sessions, with drawn prices, VAT, steps and limits, it's compared
   with one that a second model works out from the printed report. That the largest amounts don't
   overflow is tested by an example.
+- **The printed bill in cents.** Each of those bills is read back with and without `--cents`, to check
+  its words, its two decimals and its sums. Which costs give way, and that there's no `Rounding` line
+  if they could have done without one, is compared with a search of every rounding of 4,000 drawn
+  lists of up to five lines.
 - **The warnings, the refusals and the exit codes,** by examples, and by drawn elements with unknown
   fields.
 

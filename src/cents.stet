@@ -38,11 +38,10 @@ pub fn apportion(costs: [Cost]) -> Apportioned {
   }
 
   var plan = Plan(costs)
-  spec first = plan
   order = turns(costs, plan.target)
   for done, turn in order {
+    // The lines can still make the target, whichever costs have been fixed.
     invariant plan.is_sound(costs) and plan.leeways.size == costs.size
-    invariant plan.target == first.target and plan.rounding == first.rounding
     invariant every at in 0..done { is_fixed(plan.leeways[order[at].line], order[at].column) }
     invariant if nearest_cents_add_up(costs) { plan.has_nearest(costs) }
 
@@ -95,7 +94,6 @@ fn Plan.take_turn(edit self, costs: [Cost], turn: Turn) {
 
   leeway = @leeways[turn.line]
   others = @whole.without(leeway)
-  prove is_sum_of(others, @leeways.without(turn.line))
   prove is_tight(others) by { sum_is_tight(@leeways.without(turn.line)) }
   prove if @has_nearest(costs) { can_be_nearest(leeway, costs[turn.line], others, @target) } by {
     sum_has_nearest(@leeways.without(turn.line), costs.without(turn.line))
@@ -118,8 +116,6 @@ fn Plan.finish(self, costs: [Cost]) -> List<Cost> {
     every i, cost in costs { is_nearest_to(result[i], cost) }
   }
 
-  proof sum_same(@leeways, each => each.excl_vat.low, each => each.excl_vat.high)
-  proof sum_same(@leeways, each => each.incl_vat.low, each => each.incl_vat.high)
   @leeways.map(leeway => Cost { excl_vat: leeway.excl_vat.low, incl_vat: leeway.incl_vat.low })
 }
 

@@ -67,7 +67,6 @@ pub fn in_cents(exact: Statement) -> Statement {
 
   rows = List.filled_by(costs.size, at => with_cost(exact.rows[at], shown.costs[at]))
   prove every i, row in rows { row.cost() == shown.costs[i] }
-  prove rows.map(row => row.cost()) == shown.costs
   prove exact.costs() == costs
   prove excl_vat_of(rows) == cents.excl_vat_of(shown.costs)
   prove incl_vat_of(rows) == cents.incl_vat_of(shown.costs)

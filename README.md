@@ -194,8 +194,9 @@ Only tested:
   separate model that looks at one moment at a time. The model fills in what the timeline leaves out
   in every way that matters, and the prices that it then finds have to be just those shown.
 - **The printed bill.** For those sessions, with drawn prices, VAT, steps and limits, it's compared
-  with one that a second model works out from the printed report. That the largest amounts don't
-  overflow is tested by an example.
+  with one that a second model works out from the printed report. That also covers gathering the
+  lines into one list, of which just the sums are proved. That the largest amounts don't overflow is
+  tested by an example.
 - **The printed bill in cents.** Each of those bills is read back with and without `--cents`, to check
   its words, its two decimals and its sums. Which costs give way, and that there's no `Rounding` line
   if they could have done without one, is compared with a search of every rounding of 4,000 drawn

@@ -141,12 +141,12 @@ These are left out:
 
 Proved, for any tariff and list of readings, once they've been read from the files:
 - **The price.** At every moment of a stretch, even between readings, its winner is the first element
-  that prices the dimension and whose restrictions all hold. An element is a choice just if it could
-  be that one, at the current that's given or else at some current of 0 A or more, with each
-  unsupported restriction free to hold or not. The same goes for being unpriced. A stretch is
-  undecided just if there are two choices or more. A missing current hides no change of winner,
-  unless the current itself changes. Elements that price other dimensions never hide a price. Of an
-  element's two prices for one dimension, the first is used.
+  that prices the dimension and whose restrictions all hold. Elements that price other dimensions
+  never hide a price. Of an element's two prices for one dimension, the first is used.
+- **The choices.** An element, or being unpriced, is a choice just if it could be the real answer. A
+  current that isn't given could be any of 0 A or more, and each unsupported restriction could hold
+  or not. A stretch is undecided just if it has two choices or more. If the current isn't given but
+  stays the same, no change of winner is hidden inside a stretch.
 - **The stretches.** For each dimension they run from the first reading to the last, in order, with
   no gap or overlap, however often the clocks change. Except for the flat fee's, each is all charging
   or all parking, as the readings say. Two in a row differ in that, or in who wins or may win.
@@ -154,36 +154,42 @@ Proved, for any tariff and list of readings, once they've been read from the fil
   readings on either side, rounded down. The clock has the offset that the zone has then. The power
   and the current are as the timeline's table says, and rounding never carries an average power
   across a limit.
-- **The restrictions.** Each means what's said above. Only one that's unsupported can't be tested,
-  or one whose answer depends on a current that isn't given. Two tiers that share a limit, or a day
-  and a night rate that share their times, leave no gap and don't overlap.
+- **The restrictions.** Each means what's said above. All can be tested, except one that's
+  unsupported or whose answer depends on a current that isn't given. Two tiers that share a limit, or
+  a day and a night rate that share their times, leave no gap and don't overlap.
 - **The reasons.** Each is true of its stretch and agrees with its winner. They mention each element
   that prices the dimension, up to the last choice, and each later one that matches at any moment.
-  An element that's ruled out at every moment has just the restrictions listed that fail throughout,
-  or if there are none, just those that fail at some moment. Any other that's passed over "can't win
-  at any current", which is true even at a moment whose current is given.
+  For an element that doesn't apply, they list just the restrictions that fail throughout the
+  stretch, or if there are none, just those that fail at some moment. "Can't win at any current" is
+  true even at a moment whose current is given.
 - **The bill's quantities.** The billed energy or time of each stretch is on exactly one line, which
   has that stretch's winner, or is unpriced or undecided as the stretch is. Apart from `step_size`,
   the lines hold nothing else, are in order of first appearance, and for no dimension come to more
   than the session's energy or length. The flat fee is its first stretch that isn't Unpriced.
 - **The steps.** `step_size` adds less than one step, at the last priced stretch's price, and makes
-  the priced quantity a whole number of steps. It does so just for energy, and for parking time if
-  any is priced or else for charging time, and never on an undecided bill.
-- **The money.** Each cost is the quantity times the price of the winner's component, rounded once,
+  the priced quantity a whole number of steps. It applies to energy, and to one kind of time: parking
+  if any is priced, and otherwise charging. It never applies on an undecided bill.
+- **The money, at four decimals.** Each cost is the quantity times the winner's price, rounded once,
   with halves away from zero. VAT is added to that, and rounded likewise. Before any limit, the
-  totals are the exact sums of the lines. There's no total just if a line is undecided. `min_price`
-  and then `max_price` bound each total by itself, and leave the VAT unknown just as is said above.
-  So each final total that's known is the sum or a limit's amount, and isn't above `max_price`'s.
-- **The bill in cents.** Each total, also on a `Before` line, is the four-decimal one to the nearest
-  cent, and what's undecided or unknown stays so. Only the costs of the lines change. None moves by
-  a cent or more, so one in whole cents doesn't move, and a line's two costs stay equal if they were.
-  Before any limit, the lines add up exactly to the totals. That counts the `Rounding` line, which is
-  one cent, and appears only for totals like those above. Each cost has its nearest cent if those
-  add up, or if the total is undecided.
+  totals are the exact sums of the lines. The total is undecided just if a line is.
+- **The limits, at four decimals.** `min_price` and then `max_price` bound each of the two totals
+  separately. So each final total that's known is the sum or a limit's amount, and isn't above
+  `max_price`'s. The VAT is unknown just if a limit without `incl_vat` changes the total without VAT.
+- **The totals in cents.** Each, also on a `Before` line, is the four-decimal one to the nearest
+  cent. That can be just past a limit: a `max_price` of 16.5289 gives 16.53. What's undecided or
+  unknown stays so.
+- **The lines in cents.** Nothing on a line changes but its costs. None moves by a cent or more, so
+  one in whole cents doesn't move, and a line's two costs stay equal if they were. Before any limit,
+  the lines add up exactly to the totals, counting any `Rounding` line. That line is one cent, and
+  needs sums of opposite signs that both end in half a cent. Every cost has its nearest cent if those
+  add up, or if the total is undecided. Otherwise a cost may move by almost a cent, as from 1.2399 to
+  1.23, and which ones move is only tested.
 
-The proofs begin after the JSON is read, and end before any text is written. They trust Stet's
-libraries for the calendar and the zones' offsets. They don't show that the program finishes, or
-that it never panics: ranges and indexes that aren't proved are checked as it runs.
+The proofs begin after the JSON is read, and end before any text is written. They also leave out one
+step between: the bill's lines are gathered into one list for printing, and it's only proved that
+this keeps their sums. They trust Stet's libraries for the calendar and the zones' offsets. They
+don't show that the program finishes, or that it never panics: ranges and indexes that aren't proved
+are checked as it runs.
 
 Only tested:
 - **Reading both files,** with every time of day and weekday, generated limits, right and wrong
@@ -194,15 +200,14 @@ Only tested:
   separate model that looks at one moment at a time. The model fills in what the timeline leaves out
   in every way that matters, and the prices that it then finds have to be just those shown.
 - **The printed bill.** For those sessions, with drawn prices, VAT, steps and limits, it's compared
-  with one that a second model works out from the printed report. That also covers gathering the
-  lines into one list, of which just the sums are proved. That the largest amounts don't overflow is
-  tested by an example.
+  with one that a second model works out from the printed report. That the largest amounts
+  don't overflow is tested by an example.
 - **The printed bill in cents.** Each of those bills is read back with and without `--cents`, to check
-  its words, its two decimals and its sums. Which costs give way, and that there's no `Rounding` line
-  if they could have done without one, is compared with a search of every rounding of 4,000 drawn
-  lists of up to five lines.
-- **The warnings, the refusals and the exit codes,** by examples, and by drawn elements with unknown
-  fields.
+  its words, its two decimals and its sums. For 4,000 drawn lists of up to five lines, a search of
+  every rounding checks which costs miss their nearest cent, and that a `Rounding` line appears only
+  if nothing else adds up.
+- **The options, the warnings, the refusals and the exit codes,** by examples, and by drawn elements
+  with unknown fields.
 
 The claims and the models share one reading of OCPI. It hasn't been compared with another
 implementation.

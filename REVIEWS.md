@@ -41,3 +41,43 @@ otherwise, the session is 10 kWh in an hour.
 9. **Time grows with elements times readings.** A year of quarter-hour prices (35,040 elements) with
    12 hours of readings a second apart takes 109 s with `--bill`. Cut down to the two days that
    matter, it gives the same total in 0.5 s. A year of prices with a reading each minute takes 3 s.
+
+## 2027-01-06, of cabd9f9
+
+**No bug found.** This looked where the review above didn't.
+
+### What was tried
+- **The reasons.** 20,000 drawn reports, with and without `--brief`, matched a new model in exact
+  fractions word for word, apart from the warnings and the closing notes, which weren't compared.
+  They had every kind of reason, breaks under a second apart, and currents given for only a part.
+- **Which costs give way with `--cents`.** 10,000 drawn bills of 2 to 14 lines, with refunds and
+  ties, matched a model of the turns in NOTES.md.
+- **Every time zone.** A night rate was billed over all of 2024, 2027 and 2040, and compared with
+  Python's zones. Only Cuba and some Canadian zones differed, and not in 2024. The program's zone
+  data (2026f) is newer than Python's (2025b), so that's the likely cause, but it wasn't confirmed.
+- Huge exponents, values of the wrong type, other encodings, deep nesting, and the edges of
+  `start_date_time` and `end_date_time`.
+- The time and memory of full reports on quarter-hour prices, and of mistyped years. None took 7 s.
+  The most memory was 1.7 GB, for a session that ends in 9999. A month's session on a month of such
+  prices prints 440 MB of reasons.
+
+### For the owner to decide
+Each of these was seen, and follows README.md or NOTES.md, but could mislead a user. Unless it says
+otherwise, the session is 10 kWh in an hour.
+
+1. **A coarse meter can put all the energy in the wrong power tier.** Take 0.30 under `max_power` 22,
+   and otherwise 0.60. An hour at a steady 11 kW, read to 0.1 kWh every 10 seconds without `kw`, is
+   billed 6.6000 with no warning. Read every minute, it's billed 3.3000. README.md only warns of
+   readings "near a power limit", and this is at half of it.
+2. **An element that can never apply gets no warning,** unless it's for equal times. With 0.20 from
+   `start_date` 2027-01-08 to `end_date` 2027-01-08, and otherwise 0.40, that day's bill is 4.0000.
+   The same goes for `min_power` 22 with `max_power` 11, and for unused limits that are written as 0.
+3. **A Friday night rate stops at midnight.** With 0.20 for Friday 22:00 to 06:00, and otherwise
+   0.40, 80 kWh over just that night is billed 28.0000. Its author may have meant 16.0000.
+4. **A second of free parking takes away the charging step.** At 3 per hour with `step_size` 3600,
+   and parking at 0, ten minutes of charging is billed 3.0000. With a second of parking after it,
+   it's billed 0.5000.
+5. **The bill never says that reservations are left out.** With a reservation fee of 2, it has
+   `Flat fee: unpriced` and a plain total, and no warning or note mentions the fee.
+6. **The total is undecided even if every choice costs the same,** as with 0.30 under `max_current`
+   32, and otherwise 0.30. An empty unknown restriction, such as `"note": ""`, also leaves no total.

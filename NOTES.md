@@ -1,11 +1,7 @@
 # Notes
 
 ## Open questions about the spec
-- With `--cents`, lines that are each rounded to the nearest cent may not add up to the total, which
-  rule 9 forbids. So on just those bills, some costs are rounded the other way, and may differ by a
-  cent from the same line of an invoice. Where even that can't work, the bill gets a "Rounding" line,
-  which the ticket doesn't mention. Would staff rather have such a line whenever the nearest cents
-  don't add up?
+None.
 
 ## Rules that must always hold
 1. The price that I'm shown is from the first element that prices that dimension and whose

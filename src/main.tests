@@ -63,13 +63,17 @@ test "a missing file or operand exits with 2" with scenarios {
   })
 }
 
-// Runs the command on a tariff that has these elements.
-fn check_run(flags: Str, elements: [Text], session: Text, check: fn(CommandResult)) {
-  tariff = samples.tariff(elements, `, "id": "night", "operator_note": "new"`)
+fn check_files(flags: Str, tariff: Text, session: Text, check: fn(CommandResult)) {
   files: [(Str, [u8])] = [("tariff", tariff), ("session", session)]
   scenarios.run(main, autostart: false, files: files, () => {
     check(run_command("{flags} tariff session"))
   })
+}
+
+// Runs the command on a tariff that has these elements.
+fn check_run(flags: Str, elements: [Text], session: Text, check: fn(CommandResult)) {
+  tariff = samples.tariff(elements, `, "id": "night", "operator_note": "new"`)
+  check_files(flags, tariff, session, check)
 }
 
 test "an element's unknown fields are ignored, with a warning" with scenarios {
@@ -145,10 +149,7 @@ test "a reading may have the zone's offset, or be in UTC" with scenarios {
 fn check_bill(flags: Str, tariff: Text, readings: [(Str, Str, Str)], check: fn(CommandResult)) {
   session =
     samples.timeline(readings.map(((at, kwh, state)) => reading("2027-01-08 {at}", kwh, state)))
-  files: [(Str, [u8])] = [("tariff", tariff), ("session", session)]
-  scenarios.run(main, autostart: false, files: files, () => {
-    check(run_command("{flags} tariff session"))
-  })
+  check_files(flags, tariff, session, check)
 }
 
 test "--bill prints a bill in place of the dimensions, and drops the last note" with scenarios {
@@ -328,5 +329,65 @@ test "--cents without --bill is a wrong command line, whatever the files hold" w
     ran = run_command(arguments)
     expect (ran.exit_code, ran.stdout) == (2, "")
     expect ran.stderr.contains("--cents needs --bill")
+  })
+}
+
+test "a coarse meter that doubles the bill gets a warning" with scenarios {
+  elements = [element("ENERGY", "0.30", `"max_power": 22`), element("ENERGY", "0.60")]
+  stdout = """
+    Session: Fri 2027-01-08 17:00:00 to 18:00:00 (1h, 11 kWh)
+    Warning: the average power keeps crossing 22 kW, so the meter may be too coarse: give kw
+
+    Bill
+      Energy: 11 kWh at 0.60 EUR per kWh, from element 2: 6.6000 (no VAT)
+      Charging time: 1h unpriced
+      Flat fee: unpriced
+      Total: 6.6000 EUR (6.6000 with VAT)
+
+    """
+  session = samples.steady_hour(kw: 11, seconds_apart: 10)
+  check_files("--bill --brief", samples.tariff(elements), session, ran => {
+    expect ran == CommandResult { exit_code: 0, stdout }
+  })
+}
+
+test "each power limit that's crossed three times gets one warning, lowest first" with scenarios {
+  tariff = samples.tariff([
+    element("ENERGY", "0.60", `"min_power": 22`),
+    element("ENERGY", "0.40", `"min_power": 11.0`),
+    element("ENERGY", "0.35", `"min_power": 7.40, "max_power": 11`),
+    element("ENERGY", "0.30"),
+  ])
+
+  // The averages are 4, 12, 4, 11, 30, 11 and 20 kW. Then comes the given 60, and 20 again.
+  session = samples.timeline([
+    reading("2027-01-08 17:00", "0", "charging"),
+    reading("2027-01-08 17:30", "2", "charging"),
+    reading("2027-01-08 18:00", "8", "charging"),
+    reading("2027-01-08 18:30", "10", "charging"),
+    reading("2027-01-08 19:00", "15.5", "charging"),
+    reading("2027-01-08 19:30", "30.5", "charging"),
+    reading("2027-01-08 20:00", "36", "charging"),
+    reading("2027-01-08 20:30", "46", "charging", `, "kw": 60`),
+    reading("2027-01-08 21:00", "76", "charging"),
+    reading("2027-01-08 21:30", "86", "ended"),
+  ])
+
+  stdout = """
+    Session: Fri 2027-01-08 17:00:00 to 21:30:00 (4h 30m, 86 kWh)
+    Warning: the average power keeps crossing 7.4 kW, so the meter may be too coarse: give kw
+    Warning: the average power keeps crossing 11 kW, so the meter may be too coarse: give kw
+
+    Bill
+      Energy: 4 kWh at 0.30 EUR per kWh, from element 4: 1.2000 (no VAT)
+      Energy: 37 kWh at 0.40 EUR per kWh, from element 2: 14.8000 (no VAT)
+      Energy: 45 kWh at 0.60 EUR per kWh, from element 1: 27.0000 (no VAT)
+      Charging time: 4h 30m unpriced
+      Flat fee: unpriced
+      Total: 43.0000 EUR (43.0000 with VAT)
+
+    """
+  check_files("--bill --brief", tariff, session, ran => {
+    expect ran == CommandResult { exit_code: 0, stdout }
   })
 }

@@ -36,3 +36,15 @@ pub fn component(dimension: Str, price: Str, more: Str) -> Text {
 pub fn element_of(components: [Text], restrictions: Str = "") -> Text {
   "\{\"price_components\": [{components.join(", ")}], \"restrictions\": \{{restrictions}}}"
 }
+
+// From 17:00 to 18:00, the car charges at a steady power, and its meter only shows tenths of a kWh.
+// `more` is other members of each reading.
+pub fn steady_hour(kw: Int, seconds_apart: Int, more: Str = "") -> Text {
+  timeline(List.filled_by(3600 / seconds_apart + 1, n => {
+    second = n * seconds_apart
+    clock = [17 + second / 3600, second / 60 % 60, second % 60].map(each => each.zero_pad(2))
+    tenths = kw * second / 360
+    state = if second < 3600 { "charging" } else { "ended" }
+    reading("2027-01-08 {clock.join(":")}", "{tenths / 10}.{tenths % 10}", state, more)
+  }))
+}

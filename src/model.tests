@@ -58,7 +58,7 @@ pub data Step { minutes: Minutes, charge: Small?, kw: Small?, amps: Small? }
 
 // The session begins some hours before that night's latest start.
 pub data Case { elements: List<Element>, night: Night, hours_early: Small, steps: List<Step> }
-  where 1 <= elements.size <= 6, 1 <= steps.size <= 4
+  where 1 <= elements.size <= 6, 1 <= steps.size <= 12
 
 pub const drawn_cases = 3000
 
@@ -72,18 +72,43 @@ pub fn Case.drawn(seed: u64) -> Case {
     rules: List.filled_by(rng.below(3), _ => draw_rule(edit rng, night)),
   })
 
-  steps = List.filled_by(1 + rng.below(4), _ => Step {
-    minutes: 1 + rng.below(150),
-    charge: if rng.below(4) > 0 { rng.below(13) } else { none },
-    kw: if rng.below(4) == 0 { rng.below(13) } else { none },
-    amps: if rng.below(2) > 0 { rng.below(13) } else { none },
-  })
-
+  steps = List.filled_by(1 + rng.below(4), _ => draw_step(edit rng))
   case = Case { elements, night, hours_early: rng.below(8), steps }
   if seed < 2000 {
     case
   } else {
     Case { ..case, elements: elements.map(each => as_tier(edit rng, each)) }
+  }
+}
+
+// These have more readings, and a limit on power or current in most elements. Half of the steps
+// take a whole number of kWh in an hour, so that the average often ties with a limit.
+pub fn Case.drawn_with_limits(seed: u64) -> Case {
+  var rng = random.new(~seed), case = Case.drawn(seed)
+  for edit element in case.elements {
+    n = rng.below(13)
+    limits: List<Rule> = [:min_kw(n), :max_kw(n), :min_amps(n), :max_amps(n), :reservation]
+    element = Element { ..element, rules: element.rules.first_items(3) + [limits[rng.below(5)]] }
+  }
+
+  steps = List.filled_by(1 + rng.below(12), _ => {
+    step = draw_step(edit rng)
+    if rng.below(2) == 0 {
+      step
+    } else {
+      Step { minutes: 60, charge: rng.below(13), kw: none, amps: none }
+    }
+  })
+
+  Case { ..case, steps }
+}
+
+fn draw_step(edit rng: Rng) -> Step {
+  Step {
+    minutes: 1 + rng.below(150),
+    charge: if rng.below(4) > 0 { rng.below(13) } else { none },
+    kw: if rng.below(4) == 0 { rng.below(13) } else { none },
+    amps: if rng.below(2) > 0 { rng.below(13) } else { none },
   }
 }
 
@@ -440,4 +465,48 @@ fn half_hours(n: Small) -> Text {
 // The statements for the rules that hold, don't hold or can't be tested at this instant.
 pub fn Element.statements(self, holds: Bool?, at: Instant) -> List<Text> {
   @distinct_rules().filter(rule => rule.holds(at) == holds).map(rule => rule.statement(holds))
+}
+
+// Returns none unless the car is charging, and the timeline leaves the power to the average.
+fn Step.averages_under(self, limit: Int) -> Bool? {
+  if @kw is not none { return none }
+  (try @charge) * 60 < limit * @minutes
+}
+
+fn Case.crossings(self, limit: Int) -> Int {
+  var count = 0
+  for i in 1..@steps.size {
+    sides = [@steps[i - 1].averages_under(limit), @steps[i].averages_under(limit)]
+    if sides.has(true) and sides.has(false) { count += 1 }
+  }
+
+  count
+}
+
+// What follows each "Warning: ", in order.
+pub fn Case.warnings(self) -> List<Text> {
+  var found = List<Text>()
+  for position, element in @elements {
+    name = "element {position + 1}"
+    rules = element.distinct_rules()
+    if element.kinds.0 == element.kinds.1 {
+      kind = element.kinds.0.name.upper_ascii()
+      found.push("{name} has more than one {kind} price, and only the first is used")
+    }
+
+    if rules.any(rule => rule is :hours(start, end) and start == end and end.minutes() > 0) {
+      found.push("{name} has the same start_time and end_time, which is read as never")
+    }
+  }
+
+  all_rules = @elements.flat_map(element => element.distinct_rules())
+  for kw in 0..=12 {
+    if (all_rules.has(:min_kw(kw)) or all_rules.has(:max_kw(kw))) and @crossings(kw) >= 3 {
+      found.push(
+        "the average power keeps crossing {kw} kW, so the meter may be too coarse: give kw"
+      )
+    }
+  }
+
+  found
 }

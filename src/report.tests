@@ -487,3 +487,34 @@ fn bill_section(report: Str) -> List<Text> {
   lines = (report.cut_text("\nBill\n").1 else panic("there's a bill")).lines()
   lines.map(line => copy line.trim())
 }
+
+fn bill_of(tariff: Str, session: Str) -> Text {
+  write_bill(
+    tariff_json.parse(tariff, is_for_bill: true),
+    session_json.parse(session),
+    is_brief: true,
+  )
+}
+
+fn warnings_in(report: Str) -> List<Text> {
+  report.lines().filter_map(line => copy (try line.strip_prefix("Warning: ")))
+}
+
+test "the printed warnings are just those of the model, in its order" {
+  case = model.Case.drawn_with_limits(u64(each(0..model.drawn_cases)))
+  report =
+    write(tariff_json.parse(case.tariff()), session_json.parse(case.timeline()), is_brief: true)
+  expect warnings_in(report) == case.warnings()
+  expect warnings_in(bill_of(case.tariff(), case.timeline())) == case.warnings()
+}
+
+test "if a coarse meter changes the bill of a steady hour, there's a warning that kw takes away" {
+  kw = each(1..=40)
+  seconds_apart = each(10, 30, 60)
+  limit = each(`"max_power": 22`, `"min_power": 11`, `"min_power": 3.7, "max_power": 7.4`)
+  tariff = samples.tariff([element("ENERGY", "0.30", limit), element("ENERGY", "0.60")])
+  by_averages = bill_of(tariff, samples.steady_hour(kw, seconds_apart))
+  real = bill_of(tariff, samples.steady_hour(kw, seconds_apart, ", \"kw\": {kw}"))
+  expect warnings_in(real).is_empty()
+  if warnings_in(by_averages).is_empty() { expect by_averages == real }
+}

@@ -22,6 +22,7 @@ None.
 12. With `--cents`, no amount moves by a cent or more, and one that's already in whole cents doesn't
     move.
 13. Without `--cents`, nothing is rounded to cents.
+14. Every warning is true, and none changes a price, a stretch or a total.
 
 ## Other rules
 - Elements are numbered from 1 in the report. An error's JSON path counts from 0.
@@ -52,6 +53,8 @@ None.
 - A restriction that can't be tested, such as `max_current` when the timeline gives no current, is
   never taken as met or as unmet. If the price depends on it, the price is undecided.
 - Without `kw`, the average power between two readings decides a price, and leaves no doubt.
+- Crossings of a power limit are counted over the whole session, however far apart they are. Every
+  `min_power` and `max_power` counts, even in an element that never applies.
 - A null restriction or an empty `day_of_week` restricts nothing. A restriction that OCPI 2.2.1
   doesn't have can't be tested. One that it has is refused if OCPI doesn't allow its value, as in
   `"reservation": false`.

@@ -118,9 +118,21 @@ no line can take. It then gets a line of its own, such as `Rounding: 0.00 (0.01 
 Between two readings, energy is taken to flow at a steady rate. So the time at which a kWh limit is
 reached is an estimate, and so is the energy at a time between readings.
 
-Without `kw`, the average power decides, and that has a limit: close readings near a power limit can
-make the price flip back and forth. A steady 11 kW, read to the Wh every 10 seconds, crosses a limit
-of 11 kW some 320 times in an hour. Giving `kw` cures that.
+## When the bill can't be trusted
+
+In these cases the files can't settle the right amount. So there's a warning under the `Session`
+line, also with `--brief`, and every price and total stays as it is.
+
+**A coarse meter.** Without `kw`, the average power between two readings decides, and close readings
+can put it far from the real power. A steady 11 kW, read to 0.1 kWh every 10 seconds, averages 0 or
+36 kW, so all of its energy is billed as if it were above 22 kW. Even a meter that shows each Wh makes
+the price flip back and forth near a limit. Giving `kw` cures both.
+
+    Warning: the average power keeps crossing 22 kW, so the meter may be too coarse: give kw
+
+A crossing is two intervals in a row, both charging and without `kw`, of which just one has an average
+under the limit. Each `min_power` or `max_power` amount that's crossed three times or more gets one
+warning. A power that really varies gets it too, and one or two crossings can change a bill without it.
 
 ## What's supported
 

@@ -1,7 +1,7 @@
 // What a reader should know before comparing the report with a bill.
 
 import ./restrictions { Restriction }
-import ./sessions { Session }
+import ./sessions { Interval, Session }
 import ./tariffs { Dimension, Element, Tariff }
 import ./wording
 
@@ -37,6 +37,12 @@ pub fn warnings(tariff: Tariff, session: Session, is_for_bill: Bool = false) -> 
     for oddity in oddities(element) { found.push("{wording.element(position)} {oddity}") }
   }
 
+  for limit in often_crossed(tariff, session) {
+    found.push(
+      "the average power keeps crossing {wording.amount(limit)} kW, so the meter may be too coarse: give kw"
+    )
+  }
+
   found
 }
 
@@ -62,4 +68,56 @@ fn oddities(element: Element) -> List<Text> {
 
 fn is_empty_hours(restriction: Restriction) -> Bool {
   restriction is :hours(start, end) and start == end and end != 0
+}
+
+// A car that speeds up and then slows down crosses a limit twice, so it takes more to raise a
+// doubt.
+const suspect_crossings = 3
+
+// The tariff's limits on power that the average keeps crossing, lowest first.
+fn often_crossed(tariff: Tariff, session: Session) -> List<Int> {
+  changes = changes_of_average(session)
+  power_limits(tariff).filter(limit => {
+    changes.count(((before, after)) => (before < limit) != (after < limit)) >= suspect_crossings
+  })
+}
+
+fn power_limits(tariff: Tariff) -> List<Int> {
+  claim every limit: Int { result.has(limit) == has_power_limit(tariff, limit) }
+  claim every i in 1..result.size { result[i - 1] < result[i] }
+
+  var limits =
+    tariff.elements.flat_map(element => element.restrictions.filter_map(each => power_limit(each)))
+  limits.sort()
+  limits.dedup()
+  limits
+}
+
+fn power_limit(restriction: Restriction) -> Int? {
+  if restriction is :at_least(:power, limit) | :below(:power, limit) { limit } else { none }
+}
+
+spec fn has_power_limit(tariff: Tariff, limit: Int) -> Bool {
+  any element in tariff.elements {
+    element.restrictions.has(:at_least(:power, limit))
+      or element.restrictions.has(:below(:power, limit))
+  }
+}
+
+// The average before and after each reading at which it changes. The legs of one interval have the
+// same power, so a change of clocks adds nothing.
+fn changes_of_average(session: Session) -> List<(Int, Int)> {
+  var changes = List<(Int, Int)>()
+  for i in 1..session.legs.size {
+    before = charging_average(session.legs[i - 1].interval) else continue
+    after = charging_average(session.legs[i].interval) else continue
+    if before != after { changes.push((before, after)) }
+  }
+
+  changes
+}
+
+// Returns none while parking, or if the timeline gives the power.
+fn charging_average(interval: Interval) -> Int? {
+  if interval.activity == :charging and not interval.is_power_given { interval.power } else { none }
 }

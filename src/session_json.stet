@@ -62,6 +62,7 @@ spec fn is_between(interval: Interval, first: Reading, opening: Reading, closing
     and is_reading(interval.to, first, closing)
     and opening.activity == interval.activity
     and interval.power == (opening.power else sessions.average_power(interval.from, interval.to))
+    and interval.is_power_given == (opening.power is not none)
     and match (opening.current, interval.activity) {
       (some(given), _) => interval.current == given
       (none, :parking) => interval.current == 0
@@ -146,5 +147,5 @@ fn interval(first: Reading, opening: Reading, closing: Reading) -> Interval {
   activity = opening.activity else panic("only the last reading ends the session")
   power = opening.power else sessions.average_power(from, to)
   current = if opening.current is none and activity == :parking { 0 } else { opening.current }
-  Interval { from, to, activity, power, current }
+  Interval { from, to, activity, power, is_power_given: opening.power is not none, current }
 }

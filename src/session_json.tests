@@ -59,7 +59,7 @@ test "each reading of a long timeline is kept, to the second and to its last dig
       energy: from.energy + gained,
     }
 
-    expected.push(Interval { from, to, activity, power, current })
+    expected.push(Interval { from, to, activity, power, is_power_given: true, current })
     from = to
   }
 

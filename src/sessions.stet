@@ -18,8 +18,14 @@ pub spec fn Point.is_no_later_than(self, other: Point) -> Bool {
 }
 
 // The time from one meter reading to the next. Energy is taken to flow at a steady rate.
-pub data Interval { from: Point, to: Point, activity: Activity, power: Int, current: Int? }
-  where from.second < to.second, from.energy <= to.energy
+pub data Interval {
+  from: Point,
+  to: Point,
+  activity: Activity,
+  power: Int,
+  is_power_given: Bool = false,  // If it isn't, `power` is the average.
+  current: Int?,
+} where from.second < to.second, from.energy <= to.energy
 
 // A part of an interval in which the clocks don't change. Most intervals are one leg.
 pub data Leg {

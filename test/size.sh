@@ -50,3 +50,9 @@ awk 'BEGIN {
 "$PROGRAM" tariff.json session.json > report
 [ "$(grep -c 'may apply' report)" = 96 ]
 [ "$(grep -c '0.95 EUR per kWh if element 96 applies$' report)" = 1 ]
+
+# As tiers of power, on a meter that only shows tenths of a kWh. The averages are then 0 and 36 kW.
+sed 's/_current/_power/g' tariff.json > power.json
+sed 's/\("kwh": [0-9]*\.[0-9]\)[0-9]/\1/' session.json > coarse.json
+"$PROGRAM" --bill power.json coarse.json > bill
+[ "$(sed -n 's/^Warning: .* keeps crossing \(.*\) kW.*/\1/p' bill)" = "$(seq 36)" ]

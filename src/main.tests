@@ -391,3 +391,66 @@ test "each power limit that's crossed three times gets one warning, lowest first
     expect ran == CommandResult { exit_code: 0, stdout }
   })
 }
+
+test "a misplaced or misspelled field gets a warning, a limit's only on a bill" with scenarios {
+  tariff = """
+    \{"currency": "EUR", "country_code": "NL", "party_id": "EXA", "id": "7", "type": "REGULAR",
+     "tariff_alt_text": [\{"language": "en", "text": "Night saver"}],
+     "tariff_alt_url": "https://example.com/7",
+     "max_price": \{"excl_vat": 50, "inclVat": 60.5}, "minPrice": \{"excl_vat": 5},
+     "energy_mix": \{"is_green_energy": true}, "last_updated": "2027-01-01T00:00:00Z",
+     "elements": [
+      \{"price_components": [
+        \{"type": "ENERGY", "price": 0.20, "restrictions": \{"start_time": "22:00", "end_time": "06:00"},
+         "VAT": 21, "step_size": 1}], "name": "night"},
+      \{"price_components": [
+        \{"type": "ENERGY", "price": 0.40, "vat": 21, "step_size": 1},
+        \{"type": "FLAT", "price": 1, "stepSize": null, "step_size": 1}]}]}
+    """
+  bill = """
+    Session: Fri 2027-01-08 17:00:00 to 18:00:00 (1h, 10 kWh)
+    Warning: the tariff has an unknown field "minPrice", which is ignored
+    Warning: the tariff's max_price has an unknown field "inclVat", which is ignored
+    Warning: element 1 has an unknown field "name", which is ignored
+    Warning: element 1 has an unknown field "restrictions" in its ENERGY price, which is ignored
+    Warning: element 1 has an unknown field "VAT" in its ENERGY price, which is ignored
+    Warning: element 2 has an unknown field "stepSize" in its FLAT price, which is ignored
+
+    Bill
+      Energy: 10 kWh at 0.20 EUR per kWh, from element 1: 2.0000 (no VAT)
+      Charging time: 1h unpriced
+      Flat fee: 1 EUR per session, from element 2: 1.0000 (no VAT)
+      Total: 3.0000 EUR (3.0000 with VAT)
+
+    """
+  report = """
+    Session: Fri 2027-01-08 17:00:00 to 18:00:00 (1h, 10 kWh)
+    Warning: the tariff's min_price or max_price may change the total, and is left out
+    Warning: the tariff has an unknown field "minPrice", which is ignored
+    Warning: element 1 has an unknown field "name", which is ignored
+    Warning: element 1 has an unknown field "restrictions" in its ENERGY price, which is ignored
+    Warning: element 1 has an unknown field "VAT" in its ENERGY price, which is ignored
+    Warning: element 2 has an unknown field "stepSize" in its FLAT price, which is ignored
+
+    Energy
+      Fri 2027-01-08 17:00:00 to 18:00:00 (charging for 1h, 0 to 10 kWh)
+        0.20 EUR per kWh, from element 1
+
+    Charging time
+      Fri 2027-01-08 17:00:00 to 18:00:00 (charging for 1h, 0 to 10 kWh)
+        Unpriced
+
+    Parking time
+      Fri 2027-01-08 17:00:00 to 18:00:00 (charging for 1h, 0 to 10 kWh)
+        Unpriced (not billed while charging)
+
+    Flat fee
+      Fri 2027-01-08 17:00:00 to 18:00:00 (1h, 0 to 10 kWh)
+        1 EUR per session, from element 2
+
+    """
+  (flags, stdout) = each(("--bill --brief", bill), ("--brief", report))
+  check_bill(flags, tariff, [("17:00", "0", "charging"), ("18:00", "10", "ended")], ran => {
+    expect ran == CommandResult { exit_code: 0, stdout }
+  })
+}

@@ -1,5 +1,6 @@
 import json
-import random
+import random { Rng }
+import ./report
 import ./samples { element }
 import ./session_json
 import ./tariff_json
@@ -39,7 +40,8 @@ test "so are two prices for one dimension, and empty hours" {
     ]
 }
 
-// Names that OCPI doesn't give an element, as they're written in JSON and as a warning shows them.
+// Names that are misspelled, or only right in some places, as they're written in JSON and as a
+// warning shows them.
 const stray_names: [(Str, Str)] = [
   ("restriction", "restriction"),
   ("Restrictions", "Restrictions"),
@@ -47,6 +49,12 @@ const stray_names: [(Str, Str)] = [
   ("price_component", "price_component"),
   ("max_kwh", "max_kwh"),
   ("currency", "currency"),
+  ("restrictions", "restrictions"),
+  ("type", "type"),
+  ("vat", "vat"),
+  ("VAT", "VAT"),
+  ("incl_vat", "incl_vat"),
+  ("maxPrice", "maxPrice"),
   ("", ""),
   (`pri\u00e9`, "prié"),
   (`a\nb\u001b[0m\u202e`, "a\u{FFFD}b\u{FFFD}[0m\u{FFFD}"),
@@ -54,35 +62,134 @@ const stray_names: [(Str, Str)] = [
 
 const stray_values: [Str] = ["null", "false", "0", `""`, "[]", `{}`, `{"max_kwh": 5}`]
 
-test "each field of an element is either used or warned of, in the order written" {
-  var rng = random.new(u64(each(0..300)))
-  var elements = List<Text>(), expected = List<Text>()
-  for number in 1..=1 + rng.below(4) {
-    // Each member comes with its warning, if it should have one.
-    var members: List<(Text, Text?)> = [
-      (`"price_components": [{"type": "TIME", "price": 1, "colour": "red"}]`, none),
-    ]
-    if rng.below(2) == 0 {
-      members.push((`"restrictions": {"start_time": "10:00", "end_time": "10:00"}`, none))
-      expected.push("element {number} has the same start_time and end_time, which is read as never")
-    } else if rng.below(2) == 0 {
-      members.push((`"restrictions": null`, none))
-    }
+// Some JSON with stray fields, the same without them, and the warnings that they should get.
+data Written { json: Text, clean: Text, warnings: List<Text> = [] }
 
-    for (written, shown) in stray_names {
-      if rng.below(3) > 0 { continue }
-      members.push(
-        (
-          "\"{written}\": {stray_values[rng.below(stray_values.size)]}",
-          "element {number} has an unknown field \"{shown}\", which is ignored",
-        )
+fn plain(value: Str) -> Written { Written { json: value, clean: value } }
+
+fn or_null(edit rng: Rng, take value: Written) -> Written {
+  if rng.below(3) == 0 { plain("null") } else { value }
+}
+
+fn array(items: [Written]) -> Written {
+  Written {
+    json: "[{items.map(item => item.json).join(", ")}]",
+    clean: "[{items.map(item => item.clean).join(", ")}]",
+    warnings: items.flat_map(item => item.warnings),
+  }
+}
+
+// An object with all of the fields that it knows and some others, in any order. Its warnings are
+// only for its own fields.
+fn object(edit rng: Rng, known: [(Str, Written)], owner: Str, place: Str = "") -> Written {
+  // Each member comes with its warning, if it should have one.
+  var members = List<(Text, Text?)>()
+  for (name, value) in known { members.push(("\"{name}\": {value.json}", none)) }
+  for (written, shown) in stray_names {
+    if known.any(member => member.0 == written) or rng.below(4) > 0 { continue }
+    members.push(
+      (
+        "\"{written}\": {stray_values[rng.below(stray_values.size)]}",
+        "{owner} has an unknown field \"{shown}\"{place}, which is ignored",
       )
-    }
-
-    rng.shuffle(edit members)
-    elements.push("\{{members.map(member => member.0).join(", ")}}")
-    expected.extend(members.filter_map(member => member.1))
+    )
   }
 
-  expect warnings_for(elements, `, "operator_note": "new"`) == expected
+  rng.shuffle(edit members)
+  Written {
+    json: "\{{members.map(member => member.0).join(", ")}}",
+    clean: "\{{known.map(((name, value)) => "\"{name}\": {value.clean}").join(", ")}}",
+    warnings: members.filter_map(member => member.1),
+  }
+}
+
+fn draw_component(edit rng: Rng, owner: Str, kind: Str) -> Written {
+  known = [
+    ("type", plain("\"{kind}\"")),
+    ("price", plain("{rng.below(9)}")),
+    ("vat", or_null(edit rng, plain("21"))),
+    ("step_size", or_null(edit rng, plain("7000"))),
+  ]
+
+  object(edit rng, known, owner, " in its {kind} price")
+}
+
+fn draw_element(edit rng: Rng, owner: Str) -> Written {
+  all_kinds = ["ENERGY", "TIME", "PARKING_TIME", "FLAT"]
+  kinds = List.filled_by(1 + rng.below(2), _ => all_kinds[rng.below(4)])
+  components = array(kinds.map(kind => draw_component(edit rng, owner, kind)))
+  var first = List<Text>(), hours = "null"
+  if kinds.size == 2 and kinds[0] == kinds[1] {
+    first.push("{owner} has more than one {kinds[0]} price, and only the first is used")
+  }
+
+  if rng.below(2) == 0 {
+    hours = `{"start_time": "10:00", "end_time": "10:00"}`
+    first.push("{owner} has the same start_time and end_time, which is read as never")
+  }
+
+  own = object(edit rng, [("price_components", components), ("restrictions", plain(hours))], owner)
+  Written { ..own, warnings: first + own.warnings + components.warnings }
+}
+
+fn draw_limit(edit rng: Rng, name: Str, amount: Str) -> Written {
+  known = [("excl_vat", plain(amount)), ("incl_vat", or_null(edit rng, plain(amount)))]
+  limit = object(edit rng, known, "the tariff's {name}")
+  or_null(edit rng, limit)
+}
+
+fn draw_tariff(edit rng: Rng, is_for_bill: Bool) -> Written {
+  elements = array(List.filled_by(1 + rng.below(4), i => draw_element(edit rng, "element {i + 1}")))
+  low = draw_limit(edit rng, "min_price", "20")
+  high = draw_limit(edit rng, "max_price", "90")
+  known = [
+    ("country_code", plain(`"NL"`)),
+    ("party_id", plain(`"EXA"`)),
+    ("id", plain(`"7"`)),
+    ("currency", plain(`"EUR"`)),
+    ("type", plain(`"REGULAR"`)),
+    ("tariff_alt_text", plain(`[{"language": "en", "text": "Night saver"}]`)),
+    ("tariff_alt_url", plain("null")),
+    ("min_price", low),
+    ("max_price", high),
+    ("elements", elements),
+    ("start_date_time", plain(`"2027-01-01T00:00:00Z"`)),
+    ("end_date_time", plain(`"2027-01-02T00:00:00Z"`)),
+    ("energy_mix", plain(`{"is_green_energy": true}`)),
+    ("last_updated", plain(`"2027-01-01T00:00:00Z"`)),
+  ]
+
+  own = object(edit rng, known, "the tariff")
+  var expected: List<Text> = [
+    "the session ends after the tariff's end_date_time, so another tariff may apply",
+  ]
+  if not is_for_bill and (low.json != "null" or high.json != "null") {
+    expected.push("the tariff's min_price or max_price may change the total, and is left out")
+  }
+
+  expected.extend(own.warnings)
+  if is_for_bill { expected.extend(low.warnings + high.warnings) }
+  Written { ..own, warnings: expected + elements.warnings }
+}
+
+// The report or the bill, from the blank line that follows the warnings.
+fn below_warnings(tariff: Tariff, session: Session, is_for_bill: Bool) -> Text {
+  text = if is_for_bill {
+    report.write_bill(tariff, session, is_brief: false)
+  } else {
+    report.write(tariff, session, is_brief: false)
+  }
+
+  copy (text.cut_text("\n\n").1 else panic("there's a section"))
+}
+
+test "each field, at any level, is either known or warned of and ignored, in the order written" {
+  var rng = random.new(u64(each(0..300)))
+  is_for_bill = each(false, true)
+  written = draw_tariff(edit rng, is_for_bill)
+  tariff = tariff_json.parse(written.json, is_for_bill)
+  session = session_json.parse(samples.evening())
+  expect warnings(tariff, session, is_for_bill) == written.warnings
+  expect below_warnings(tariff, session, is_for_bill)
+    == below_warnings(tariff_json.parse(written.clean, is_for_bill), session, is_for_bill)
 }

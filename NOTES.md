@@ -23,6 +23,7 @@ None.
     move.
 13. Without `--cents`, nothing is rounded to cents.
 14. Every warning is true, and none changes a price, a stretch or a total.
+15. No unknown field of a tariff, an element or a component goes unmentioned.
 
 ## Other rules
 - Elements are numbered from 1 in the report. An error's JSON path counts from 0.
@@ -61,9 +62,13 @@ None.
 - If an element has two prices for one dimension, the first is used, with a warning.
 - A tariff only needs `currency` and `elements`, and a component only `type` and `price`. Unknown
   fields are ignored in a tariff, and refused in a timeline.
-- Each field of an element other than `price_components` and `restrictions` gets a warning, whatever
-  its value, and also with `--brief`. These follow that element's other warnings, in the order
-  written. Unknown fields of the tariff itself, or of a component, get none.
+- Nothing is checked inside `tariff_alt_text`, `energy_mix` or an unknown field.
+- The warnings come in this order, and unknown fields in the order written:
+  1. `start_date_time`, `end_date_time`, and that the price limits are left out.
+  2. The unknown fields of the tariff, then of `min_price`, then of `max_price`.
+  3. For each element: two prices for one dimension, empty hours, its own unknown fields, and its
+     components'.
+  4. Crossings, from the lowest limit up.
 - A price is shown as it's written. Other kWh, kW and amperes are refused if they're negative, have
   more than OCPI's four decimal places, or exceed 100 billion.
 
@@ -90,7 +95,7 @@ None.
   becomes "(VAT unknown)", and stays so. Each limit that changes a total adds a "Before" line.
 - If any line is undecided, so is the total, and there are no `step_size` or limit lines. The exit
   code is still 0.
-- The bill has no warning about `min_price` or `max_price`, and no note on what's left out.
+- The bill has no warning that `min_price` or `max_price` is left out, and no note on what is.
 - These are refused anywhere in the tariff, even in a component that's never used. Null counts as
   missing.
   - A `step_size` that isn't a whole number from 0 to 100 billion.

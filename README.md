@@ -134,6 +134,21 @@ A crossing is two intervals in a row, both charging and without `kw`, of which j
 under the limit. Each `min_power` or `max_power` amount that's crossed three times or more gets one
 warning. A power that really varies gets it too, and one or two crossings can change a bill without it.
 
+**A misplaced or misspelled field.** It's ignored, so a night rate whose `restrictions` are inside its
+component applies all day. Each unknown field gets a warning, whatever its value.
+
+    Warning: element 1 has an unknown field "VAT" in its ENERGY price, which is ignored
+
+| Object | The fields that it knows |
+|-|-|
+| The tariff | `country_code`, `party_id`, `id`, `currency`, `type`, `tariff_alt_text`, `tariff_alt_url`, `min_price`, `max_price`, `elements`, `start_date_time`, `end_date_time`, `energy_mix`, `last_updated` |
+| `min_price` and `max_price`, only checked with `--bill` | `excl_vat`, `incl_vat` |
+| An element | `price_components`, `restrictions` |
+| A component, used or not | `type`, `price`, `vat`, `step_size` |
+
+An unknown name inside an element's `restrictions` gets no warning. It's a restriction that can't be
+tested, so a price that depends on it is undecided.
+
 ## What's supported
 
 The restrictions are `start_time`, `end_time`, `day_of_week`, `start_date`, `end_date`, and the

@@ -33,6 +33,12 @@ pub fn warnings(tariff: Tariff, session: Session, is_for_bill: Bool = false) -> 
     found.push("the tariff's min_price or max_price may change the total, and is left out")
   }
 
+  for name in tariff.unknown_fields { found.push("the tariff {unknown_field(name)}") }
+  for (title, given) in [("min_price", tariff.min_price), ("max_price", tariff.max_price)] {
+    limit = given else continue
+    for name in limit.unknown_fields { found.push("the tariff's {title} {unknown_field(name)}") }
+  }
+
   for position, element in tariff.elements {
     for oddity in oddities(element) { found.push("{wording.element(position)} {oddity}") }
   }
@@ -59,11 +65,18 @@ fn oddities(element: Element) -> List<Text> {
     found.push("has the same start_time and end_time, which is read as never")
   }
 
-  for name in element.unknown_fields {
-    found.push("has an unknown field {wording.quoted(name)}, which is ignored")
+  for name in element.unknown_fields { found.push(unknown_field(name)) }
+  for component in element.components {
+    for name in component.unknown_fields {
+      found.push(unknown_field(name, " in its {component.dimension.ocpi_name} price"))
+    }
   }
 
   found
+}
+
+fn unknown_field(name: Str, place: Str = "") -> Text {
+  "has an unknown field {wording.quoted(name)}{place}, which is ignored"
 }
 
 fn is_empty_hours(restriction: Restriction) -> Bool {

@@ -72,11 +72,10 @@ fn check_files(flags: Str, tariff: Text, session: Text, check: fn(CommandResult)
 
 // Runs the command on a tariff that has these elements.
 fn check_run(flags: Str, elements: [Text], session: Text, check: fn(CommandResult)) {
-  tariff = samples.tariff(elements, `, "id": "night", "operator_note": "new"`)
-  check_files(flags, tariff, session, check)
+  check_files(flags, samples.tariff(elements, `, "id": "night"`), session, check)
 }
 
-test "an element's unknown fields are ignored, with a warning" with scenarios {
+test "a tariff's and an element's unknown fields are ignored, with a warning" with scenarios {
   elements: List<Text> = [
     `{"name": null, "price_components": [{"type": "ENERGY", "price": 0.40}],`
       + `"restrictions": {"start_time": "09:00", "end_time": "09:00"}, "max_kwh": 5}`,
@@ -90,10 +89,12 @@ test "an element's unknown fields are ignored, with a warning" with scenarios {
     reading("2027-01-09 01:00", "22", "ended"),
   ])
 
-  check_run(each("--brief", ""), elements, session, ran => {
+  tariff = samples.tariff(elements, `, "id": "night", "operator_note": "new"`)
+  check_files(each("--brief", ""), tariff, session, ran => {
     expect (ran.exit_code, ran.stderr) == (0, "")
-    expect ran.stdout.lines()[..9].join("\n") == """
+    expect ran.stdout.lines()[..10].join("\n") == """
       Session: Fri 2027-01-08 23:00:00 to Sat 2027-01-09 01:00:00 (2h, 22 kWh)
+      Warning: the tariff has an unknown field "operator_note", which is ignored
       Warning: element 1 has the same start_time and end_time, which is read as never
       Warning: element 1 has an unknown field "name", which is ignored
       Warning: element 1 has an unknown field "max_kwh", which is ignored

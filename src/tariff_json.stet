@@ -8,7 +8,15 @@ import ./money { Price, Vat, price_places }
 import ./restrictions {
   Amount, Quantity, Restriction, SecondOfDay, Weekday, amount_places, max_amount,
 }
-import ./tariffs { Component, Dimension, Element, PriceLimit, Rate, StepSize, Tariff }
+import ./tariffs {
+  Component, Dimension, Element, PriceLimit, Rate, StepSize, Tariff, UnknownFields,
+}
+
+const tariff_fields: [Str] = [
+  "country_code", "party_id", "id", "currency", "type", "tariff_alt_text", "tariff_alt_url",
+  "min_price", "max_price", "elements", "start_date_time", "end_date_time", "energy_mix",
+  "last_updated",
+]
 
 // What only a bill needs is read, and may be refused, only if `is_for_bill`.
 pub fn parse(source: [u8], is_for_bill: Bool = false) -> Tariff {
@@ -29,7 +37,12 @@ pub fn parse(source: [u8], is_for_bill: Bool = false) -> Tariff {
     has_price_limits: document.at("min_price").has_value() or document.at("max_price").has_value(),
     min_price,
     max_price,
+    unknown_fields: fields_other_than(tariff_fields, document.root()),
   }
+}
+
+fn fields_other_than(known: [Str], node: Node) -> UnknownFields {
+  node.entries().filter_map(member => if known.has(member.name) { none } else { copy member.name })
 }
 
 fn read_price_limits(tariff: Node) -> (PriceLimit?, PriceLimit?) {
@@ -53,6 +66,7 @@ fn read_price_limit(node: Node) -> PriceLimit? {
   PriceLimit {
     excl_vat: read_amount(node.at("excl_vat")),
     incl_vat: if node.at("incl_vat").has_value() { read_amount(node.at("incl_vat")) } else { none },
+    unknown_fields: fields_other_than(["excl_vat", "incl_vat"], node),
   }
 }
 
@@ -70,10 +84,7 @@ fn read_element(node: Node, is_for_bill: Bool) -> Element {
     components: node.at("price_components")
       .list(min_items: 1, f: each => read_component(each, is_for_bill)),
     restrictions: read_restrictions(node.at("restrictions")),
-    unknown_fields: node.entries().filter_map(member => match member.name {
-      "price_components" | "restrictions" => none
-      else => copy member.name
-    }),
+    unknown_fields: fields_other_than(["price_components", "restrictions"], node),
   }
 }
 
@@ -82,7 +93,12 @@ fn read_component(node: Node, is_for_bill: Bool) -> Component {
   dimension = Dimension.all.first_where(each => each.ocpi_name == name)
     else fail node.at("type").error("must be ENERGY, TIME, PARKING_TIME or FLAT")
   :number(price) = node.at("price").value() else fail node.at("price").error("must be a number")
-  Component { dimension, price, rate: if is_for_bill { read_rate(node, price) } else { none } }
+  Component {
+    dimension,
+    price,
+    rate: if is_for_bill { read_rate(node, price) } else { none },
+    unknown_fields: fields_other_than(["type", "price", "vat", "step_size"], node),
+  }
 }
 
 fn read_rate(component: Node, written_price: Str) -> Rate {

@@ -15,11 +15,15 @@ pub table Dimension | ocpi_name: Str | title: Str      | unit: Str     | per_pri
   flat_fee          | "FLAT"         | "Flat fee"      | "per session" | 1
 }
 
+// The names of an object's fields that OCPI doesn't give it, as written. They only serve a warning.
+pub type UnknownFields = List<Text>
+
 // `price` is shown, so it's kept as the tariff wrote it, with all of its digits.
 pub data Component {
   dimension: Dimension,
   price: Text,
   rate: Rate? = none,  // only if the tariff was read for a bill
+  unknown_fields: UnknownFields = [],
 }
 
 pub const max_step_size = 100_000_000_000
@@ -33,11 +37,11 @@ pub data Rate { price: Price, vat: Vat?, step_size: StepSize }
 pub data Element {
   components: List<Component>,
   restrictions: List<Restriction> = [],
-  unknown_fields: List<Text> = [],  // These names only serve a warning.
+  unknown_fields: UnknownFields = [],
 }
 
 // In ten-thousandths of the currency.
-pub data PriceLimit { excl_vat: Amount, incl_vat: Amount? }
+pub data PriceLimit { excl_vat: Amount, incl_vat: Amount?, unknown_fields: UnknownFields = [] }
 
 pub data Tariff {
   currency: Text,
@@ -47,6 +51,7 @@ pub data Tariff {
   has_price_limits: Bool = false,  // on the session's total
   min_price: PriceLimit? = none,   // These two are only read for a bill.
   max_price: PriceLimit? = none,
+  unknown_fields: UnknownFields = [],
 }
 
 // The numbers are positions in the tariff's list of elements, from 0.

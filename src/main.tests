@@ -455,3 +455,47 @@ test "a misplaced or misspelled field gets a warning, a limit's only on a bill" 
     expect ran == CommandResult { exit_code: 0, stdout }
   })
 }
+
+// A reservation fee, and fees and prices that depend on the power.
+fn by_power() -> Text {
+  samples.tariff([
+    element("FLAT", "2.50", `"reservation": "RESERVATION"`),
+    element("FLAT", "1", `"max_power": 22`),
+    element("PARKING_TIME", "6", `"min_power": 50`),
+    element("ENERGY", "0.50", `"min_power": 22`),
+    element("FLAT", "2"),
+  ])
+}
+
+test "a fee or a parking price that the power decides gets a warning if the car parks"
+    with scenarios {
+  readings = [
+    ("17:00", "0", "parking"),
+    ("17:00:20", "0", "charging"),
+    ("18:00", "50", "parking"),
+    ("18:30", "50", "ended"),
+  ]
+
+  stdout = """
+    Session: Fri 2027-01-08 17:00:00 to 18:30:00 (1h 30m, 50 kWh)
+    Warning: element 2 limits power or current, which are 0 while parking unless the timeline gives them
+    Warning: element 3 limits power or current, which are 0 while parking unless the timeline gives them
+
+    Bill
+      Energy: 50 kWh at 0.50 EUR per kWh, from element 4: 25.0000 (no VAT)
+      Charging time: 59m 40s unpriced
+      Parking time: 30m 20s unpriced
+      Flat fee: 1 EUR per session, from element 2: 1.0000 (no VAT)
+      Total: 26.0000 EUR (26.0000 with VAT)
+
+    Notes
+      For each dimension, the first element that prices it and whose restrictions all hold wins.
+      Between readings, energy is taken to flow steadily, so amounts and times there are estimates.
+      Power is the average between two readings, unless the timeline gives it.
+      A flat fee is billed once for a session, and not once for each stretch.
+
+    """
+  check_bill("--bill", by_power(), readings, ran => {
+    expect ran == CommandResult { exit_code: 0, stdout }
+  })
+}

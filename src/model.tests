@@ -497,6 +497,12 @@ pub fn Case.warnings(self) -> List<Text> {
     if rules.any(rule => rule is :hours(start, end) and start == end and end.minutes() > 0) {
       found.push("{name} has the same start_time and end_time, which is read as never")
     }
+
+    if @steps.any(step => step.charge is none)
+        and [element.kinds.0, element.kinds.1].any(kind => kind is :parking_time | :flat)
+        and rules.any(rule => rule is :min_kw(_) | :max_kw(_) | :min_amps(_) | :max_amps(_)) {
+      found.push("{name} limits power or current, which are 0 while parking unless the timeline gives them")
+    }
   }
 
   all_rules = @elements.flat_map(element => element.distinct_rules())

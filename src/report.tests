@@ -518,3 +518,15 @@ test "if a coarse meter changes the bill of a steady hour, there's a warning tha
   expect warnings_in(real).is_empty()
   if warnings_in(by_averages).is_empty() { expect by_averages == real }
 }
+
+test "if a bill depends on the power or the current while parking, there's a warning" {
+  case = model.Case.drawn_with_limits(u64(each(0..model.drawn_cases)))
+  steps = case.steps.map(step => {
+    if step.charge is none { model.Step { ..step, kw: 12, amps: 12 } } else { step }
+  })
+
+  bill = bill_of(case.tariff(), case.timeline())
+  if not warnings_in(bill).any(warning => warning.contains("while parking")) {
+    expect bill == bill_of(case.tariff(), model.Case { ..case, steps }.timeline())
+  }
+}

@@ -149,6 +149,16 @@ component applies all day. Each unknown field gets a warning, whatever its value
 An unknown name inside an element's `restrictions` gets no warning. It's a restriction that can't be
 tested, so a price that depends on it is undecided.
 
+**Parking.** A parked car draws 0 kW and 0 A, unless the timeline gives `kw` or `amps`. So a 50 kW
+session that begins with 20 seconds of parking is billed the flat fee for slow charging, and a parking
+price with a `min_power` doesn't apply after fast charging.
+
+    Warning: element 1 limits power or current, which are 0 while parking unless the timeline gives them
+
+If the session has any parking, each element gets this if it prices parking time or the flat fee, and
+has a minimum or a maximum of power or current. It does so even if the bill doesn't depend on it, or
+the timeline gives both.
+
 ## What's supported
 
 The restrictions are `start_time`, `end_time`, `day_of_week`, `start_date`, `end_date`, and the

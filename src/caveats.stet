@@ -39,8 +39,15 @@ pub fn warnings(tariff: Tariff, session: Session, is_for_bill: Bool = false) -> 
     for name in limit.unknown_fields { found.push("the tariff's {title} {unknown_field(name)}") }
   }
 
+  has_parking = session.legs.any(leg => leg.interval.activity == :parking)
   for position, element in tariff.elements {
-    for oddity in oddities(element) { found.push("{wording.element(position)} {oddity}") }
+    name = wording.element(position)
+    for oddity in oddities(element) { found.push("{name} {oddity}") }
+    if has_parking and is_swayed_by_parking(element) {
+      found.push(
+        "{name} limits power or current, which are 0 while parking unless the timeline gives them"
+      )
+    }
   }
 
   for limit in often_crossed(tariff, session) {
@@ -81,6 +88,14 @@ fn unknown_field(name: Str, place: Str = "") -> Text {
 
 fn is_empty_hours(restriction: Restriction) -> Bool {
   restriction is :hours(start, end) and start == end and end != 0
+}
+
+// Only these two dimensions are billed while parking.
+fn is_swayed_by_parking(element: Element) -> Bool {
+  element.components.any(component => component.dimension is :parking_time | :flat_fee)
+    and element.restrictions.any(restriction => {
+      restriction is :at_least(:power | :current, _) | :below(:power | :current, _)
+    })
 }
 
 // A car that speeds up and then slows down crosses a limit twice, so it takes more to raise a

@@ -501,7 +501,9 @@ pub fn Case.warnings(self) -> List<Text> {
     if @steps.any(step => step.charge is none)
         and [element.kinds.0, element.kinds.1].any(kind => kind is :parking_time | :flat)
         and rules.any(rule => rule is :min_kw(_) | :max_kw(_) | :min_amps(_) | :max_amps(_)) {
-      found.push("{name} limits power or current, which are 0 while parking unless the timeline gives them")
+      found.push(
+        "{name} limits power or current, which are 0 while parking unless the timeline gives them"
+      )
     }
   }
 

@@ -467,8 +467,7 @@ fn by_power() -> Text {
   ])
 }
 
-test "a fee or a parking price that the power decides gets a warning if the car parks"
-    with scenarios {
+test "a bill warns of a reservation, and of prices that parking may decide" with scenarios {
   readings = [
     ("17:00", "0", "parking"),
     ("17:00:20", "0", "charging"),
@@ -478,6 +477,7 @@ test "a fee or a parking price that the power decides gets a warning if the car 
 
   stdout = """
     Session: Fri 2027-01-08 17:00:00 to 18:30:00 (1h 30m, 50 kWh)
+    Warning: element 1 prices a reservation, which the bill leaves out
     Warning: element 2 limits power or current, which are 0 while parking unless the timeline gives them
     Warning: element 3 limits power or current, which are 0 while parking unless the timeline gives them
 
@@ -496,6 +496,37 @@ test "a fee or a parking price that the power decides gets a warning if the car 
 
     """
   check_bill("--bill", by_power(), readings, ran => {
+    expect ran == CommandResult { exit_code: 0, stdout }
+  })
+}
+
+test "a report on a session without parking warns of neither" with scenarios {
+  session = samples.timeline([
+    reading("2027-01-08 17:00+01:00[Europe/Amsterdam]", "0", "charging"),
+    reading("2027-01-08T17:00:00Z[UTC]", "50", "ended"),
+  ])
+
+  stdout = """
+    Session: Fri 2027-01-08 17:00:00 to 18:00:00 (1h, 50 kWh)
+
+    Energy
+      Fri 2027-01-08 17:00:00 to 18:00:00 (charging for 1h, 0 to 50 kWh)
+        0.50 EUR per kWh, from element 4
+
+    Charging time
+      Fri 2027-01-08 17:00:00 to 18:00:00 (charging for 1h, 0 to 50 kWh)
+        Unpriced
+
+    Parking time
+      Fri 2027-01-08 17:00:00 to 18:00:00 (charging for 1h, 0 to 50 kWh)
+        6 EUR per hour, from element 3 (not billed while charging)
+
+    Flat fee
+      Fri 2027-01-08 17:00:00 to 18:00:00 (1h, 0 to 50 kWh)
+        2 EUR per session, from element 5
+
+    """
+  check_files("--brief", by_power(), session, ran => {
     expect ran == CommandResult { exit_code: 0, stdout }
   })
 }

@@ -484,7 +484,7 @@ fn Case.crossings(self, limit: Int) -> Int {
 }
 
 // What follows each "Warning: ", in order.
-pub fn Case.warnings(self) -> List<Text> {
+pub fn Case.warnings(self, is_for_bill: Bool) -> List<Text> {
   var found = List<Text>()
   for position, element in @elements {
     name = "element {position + 1}"
@@ -504,6 +504,10 @@ pub fn Case.warnings(self) -> List<Text> {
       found.push(
         "{name} limits power or current, which are 0 while parking unless the timeline gives them"
       )
+    }
+
+    if is_for_bill and rules.has(:reservation) {
+      found.push("{name} prices a reservation, which the bill leaves out")
     }
   }
 

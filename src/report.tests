@@ -504,8 +504,8 @@ test "the printed warnings are just those of the model, in its order" {
   case = model.Case.drawn_with_limits(u64(each(0..model.drawn_cases)))
   report =
     write(tariff_json.parse(case.tariff()), session_json.parse(case.timeline()), is_brief: true)
-  expect warnings_in(report) == case.warnings()
-  expect warnings_in(bill_of(case.tariff(), case.timeline())) == case.warnings()
+  expect warnings_in(report) == case.warnings(is_for_bill: false)
+  expect warnings_in(bill_of(case.tariff(), case.timeline())) == case.warnings(is_for_bill: true)
 }
 
 test "if a coarse meter changes the bill of a steady hour, there's a warning that kw takes away" {

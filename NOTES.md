@@ -67,7 +67,7 @@ None.
   1. `start_date_time`, `end_date_time`, and that the price limits are left out.
   2. The unknown fields of the tariff, then of `min_price`, then of `max_price`.
   3. For each element: two prices for one dimension, empty hours, its own unknown fields, its
-     components', and parking.
+     components', parking, and a reservation.
   4. Crossings, from the lowest limit up.
 - A price is shown as it's written. Other kWh, kW and amperes are refused if they're negative, have
   more than OCPI's four decimal places, or exceed 100 billion.

@@ -159,6 +159,11 @@ If the session has any parking, each element gets this if it prices parking time
 has a minimum or a maximum of power or current. It does so even if the bill doesn't depend on it, or
 the timeline gives both.
 
+**A reservation.** The timeline has none, so its fee is never on the bill. With `--bill`, each element
+that has a `reservation` restriction gets this:
+
+    Warning: element 1 prices a reservation, which the bill leaves out
+
 ## What's supported
 
 The restrictions are `start_time`, `end_time`, `day_of_week`, `start_date`, `end_date`, and the
@@ -166,7 +171,8 @@ The restrictions are `start_time`, `end_time`, `day_of_week`, `start_date`, `end
 value, and an end or a maximum doesn't. Hours may wrap past midnight.
 
 These are left out:
-- **Reservations.** An element with a `reservation` restriction never applies.
+- **Reservations.** An element with a `reservation` restriction never applies, and a bill warns
+  of it.
 - **Without `--bill`, taxes and the total,** and with it `step_size` rounding, `min_price` and
   `max_price`. Prices are shown as the tariff gives them, without VAT.
 - **Choosing a tariff.** Its `type` is ignored. If the session isn't within its `start_date_time`

@@ -48,6 +48,10 @@ pub fn warnings(tariff: Tariff, session: Session, is_for_bill: Bool = false) -> 
         "{name} limits power or current, which are 0 while parking unless the timeline gives them"
       )
     }
+
+    if is_for_bill and element.restrictions.has(:reservation) {
+      found.push("{name} prices a reservation, which the bill leaves out")
+    }
   }
 
   for limit in often_crossed(tariff, session) {

@@ -530,3 +530,17 @@ test "a report on a session without parking warns of neither" with scenarios {
     expect ran == CommandResult { exit_code: 0, stdout }
   })
 }
+
+test "a time that happens twice is refused with its two offsets" with scenarios {
+  session = samples.timeline(
+    [reading("2027-11-07 01:30", "0", "charging"), reading("2027-11-07 03:00", "10", "ended")],
+    "America/New_York",
+  )
+
+  check_run("", [element("ENERGY", "0.30")], session, ran => {
+    expect ran == CommandResult {
+      exit_code: 1,
+      stderr: "explain-tariff: session: readings[0].at: happens twice as the clocks go back, so add its offset, -04:00 or -05:00\n",
+    }
+  })
+}

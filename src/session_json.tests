@@ -161,3 +161,38 @@ test "an accepted reading is at the local time that it shows, unless it's in UTC
     }
   }
 }
+
+// A timeline that begins at this time.
+fn beginning(at: Str, time_zone: Str) -> Text {
+  timeline([reading(at, "0", "charging"), reading("2051-01-01 12:00", "1", "ended")], time_zone)
+}
+
+// Follows the advice for a time that the clocks show at both of these moments.
+fn check_advice(name: Str, local_zone: Zone, moments: [Moment]) {
+  at = local_zone.format("%F %T", moments[0])
+  can_write = moments.all(moment => local_zone.offset_at(moment).seconds % 60 == 0)
+  opening = "readings[0].at: happens twice as the clocks go back, so "
+    + if can_write { "add its offset, " } else { "write it in UTC, " }
+  answer = refusal(beginning(at, name))
+  expect answer.starts_with(opening)
+
+  advice = answer.trim_prefix(opening).split_text(" or ").list()
+  times = advice.map(each => if can_write { at + each } else { copy each })
+  expect times.map(each => parse(beginning(each, name)).began) == moments
+}
+
+test "each time that a zone's clocks go back, the advice is accepted and gives both moments" {
+  name = each(tzdata.names())
+  local_zone = tzdata.load(name) else panic("that's a zone")
+  var now = time.parse("1800-01-01T00:00:00Z") else panic("that's a time")
+  while local_zone.next_change(now) is some(change) and time.date(change).year < 2040 {
+    back = 1s * (local_zone.offset_at(now).seconds - local_zone.offset_at(change).seconds)
+    if back > 0s {
+      // These are the first and the last of the seconds that repeat.
+      check_advice(name, local_zone, [change - back, change])
+      check_advice(name, local_zone, [change - 1s, change + back - 1s])
+    }
+
+    now = change
+  }
+}

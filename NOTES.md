@@ -24,6 +24,7 @@ None.
 13. Without `--cents`, nothing is rounded to cents.
 14. Every warning is true, and none changes a price, a stretch or a total.
 15. No unknown field of a tariff, an element or a component goes unmentioned.
+16. An offset that a refusal suggests is accepted for that time.
 
 ## Other rules
 - Elements are numbered from 1 in the report. An error's JSON path counts from 0.
@@ -44,6 +45,9 @@ None.
 - Times show their offset from UTC only if the clocks change during the session.
 - A reading's local time has to be a whole second, in the years 0 to 9999. `24:00` is the next
   midnight, and a 60th second is the next minute.
+- A time that happens twice is refused with its two offsets, the earlier moment's first. If either
+  has seconds, as some old ones do, the refusal gives the two times in UTC instead. It doesn't look
+  at the other readings, which still have to be in order.
 - Each restriction is tested by itself, at the moment in question, also when hours wrap past
   midnight. So "Friday, 22:00 to 06:00" doesn't cover Saturday 02:00.
 - A `start_time` that equals the `end_time` makes empty hours, with a warning. The exception is 00:00

@@ -1,5 +1,6 @@
 // Reads a session's timeline. README.md describes the format.
 
+import error { Sentence }
 import json { Node }
 import time
 import tzdata
@@ -101,8 +102,9 @@ fn read_moment(node: Node, local_zone: Zone) -> Moment {
 
   moment = match parsed.moment_in(local_zone) {
     :unique(only) => only
-    :ambiguous(_, _) =>
-      fail node.error("happens twice as the clocks go back, so add its offset, such as +01:00")
+    :ambiguous(earlier, later) => fail node.error(
+      "happens twice as the clocks go back, so {advice(local_zone, earlier, later)}"
+    )
     :skipped(_, _) => fail node.error("doesn't exist, because the clocks skip it")
   }
 
@@ -117,6 +119,27 @@ fn read_moment(node: Node, local_zone: Zone) -> Moment {
   }
 
   moment
+}
+
+// How to tell apart two moments that have the same local time.
+fn advice(local_zone: Zone, earlier: Moment, later: Moment) -> Sentence {
+  if written_offset(local_zone, earlier) is some(first)
+      and written_offset(local_zone, later) is some(second) {
+    return "add its offset, {first} or {second}"
+  }
+
+  "write it in UTC, {earlier} or {later}"
+}
+
+// Returns none for an offset with seconds, as some old ones have, since a timeline can't write it.
+fn written_offset(local_zone: Zone, moment: Moment) -> Sentence? {
+  seconds = local_zone.offset_at(moment).seconds
+  if seconds % 60 != 0 { return none }
+  (hours, minutes) = (seconds.abs() / 3600, seconds.abs() / 60 % 60)
+
+  // A Sentence can hold numbers, but not the text that zero_pad makes.
+  sign: Sentence = if seconds < 0 { "-" } else { "+" }
+  "{sign}{hours / 10}{hours % 10}:{minutes / 10}{minutes % 10}"
 }
 
 // `node` is where `reading` came from.

@@ -98,7 +98,10 @@ test "a time that doesn't name one moment is refused" {
     ("2027-01-08 18:00:00.5", "can't have a fraction of a second"),
     ("2027-01-08 18:00:00.000000001", "can't have a fraction of a second"),
     ("2027-03-28 02:30", "doesn't exist, because the clocks skip it"),
-    ("2027-10-31 02:30", "happens twice as the clocks go back, so add its offset, such as +01:00"),
+    (
+      "2027-10-31 02:30",
+      "happens twice as the clocks go back, so add its offset, +02:00 or +01:00",
+    ),
     ("9999-12-31 23:30Z", "must be in the years 0 to 9999"),
   )
 
@@ -160,6 +163,22 @@ test "an accepted reading is at the local time that it shows, unless it's in UTC
       }
     }
   }
+}
+
+test "an offset of zero is advised like any other, and UTC in place of one with seconds" {
+  (time_zone, at, advised) = each(
+    ("Europe/London", "2027-10-31 01:30", "add its offset, +01:00 or +00:00"),
+    ("America/St_Johns", "2025-11-02 01:30", "add its offset, -02:30 or -03:30"),
+    ("America/Havana", "2025-11-01 24:00", "add its offset, -04:00 or -05:00"),
+    (
+      "America/New_York",
+      "1883-11-18 12:01",
+      "write it in UTC, 1883-11-18T16:57:02.000Z or 1883-11-18T17:01:00.000Z",
+    ),
+  )
+
+  expect refusal(beginning(at, time_zone))
+    == "readings[0].at: happens twice as the clocks go back, so {advised}"
 }
 
 // A timeline that begins at this time.

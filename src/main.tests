@@ -544,3 +544,17 @@ test "a time that happens twice is refused with its two offsets" with scenarios 
     }
   })
 }
+
+test "a time that names another zone in brackets is refused" with scenarios {
+  session = samples.timeline([
+    reading("2027-01-08 17:00+01:00[Asia/Tokyo]", "0", "charging"),
+    reading("2027-01-08 18:00", "10", "ended"),
+  ])
+
+  check_run("", [element("ENERGY", "0.30")], session, ran => {
+    expect ran == CommandResult {
+      exit_code: 1,
+      stderr: "explain-tariff: session: readings[0].at: can only have UTC or the time_zone in brackets\n",
+    }
+  })
+}

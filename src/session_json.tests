@@ -215,3 +215,22 @@ test "each time that a zone's clocks go back, the advice is accepted and gives b
     now = change
   }
 }
+
+test "a time is accepted with brackets just if they're [UTC], or the time_zone as written" {
+  (name, offset) =
+    each(("Europe/Amsterdam", "+01:00"), ("Asia/Calcutta", "+05:30"), ("UTC", "+00:00"))
+  bare = "2027-01-08 17:00{each(offset, "Z")}"
+  others: List<Text> = ["utc", name.lower_ascii(), "!{name}", "{name}/x", offset, "u-ca=hebrew", ""]
+  tags = (tzdata.names() + others).map(inside => "[{inside}]")
+  for first in ["", "[UTC]", "[{name}]", "[u-ca=hebrew]"] {
+    for tag in tags {
+      brackets = first + tag
+      source = beginning(bare + brackets, name)
+      if brackets == "[UTC]" or brackets == "[{name}]" {
+        expect parse(source).began == parse(beginning(bare, name)).began
+      } else {
+        expect "{brackets} {refusal(source)}".starts_with("{brackets} readings[0].at: ")
+      }
+    }
+  }
+}

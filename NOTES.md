@@ -1,7 +1,9 @@
 # Notes
 
 ## Open questions about the spec
-None.
+- Should a tariff's `start_date_time` or `end_date_time` also be refused for what's in brackets?
+  Today only a reading's time is. Those two only bear on a warning, and a tariff has no `time_zone`,
+  so their offset is used and any brackets are ignored.
 
 ## Rules that must always hold
 1. The price that I'm shown is from the first element that prices that dimension and whose
@@ -48,6 +50,8 @@ None.
 - A time that happens twice is refused with its two offsets, the earlier moment's first. If either
   has seconds, as some old ones do, the refusal gives the two times in UTC instead. It doesn't look
   at the other readings, which still have to be in order.
+- A reading's brackets have to follow `Z` or an offset, which alone gives the moment. So
+  `17:00[UTC]` is refused, and `17:00+01:00[UTC]` is 16:00 in UTC.
 - Each restriction is tested by itself, at the moment in question, also when hours wrap past
   midnight. So "Friday, 22:00 to 06:00" doesn't cover Saturday 02:00.
 - A `start_time` that equals the `end_time` makes empty hours, with a warning. The exception is 00:00

@@ -109,7 +109,7 @@ no line can take. It then gets a line of its own, such as `Rounding: 0.00 (0.01 
 | Field | Meaning |
 |-|-|
 | `time_zone` | The charger's zone, so that a night when the clocks change comes out right. |
-| `at` | Local time, with or without seconds, and later than the reading before. It may end in `Z`, an offset of zero or the offset that the zone has at that moment, such as `+01:00`, and needs one of them in the hour that the clocks repeat. Any other offset is refused. |
+| `at` | Local time, with or without seconds, and later than the reading before. It may end in `Z`, an offset of zero or the offset that the zone has at that moment, such as `+01:00`, and needs one of them in the hour that the clocks repeat. Any other offset is refused. After that it may have `[UTC]`, or the `time_zone` as written in brackets, and nothing else. |
 | `kwh` | What the meter shows. It needn't start at 0. It can't fall, or rise while parking. |
 | `state` | `charging` or `parking` (plugged in, but not charging) until the next reading. The last reading's is `ended`. |
 | `kw` | Optional: the power until the next reading. The default is the average between the two. |

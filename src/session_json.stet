@@ -118,6 +118,14 @@ fn read_moment(node: Node, local_zone: Zone) -> Moment {
     fail node.error("has an offset that the time zone doesn't have at that moment")
   }
 
+  // The parser skips what's in brackets.
+  if text.cut('[').1 is some(rest) {
+    tag = rest.trim_suffix("]")
+    if tag != "UTC" and local_zone.name() != tag {
+      fail node.error("can only have UTC or the time_zone in brackets")
+    }
+  }
+
   moment
 }
 

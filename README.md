@@ -109,7 +109,7 @@ no line can take. It then gets a line of its own, such as `Rounding: 0.00 (0.01 
 | Field | Meaning |
 |-|-|
 | `time_zone` | The charger's zone, so that a night when the clocks change comes out right. |
-| `at` | Local time, with or without seconds, and later than the reading before. It may end in `Z`, an offset of zero or the offset that the zone has at that moment, such as `+01:00`, and needs one of them in the hour that the clocks repeat. Any other offset is refused. After that it may have `[UTC]`, or the `time_zone` as written in brackets, and nothing else. |
+| `at` | Local time, with or without seconds, and later than the reading before. It may end in `Z`, an offset of zero or the offset that the zone has at that moment, such as `+01:00`, and needs one of them in the hour that the clocks repeat. Any other offset is refused. Brackets may follow the `Z` or the offset, but only with `UTC` in them, or the `time_zone` as written. |
 | `kwh` | What the meter shows. It needn't start at 0. It can't fall, or rise while parking. |
 | `state` | `charging` or `parking` (plugged in, but not charging) until the next reading. The last reading's is `ended`. |
 | `kw` | Optional: the power until the next reading. The default is the average between the two. |
@@ -249,8 +249,15 @@ Only tested:
   its words, its two decimals and its sums. For 4,000 drawn lists of up to five lines, a search of
   every rounding checks which costs miss their nearest cent, and that a `Rounding` line appears only
   if nothing else adds up.
-- **The options, the warnings, the refusals and the exit codes,** by examples, and by drawn elements
-  with unknown fields.
+- **The warnings.** For 3,000 drawn sessions of up to twelve intervals, they're compared with the
+  model's, in order, and a bill that depends on the power or the current while parking has to have
+  one. So does a steady hour, at 1 to 40 kW, whose bill a coarse meter changes. For 300 drawn tariffs
+  with unknown fields at every level, each field gets its warning and changes nothing else. All
+  that's proved is that crossings are looked for at just the tariff's power limits, once each and
+  lowest first.
+- **A refusal's advice,** by following it each time that any zone's clocks go back from 1800 to 2039.
+- **The options, the other refusals and the exit codes,** by examples, and with every zone's name in
+  brackets.
 
 The claims and the models share one reading of OCPI. It hasn't been compared with another
 implementation.

@@ -1,6 +1,6 @@
 // These tests read the bill as it's printed.
 import ./report
-import ./samples { component, element, element_of, evening, reading, timeline }
+import ./samples { component, element, element_of, evening, friday, reading, timeline }
 import ./session_json
 import ./tariff_json
 
@@ -16,11 +16,6 @@ fn bill_of(
     report.write_bill(tariff, session_json.parse(session), is_brief: true, is_in_cents: is_in_cents)
   lines = (printed.cut_text("\nBill\n").1 else panic("there's a bill")).lines()
   lines.map(line => line.trim()).join("\n")
-}
-
-// Readings of Friday 2027-01-08, each with its time, its kWh and its state.
-fn friday(readings: [(Str, Str, Str)]) -> Text {
-  timeline(readings.map(((at, kwh, state)) => reading("2027-01-08 {at}", kwh, state)))
 }
 
 test "a line is rounded once, and not for each of its stretches" {

@@ -1,9 +1,36 @@
 // These tests run the real main on a simulated machine.
 import server/scenarios { CommandResult, run_command }
-import ./samples { component, element, element_of, reading }
+import ./samples { component, element, element_of, evening, friday, reading }
 
-fn with_files(scene: fn()) {
-  tariff = samples.tariff([
+// Runs the command on a machine that has just these two files, named "tariff" and "session".
+fn explain(
+  tariff: Str,
+  session: Str,
+  options: Str = "",
+  operands: Str = "tariff session",
+) -> CommandResult {
+  files: [(Str, [u8])] = [("tariff", tariff), ("session", session)]
+  var ran = CommandResult { exit_code: 0 }
+  scenarios.run(main, autostart: false, files: files, () => {
+    ran = run_command("{options} {operands}")
+  })
+
+  ran
+}
+
+const bill_notes = """
+
+  Notes
+    For each dimension, the first element that prices it and whose restrictions all hold wins.
+    Between readings, energy is taken to flow steadily, so amounts and times there are estimates.
+    Power is the average between two readings, unless the timeline gives it.
+    A flat fee is billed once for a session, and not once for each stretch.
+
+  """
+
+// It has most kinds of restriction.
+fn good_tariff() -> Text {
+  samples.tariff([
     element(
       "ENERGY",
       "0.45",
@@ -12,114 +39,49 @@ fn with_files(scene: fn()) {
     element("ENERGY", "0.30", `"max_kwh": 20, "start_date": "2027-01-01", "min_power": 3.7`),
     element("PARKING_TIME", "2.00", `"min_duration": 9000, "max_current": 32`),
   ])
-
-  session = samples.evening()
-  bad = samples.tariff([element("ENERGY", "1", `"end_time": "6pm"`)])
-  files: [(Str, [u8])] = [("tariff", tariff), ("session", session), ("bad", bad), ("empty", "")]
-  scenarios.run(main, autostart: false, files: files, scene)
 }
 
+fn bad_tariff() -> Text {
+  samples.tariff([element("ENERGY", "1", `"end_time": "6pm"`)])
+}
+
+// The command line
+
+test "a missing file or operand exits with 2" with scenarios {
+  expect explain(good_tariff(), evening(), operands: "tariff none")
+    == CommandResult { exit_code: 2, stderr: "explain-tariff: none: no such file or folder\n" }
+  expect explain(good_tariff(), evening(), operands: "tariff").exit_code == 2
+  expect explain(good_tariff(), evening(), "--help", operands: "").stdout.contains("TARIFF SESSION")
+}
+
+test "--cents without --bill is a wrong command line, whatever the files hold" with scenarios {
+  ran = match each(0..3) {
+    0 => explain(good_tariff(), evening(), "--cents")
+    1 => explain(good_tariff(), evening(), "--brief --cents")
+    else => explain(bad_tariff(), evening(), operands: "tariff session --cents")
+  }
+
+  expect (ran.exit_code, ran.stdout) == (2, "")
+  expect ran.stderr.contains("--cents needs --bill")
+}
+
+// The report
+
 test "it prints the report" with scenarios {
-  with_files(() => {
-    ran = run_command("tariff session")
-    expect (ran.exit_code, ran.stderr) == (0, "")
-    expect ran.stdout.contains(
-      "18:00:00 to 18:49:05 (charging for 49m 5s, 11 to 20 kWh)\n    0.30 EUR"
-    )
-  })
+  ran = explain(good_tariff(), evening())
+  expect (ran.exit_code, ran.stderr) == (0, "")
+  expect ran.stdout.contains(
+    "18:00:00 to 18:49:05 (charging for 49m 5s, 11 to 20 kWh)\n    0.30 EUR"
+  )
 }
 
 test "--brief leaves out the reasons and the notes" with scenarios {
-  with_files(() => {
-    full = run_command("tariff session").stdout
-    expect full.contains("      - element 1 applies")
-    (sections, notes) = full.cut_text("\nNotes\n")
-    expect notes is some(text) and text.contains("Taxes, reservations")
-    expect run_command("--brief tariff session").stdout.lines()
-      == sections.lines().filter(line => not line.starts_with("      - "))
-  })
-}
-
-test "a mistake in a file is reported with its place" with scenarios {
-  with_files(() => {
-    expect run_command("bad session") == CommandResult {
-      exit_code: 1,
-      stderr: "explain-tariff: bad: elements[0].restrictions.end_time: must be a time from 00:00 to 23:59\n",
-    }
-
-    expect run_command("tariff empty") == CommandResult {
-      exit_code: 1,
-      stderr: "explain-tariff: empty: must be JSON, but is empty\n",
-    }
-  })
-}
-
-test "a missing file or operand exits with 2" with scenarios {
-  with_files(() => {
-    expect run_command("tariff none")
-      == CommandResult { exit_code: 2, stderr: "explain-tariff: none: no such file or folder\n" }
-    expect run_command("tariff").exit_code == 2
-    expect run_command("--help").stdout.contains("TARIFF SESSION")
-  })
-}
-
-fn check_files(flags: Str, tariff: Text, session: Text, check: fn(CommandResult)) {
-  files: [(Str, [u8])] = [("tariff", tariff), ("session", session)]
-  scenarios.run(main, autostart: false, files: files, () => {
-    check(run_command("{flags} tariff session"))
-  })
-}
-
-// Runs the command on a tariff that has these elements.
-fn check_run(flags: Str, elements: [Text], session: Text, check: fn(CommandResult)) {
-  check_files(flags, samples.tariff(elements, `, "id": "night"`), session, check)
-}
-
-test "a tariff's and an element's unknown fields are ignored, with a warning" with scenarios {
-  elements: List<Text> = [
-    `{"name": null, "price_components": [{"type": "ENERGY", "price": 0.40}],`
-      + `"restrictions": {"start_time": "09:00", "end_time": "09:00"}, "max_kwh": 5}`,
-    `{"price_components": [{"type": "ENERGY", "price": 0.45}],`
-      + `"restriction": {"start_time": "07:00", "end_time": "18:00"}}`,
-    element("ENERGY", "0.25"),
-  ]
-
-  session = samples.timeline([
-    reading("2027-01-08 23:00", "0", "charging"),
-    reading("2027-01-09 01:00", "22", "ended"),
-  ])
-
-  tariff = samples.tariff(elements, `, "id": "night", "operator_note": "new"`)
-  check_files(each("--brief", ""), tariff, session, ran => {
-    expect (ran.exit_code, ran.stderr) == (0, "")
-    expect ran.stdout.lines()[..10].join("\n") == """
-      Session: Fri 2027-01-08 23:00:00 to Sat 2027-01-09 01:00:00 (2h, 22 kWh)
-      Warning: the tariff has an unknown field "operator_note", which is ignored
-      Warning: element 1 has the same start_time and end_time, which is read as never
-      Warning: element 1 has an unknown field "name", which is ignored
-      Warning: element 1 has an unknown field "max_kwh", which is ignored
-      Warning: element 2 has an unknown field "restriction", which is ignored
-
-      Energy
-        Fri 2027-01-08 23:00:00 to Sat 2027-01-09 01:00:00 (charging for 2h, 0 to 22 kWh)
-          0.45 EUR per kWh, from element 2
-      """
-  })
-}
-
-test "a reading with an offset that isn't the zone's is refused" with scenarios {
-  (from, to, wrong) = each(
-    ("2027-07-08 17:00+01:00", "2027-07-08 19:00", 0),
-    ("2027-01-08 16:00", "2027-01-08 17:00-18:00", 1),
-  )
-
-  session = samples.timeline([reading(from, "0", "charging"), reading(to, "22", "ended")])
-  check_run("", [element("ENERGY", "0.25")], session, ran => {
-    expect ran == CommandResult {
-      exit_code: 1,
-      stderr: "explain-tariff: session: readings[{wrong}].at: has an offset that the time zone doesn't have at that moment\n",
-    }
-  })
+  full = explain(good_tariff(), evening()).stdout
+  expect full.contains("      - element 1 applies")
+  (sections, notes) = full.cut_text("\nNotes\n")
+  expect notes is some(text) and text.contains("Taxes, reservations")
+  expect explain(good_tariff(), evening(), "--brief").stdout.lines()
+    == sections.lines().filter(line => not line.starts_with("      - "))
 }
 
 test "a reading may have the zone's offset, or be in UTC" with scenarios {
@@ -130,28 +92,22 @@ test "a reading may have the zone's offset, or be in UTC" with scenarios {
     reading("2027-10-31T03:00:00+00:00", "22", "ended"),
   ])
 
-  check_run("--brief", [element("ENERGY", "0.25")], session, ran => {
-    expect (ran.exit_code, ran.stderr) == (0, "")
-    expect ran.stdout.lines()[..9].join("\n") == """
-      Session: Sun 2027-10-31 02:30:00+02:00 to 04:00:00+01:00 (2h 30m, 22 kWh)
+  ran = explain(samples.tariff([element("ENERGY", "0.25")]), session, "--brief")
+  expect (ran.exit_code, ran.stderr) == (0, "")
+  expect ran.stdout.lines()[..9].join("\n") == """
+    Session: Sun 2027-10-31 02:30:00+02:00 to 04:00:00+01:00 (2h 30m, 22 kWh)
 
-      Energy
-        Sun 2027-10-31 02:30:00+02:00 to 02:30:00+01:00 (charging for 1h, 0 to 11 kWh)
-          0.25 EUR per kWh, from element 1
-        Sun 2027-10-31 02:30:00+01:00 to 03:00:00+01:00 (parking for 30m, at 11 kWh)
-          0.25 EUR per kWh, from element 1 (not billed while parking)
-        Sun 2027-10-31 03:00:00+01:00 to 04:00:00+01:00 (charging for 1h, 11 to 22 kWh)
-          0.25 EUR per kWh, from element 1
-      """
-  })
+    Energy
+      Sun 2027-10-31 02:30:00+02:00 to 02:30:00+01:00 (charging for 1h, 0 to 11 kWh)
+        0.25 EUR per kWh, from element 1
+      Sun 2027-10-31 02:30:00+01:00 to 03:00:00+01:00 (parking for 30m, at 11 kWh)
+        0.25 EUR per kWh, from element 1 (not billed while parking)
+      Sun 2027-10-31 03:00:00+01:00 to 04:00:00+01:00 (charging for 1h, 11 to 22 kWh)
+        0.25 EUR per kWh, from element 1
+    """
 }
 
-// Runs the command on a whole tariff, and on these readings of Friday 2027-01-08.
-fn check_bill(flags: Str, tariff: Text, readings: [(Str, Str, Str)], check: fn(CommandResult)) {
-  session =
-    samples.timeline(readings.map(((at, kwh, state)) => reading("2027-01-08 {at}", kwh, state)))
-  check_files(flags, tariff, session, check)
-}
+// The bill
 
 test "--bill prints a bill in place of the dimensions, and drops the last note" with scenarios {
   terms = `"vat": 21, "step_size": 1`
@@ -184,60 +140,8 @@ test "--bill prints a bill in place of the dimensions, and drops the last note" 
       Total: 9.4750 EUR (11.4648 with VAT)
 
     """
-  notes = """
-
-    Notes
-      For each dimension, the first element that prices it and whose restrictions all hold wins.
-      Between readings, energy is taken to flow steadily, so amounts and times there are estimates.
-      Power is the average between two readings, unless the timeline gives it.
-      A flat fee is billed once for a session, and not once for each stretch.
-
-    """
-  (flags, stdout) = each(("--bill", bill + notes), ("--bill --brief", bill + ""))
-  check_bill(flags, tariff, readings, ran => {
-    expect ran == CommandResult { exit_code: 0, stdout }
-  })
-}
-
-test "a bad VAT rate is refused with --bill, and only then" with scenarios {
-  tariff = samples.tariff(
-    [
-      element("ENERGY", "0.40", `"max_kwh": 50`),
-      element_of([component("ENERGY", "0.30", `"vat": "21%", "step_size": 1`)]),
-    ],
-    `, "max_price": {"excl_vat": 30}`,
-  )
-
-  refusal = "explain-tariff: tariff: elements[1].price_components[0].vat: must be a number\n"
-  stdout = """
-    Session: Fri 2027-01-08 09:00:00 to 10:00:00 (1h, 11 kWh)
-    Warning: the tariff's min_price or max_price may change the total, and is left out
-
-    Energy
-      Fri 2027-01-08 09:00:00 to 10:00:00 (charging for 1h, 0 to 11 kWh)
-        0.40 EUR per kWh, from element 1
-
-    Charging time
-      Fri 2027-01-08 09:00:00 to 10:00:00 (charging for 1h, 0 to 11 kWh)
-        Unpriced
-
-    Parking time
-      Fri 2027-01-08 09:00:00 to 10:00:00 (charging for 1h, 0 to 11 kWh)
-        Unpriced (not billed while charging)
-
-    Flat fee
-      Fri 2027-01-08 09:00:00 to 10:00:00 (1h, 0 to 11 kWh)
-        Unpriced
-
-    """
-  (flags, expected) = each(
-    ("--bill", CommandResult { exit_code: 1, stderr: refusal }),
-    ("--bill --cents", CommandResult { exit_code: 1, stderr: refusal }),
-    ("--brief", CommandResult { exit_code: 0, stdout }),
-  )
-
-  readings = [("09:00", "0", "charging"), ("10:00", "11", "ended")]
-  check_bill(flags, tariff, readings, ran => { expect ran == expected })
+  (options, stdout) = each(("--bill", bill + bill_notes), ("--bill --brief", bill + ""))
+  expect explain(tariff, friday(readings), options) == CommandResult { exit_code: 0, stdout }
 }
 
 test "a bill applies min_price in place of warning of it, and keeps the other warnings"
@@ -262,9 +166,8 @@ test "a bill applies min_price in place of warning of it, and keeps the other wa
 
     """
   readings = [("09:00", "0", "charging"), ("09:05", "1", "ended")]
-  check_bill("--bill --brief", tariff, readings, ran => {
-    expect ran == CommandResult { exit_code: 0, stdout }
-  })
+  expect explain(tariff, friday(readings), "--bill --brief")
+    == CommandResult { exit_code: 0, stdout }
 }
 
 test "--cents shows the bill in cents, wherever it comes among the options" with scenarios {
@@ -302,95 +205,46 @@ test "--cents shows the bill in cents, wherever it comes among the options" with
       Total: 21.11 EUR (25.54 with VAT)
 
     """
-  notes = """
-
-    Notes
-      For each dimension, the first element that prices it and whose restrictions all hold wins.
-      Between readings, energy is taken to flow steadily, so amounts and times there are estimates.
-      Power is the average between two readings, unless the timeline gives it.
-      A flat fee is billed once for a session, and not once for each stretch.
-
-    """
-  (flags, stdout) = each(
-    ("--bill --cents", bill + notes),
+  (options, stdout) = each(
+    ("--bill --cents", bill + bill_notes),
     ("--bill --cents --brief", bill + ""),
     ("--cents --brief --bill", bill + ""),
   )
 
-  files: [(Str, [u8])] = [("tariff", tariff), ("session", session)]
-  scenarios.run(main, autostart: false, files: files, () => {
-    expect run_command("{flags} tariff session") == CommandResult { exit_code: 0, stdout }
-  })
+  expect explain(tariff, session, options) == CommandResult { exit_code: 0, stdout }
 }
 
-test "--cents without --bill is a wrong command line, whatever the files hold" with scenarios {
-  arguments =
-    each("--cents tariff session", "--brief --cents tariff session", "bad session --cents")
-  with_files(() => {
-    ran = run_command(arguments)
-    expect (ran.exit_code, ran.stdout) == (2, "")
-    expect ran.stderr.contains("--cents needs --bill")
-  })
-}
+// Warnings
 
-test "a coarse meter that doubles the bill gets a warning" with scenarios {
-  elements = [element("ENERGY", "0.30", `"max_power": 22`), element("ENERGY", "0.60")]
-  stdout = """
-    Session: Fri 2027-01-08 17:00:00 to 18:00:00 (1h, 11 kWh)
-    Warning: the average power keeps crossing 22 kW, so the meter may be too coarse: give kw
+test "a tariff's and an element's unknown fields are ignored, with a warning" with scenarios {
+  elements: List<Text> = [
+    `{"name": null, "price_components": [{"type": "ENERGY", "price": 0.40}],`
+      + `"restrictions": {"start_time": "09:00", "end_time": "09:00"}, "max_kwh": 5}`,
+    `{"price_components": [{"type": "ENERGY", "price": 0.45}],`
+      + `"restriction": {"start_time": "07:00", "end_time": "18:00"}}`,
+    element("ENERGY", "0.25"),
+  ]
 
-    Bill
-      Energy: 11 kWh at 0.60 EUR per kWh, from element 2: 6.6000 (no VAT)
-      Charging time: 1h unpriced
-      Flat fee: unpriced
-      Total: 6.6000 EUR (6.6000 with VAT)
-
-    """
-  session = samples.steady_hour(kw: 11, seconds_apart: 10)
-  check_files("--bill --brief", samples.tariff(elements), session, ran => {
-    expect ran == CommandResult { exit_code: 0, stdout }
-  })
-}
-
-test "each power limit that's crossed three times gets one warning, lowest first" with scenarios {
-  tariff = samples.tariff([
-    element("ENERGY", "0.60", `"min_power": 22`),
-    element("ENERGY", "0.40", `"min_power": 11.0`),
-    element("ENERGY", "0.35", `"min_power": 7.40, "max_power": 11`),
-    element("ENERGY", "0.30"),
-  ])
-
-  // The averages are 4, 12, 4, 11, 30, 11 and 20 kW. Then comes the given 60, and 20 again.
   session = samples.timeline([
-    reading("2027-01-08 17:00", "0", "charging"),
-    reading("2027-01-08 17:30", "2", "charging"),
-    reading("2027-01-08 18:00", "8", "charging"),
-    reading("2027-01-08 18:30", "10", "charging"),
-    reading("2027-01-08 19:00", "15.5", "charging"),
-    reading("2027-01-08 19:30", "30.5", "charging"),
-    reading("2027-01-08 20:00", "36", "charging"),
-    reading("2027-01-08 20:30", "46", "charging", `, "kw": 60`),
-    reading("2027-01-08 21:00", "76", "charging"),
-    reading("2027-01-08 21:30", "86", "ended"),
+    reading("2027-01-08 23:00", "0", "charging"),
+    reading("2027-01-09 01:00", "22", "ended"),
   ])
 
-  stdout = """
-    Session: Fri 2027-01-08 17:00:00 to 21:30:00 (4h 30m, 86 kWh)
-    Warning: the average power keeps crossing 7.4 kW, so the meter may be too coarse: give kw
-    Warning: the average power keeps crossing 11 kW, so the meter may be too coarse: give kw
+  tariff = samples.tariff(elements, `, "id": "night", "operator_note": "new"`)
+  ran = explain(tariff, session, each("--brief", ""))
+  expect (ran.exit_code, ran.stderr) == (0, "")
+  expect ran.stdout.lines()[..10].join("\n") == """
+    Session: Fri 2027-01-08 23:00:00 to Sat 2027-01-09 01:00:00 (2h, 22 kWh)
+    Warning: the tariff has an unknown field "operator_note", which is ignored
+    Warning: element 1 has the same start_time and end_time, which is read as never
+    Warning: element 1 has an unknown field "name", which is ignored
+    Warning: element 1 has an unknown field "max_kwh", which is ignored
+    Warning: element 2 has an unknown field "restriction", which is ignored
 
-    Bill
-      Energy: 4 kWh at 0.30 EUR per kWh, from element 4: 1.2000 (no VAT)
-      Energy: 37 kWh at 0.40 EUR per kWh, from element 2: 14.8000 (no VAT)
-      Energy: 45 kWh at 0.60 EUR per kWh, from element 1: 27.0000 (no VAT)
-      Charging time: 4h 30m unpriced
-      Flat fee: unpriced
-      Total: 43.0000 EUR (43.0000 with VAT)
-
+    Energy
+      Fri 2027-01-08 23:00:00 to Sat 2027-01-09 01:00:00 (charging for 2h, 0 to 22 kWh)
+        0.45 EUR per kWh, from element 2
     """
-  check_files("--bill --brief", tariff, session, ran => {
-    expect ran == CommandResult { exit_code: 0, stdout }
-  })
 }
 
 test "a misplaced or misspelled field gets a warning, a limit's only on a bill" with scenarios {
@@ -450,10 +304,66 @@ test "a misplaced or misspelled field gets a warning, a limit's only on a bill" 
         1 EUR per session, from element 2
 
     """
-  (flags, stdout) = each(("--bill --brief", bill), ("--brief", report))
-  check_bill(flags, tariff, [("17:00", "0", "charging"), ("18:00", "10", "ended")], ran => {
-    expect ran == CommandResult { exit_code: 0, stdout }
-  })
+  (options, stdout) = each(("--bill --brief", bill), ("--brief", report))
+  expect explain(tariff, friday([("17:00", "0", "charging"), ("18:00", "10", "ended")]), options)
+    == CommandResult { exit_code: 0, stdout }
+}
+
+test "a coarse meter that doubles the bill gets a warning" with scenarios {
+  elements = [element("ENERGY", "0.30", `"max_power": 22`), element("ENERGY", "0.60")]
+  stdout = """
+    Session: Fri 2027-01-08 17:00:00 to 18:00:00 (1h, 11 kWh)
+    Warning: the average power keeps crossing 22 kW, so the meter may be too coarse: give kw
+
+    Bill
+      Energy: 11 kWh at 0.60 EUR per kWh, from element 2: 6.6000 (no VAT)
+      Charging time: 1h unpriced
+      Flat fee: unpriced
+      Total: 6.6000 EUR (6.6000 with VAT)
+
+    """
+  session = samples.steady_hour(kw: 11, seconds_apart: 10)
+  expect explain(samples.tariff(elements), session, "--bill --brief")
+    == CommandResult { exit_code: 0, stdout }
+}
+
+test "each power limit that's crossed three times gets one warning, lowest first" with scenarios {
+  tariff = samples.tariff([
+    element("ENERGY", "0.60", `"min_power": 22`),
+    element("ENERGY", "0.40", `"min_power": 11.0`),
+    element("ENERGY", "0.35", `"min_power": 7.40, "max_power": 11`),
+    element("ENERGY", "0.30"),
+  ])
+
+  // The averages are 4, 12, 4, 11, 30, 11 and 20 kW. Then comes the given 60, and 20 again.
+  session = samples.timeline([
+    reading("2027-01-08 17:00", "0", "charging"),
+    reading("2027-01-08 17:30", "2", "charging"),
+    reading("2027-01-08 18:00", "8", "charging"),
+    reading("2027-01-08 18:30", "10", "charging"),
+    reading("2027-01-08 19:00", "15.5", "charging"),
+    reading("2027-01-08 19:30", "30.5", "charging"),
+    reading("2027-01-08 20:00", "36", "charging"),
+    reading("2027-01-08 20:30", "46", "charging", `, "kw": 60`),
+    reading("2027-01-08 21:00", "76", "charging"),
+    reading("2027-01-08 21:30", "86", "ended"),
+  ])
+
+  stdout = """
+    Session: Fri 2027-01-08 17:00:00 to 21:30:00 (4h 30m, 86 kWh)
+    Warning: the average power keeps crossing 7.4 kW, so the meter may be too coarse: give kw
+    Warning: the average power keeps crossing 11 kW, so the meter may be too coarse: give kw
+
+    Bill
+      Energy: 4 kWh at 0.30 EUR per kWh, from element 4: 1.2000 (no VAT)
+      Energy: 37 kWh at 0.40 EUR per kWh, from element 2: 14.8000 (no VAT)
+      Energy: 45 kWh at 0.60 EUR per kWh, from element 1: 27.0000 (no VAT)
+      Charging time: 4h 30m unpriced
+      Flat fee: unpriced
+      Total: 43.0000 EUR (43.0000 with VAT)
+
+    """
+  expect explain(tariff, session, "--bill --brief") == CommandResult { exit_code: 0, stdout }
 }
 
 // A reservation fee, and fees and prices that depend on the power.
@@ -475,7 +385,7 @@ test "a bill warns of a reservation, and of prices that parking may decide" with
     ("18:30", "50", "ended"),
   ]
 
-  stdout = """
+  bill = """
     Session: Fri 2027-01-08 17:00:00 to 18:30:00 (1h 30m, 50 kWh)
     Warning: element 1 prices a reservation, which the bill leaves out
     Warning: element 2 limits power or current, which are 0 while parking unless the timeline gives them
@@ -488,16 +398,9 @@ test "a bill warns of a reservation, and of prices that parking may decide" with
       Flat fee: 1 EUR per session, from element 2: 1.0000 (no VAT)
       Total: 26.0000 EUR (26.0000 with VAT)
 
-    Notes
-      For each dimension, the first element that prices it and whose restrictions all hold wins.
-      Between readings, energy is taken to flow steadily, so amounts and times there are estimates.
-      Power is the average between two readings, unless the timeline gives it.
-      A flat fee is billed once for a session, and not once for each stretch.
-
     """
-  check_bill("--bill", by_power(), readings, ran => {
-    expect ran == CommandResult { exit_code: 0, stdout }
-  })
+  expect explain(by_power(), friday(readings), "--bill")
+    == CommandResult { exit_code: 0, stdout: bill + bill_notes }
 }
 
 test "a report on a session without parking warns of neither" with scenarios {
@@ -526,9 +429,75 @@ test "a report on a session without parking warns of neither" with scenarios {
         2 EUR per session, from element 5
 
     """
-  check_files("--brief", by_power(), session, ran => {
-    expect ran == CommandResult { exit_code: 0, stdout }
-  })
+  expect explain(by_power(), session, "--brief") == CommandResult { exit_code: 0, stdout }
+}
+
+// Refusals
+
+test "a mistake in a file is reported with its place" with scenarios {
+  expect explain(bad_tariff(), evening()) == CommandResult {
+    exit_code: 1,
+    stderr: "explain-tariff: tariff: elements[0].restrictions.end_time: must be a time from 00:00 to 23:59\n",
+  }
+
+  expect explain(good_tariff(), "") == CommandResult {
+    exit_code: 1,
+    stderr: "explain-tariff: session: must be JSON, but is empty\n",
+  }
+}
+
+test "a bad VAT rate is refused with --bill, and only then" with scenarios {
+  tariff = samples.tariff(
+    [
+      element("ENERGY", "0.40", `"max_kwh": 50`),
+      element_of([component("ENERGY", "0.30", `"vat": "21%", "step_size": 1`)]),
+    ],
+    `, "max_price": {"excl_vat": 30}`,
+  )
+
+  refusal = "explain-tariff: tariff: elements[1].price_components[0].vat: must be a number\n"
+  stdout = """
+    Session: Fri 2027-01-08 09:00:00 to 10:00:00 (1h, 11 kWh)
+    Warning: the tariff's min_price or max_price may change the total, and is left out
+
+    Energy
+      Fri 2027-01-08 09:00:00 to 10:00:00 (charging for 1h, 0 to 11 kWh)
+        0.40 EUR per kWh, from element 1
+
+    Charging time
+      Fri 2027-01-08 09:00:00 to 10:00:00 (charging for 1h, 0 to 11 kWh)
+        Unpriced
+
+    Parking time
+      Fri 2027-01-08 09:00:00 to 10:00:00 (charging for 1h, 0 to 11 kWh)
+        Unpriced (not billed while charging)
+
+    Flat fee
+      Fri 2027-01-08 09:00:00 to 10:00:00 (1h, 0 to 11 kWh)
+        Unpriced
+
+    """
+  (options, expected) = each(
+    ("--bill", CommandResult { exit_code: 1, stderr: refusal }),
+    ("--bill --cents", CommandResult { exit_code: 1, stderr: refusal }),
+    ("--brief", CommandResult { exit_code: 0, stdout }),
+  )
+
+  readings = [("09:00", "0", "charging"), ("10:00", "11", "ended")]
+  expect explain(tariff, friday(readings), options) == expected
+}
+
+test "a reading with an offset that isn't the zone's is refused" with scenarios {
+  (from, to, wrong) = each(
+    ("2027-07-08 17:00+01:00", "2027-07-08 19:00", 0),
+    ("2027-01-08 16:00", "2027-01-08 17:00-18:00", 1),
+  )
+
+  session = samples.timeline([reading(from, "0", "charging"), reading(to, "22", "ended")])
+  expect explain(samples.tariff([element("ENERGY", "0.25")]), session) == CommandResult {
+    exit_code: 1,
+    stderr: "explain-tariff: session: readings[{wrong}].at: has an offset that the time zone doesn't have at that moment\n",
+  }
 }
 
 test "a time that happens twice is refused with its two offsets" with scenarios {
@@ -537,12 +506,10 @@ test "a time that happens twice is refused with its two offsets" with scenarios 
     "America/New_York",
   )
 
-  check_run("", [element("ENERGY", "0.30")], session, ran => {
-    expect ran == CommandResult {
-      exit_code: 1,
-      stderr: "explain-tariff: session: readings[0].at: happens twice as the clocks go back, so add its offset, -04:00 or -05:00\n",
-    }
-  })
+  expect explain(samples.tariff([element("ENERGY", "0.30")]), session) == CommandResult {
+    exit_code: 1,
+    stderr: "explain-tariff: session: readings[0].at: happens twice as the clocks go back, so add its offset, -04:00 or -05:00\n",
+  }
 }
 
 test "a time that names another zone in brackets is refused" with scenarios {
@@ -551,10 +518,8 @@ test "a time that names another zone in brackets is refused" with scenarios {
     reading("2027-01-08 18:00", "10", "ended"),
   ])
 
-  check_run("", [element("ENERGY", "0.30")], session, ran => {
-    expect ran == CommandResult {
-      exit_code: 1,
-      stderr: "explain-tariff: session: readings[0].at: can only have UTC or the time_zone in brackets\n",
-    }
-  })
+  expect explain(samples.tariff([element("ENERGY", "0.30")]), session) == CommandResult {
+    exit_code: 1,
+    stderr: "explain-tariff: session: readings[0].at: can only have UTC or the time_zone in brackets\n",
+  }
 }

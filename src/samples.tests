@@ -19,6 +19,11 @@ pub fn timeline(readings: [Text], time_zone: Str = "Europe/Amsterdam") -> Text {
   "\{\"time_zone\": \"{time_zone}\", \"readings\": [{readings.join(", ")}]}"
 }
 
+// Readings of Friday 2027-01-08, each with its time, its kWh and its state.
+pub fn friday(readings: [(Str, Str, Str)]) -> Text {
+  timeline(readings.map(((at, kwh, state)) => reading("2027-01-08 {at}", kwh, state)))
+}
+
 // On a Friday, the car takes 22 kWh from 17:00 to 19:00, and then stays for an hour.
 pub fn evening() -> Text {
   timeline([

@@ -28,6 +28,9 @@ const bill_notes = """
 
   """
 
+const report_notes = bill_notes
+  + "  Prices exclude VAT. Taxes, reservations, step_size rounding and totals are left out.\n"
+
 // It has most kinds of restriction.
 fn good_tariff() -> Text {
   samples.tariff([
@@ -107,6 +110,127 @@ test "a reading may have the zone's offset, or be in UTC" with scenarios {
     """
 }
 
+test "stretches break at midnight, and where the clocks skip a start_time" with scenarios {
+  tariff = samples.tariff([
+    element(
+      "ENERGY",
+      "0.10",
+      `"start_date": "2027-03-28", "start_time": "02:00", "end_time": "03:30"`,
+    ),
+    element("ENERGY", "0.20", `"day_of_week": ["SATURDAY"], "start_time": "22:00"`),
+    element("ENERGY", "0.40"),
+    element("PARKING_TIME", "2.00", `"min_duration": 18000`),
+  ])
+
+  session = samples.timeline([
+    reading("2027-03-27 23:00", "0", "charging"),
+    reading("2027-03-28 04:00", "20", "parking"),
+    reading("2027-03-28 06:00", "20", "ended"),
+  ])
+
+  report = """
+    Session: Sat 2027-03-27 23:00:00+01:00 to Sun 2027-03-28 06:00:00+02:00 (6h, 20 kWh)
+
+    Energy
+      Sat 2027-03-27 23:00:00+01:00 to Sun 2027-03-28 00:00:00+01:00 (charging for 1h, 0 to 5 kWh)
+        0.20 EUR per kWh, from element 2
+          - element 1 doesn't apply: the time is outside 02:00-03:30, and the date is before 2027-03-28
+          - element 2 applies: the time is within 22:00-24:00, and the day is Saturday
+          - element 3 matches for some or all of this stretch, but comes later in the list
+      Sun 2027-03-28 00:00:00+01:00 to 03:00:00+02:00 (charging for 2h, 5 to 15 kWh)
+        0.40 EUR per kWh, from element 3
+          - element 1 doesn't apply: the time is outside 02:00-03:30
+          - element 2 doesn't apply: the time is outside 22:00-24:00, and the day isn't Saturday
+          - element 3 applies: it has no restrictions
+      Sun 2027-03-28 03:00:00+02:00 to 03:30:00+02:00 (charging for 30m, 15 to 17.5 kWh)
+        0.10 EUR per kWh, from element 1
+          - element 1 applies: the time is within 02:00-03:30, and the date is on or after 2027-03-28
+          - element 3 matches for some or all of this stretch, but comes later in the list
+      Sun 2027-03-28 03:30:00+02:00 to 04:00:00+02:00 (charging for 30m, 17.5 to 20 kWh)
+        0.40 EUR per kWh, from element 3
+          - element 1 doesn't apply: the time is outside 02:00-03:30
+          - element 2 doesn't apply: the time is outside 22:00-24:00, and the day isn't Saturday
+          - element 3 applies: it has no restrictions
+      Sun 2027-03-28 04:00:00+02:00 to 06:00:00+02:00 (parking for 2h, at 20 kWh)
+        0.40 EUR per kWh, from element 3 (not billed while parking)
+          - element 1 doesn't apply: the time is outside 02:00-03:30
+          - element 2 doesn't apply: the time is outside 22:00-24:00, and the day isn't Saturday
+          - element 3 applies: it has no restrictions
+
+    Charging time
+      Sat 2027-03-27 23:00:00+01:00 to Sun 2027-03-28 04:00:00+02:00 (charging for 4h, 0 to 20 kWh)
+        Unpriced
+          - no element has a price of type TIME
+      Sun 2027-03-28 04:00:00+02:00 to 06:00:00+02:00 (parking for 2h, at 20 kWh)
+        Unpriced (not billed while parking)
+          - no element has a price of type TIME
+
+    Parking time
+      Sat 2027-03-27 23:00:00+01:00 to Sun 2027-03-28 04:00:00+02:00 (charging for 4h, 0 to 20 kWh)
+        Unpriced (not billed while charging)
+          - element 4 doesn't apply: the session has lasted under 5h
+      Sun 2027-03-28 04:00:00+02:00 to 05:00:00+02:00 (parking for 1h, at 20 kWh)
+        Unpriced
+          - element 4 doesn't apply: the session has lasted under 5h
+      Sun 2027-03-28 05:00:00+02:00 to 06:00:00+02:00 (parking for 1h, at 20 kWh)
+        2.00 EUR per hour, from element 4
+          - element 4 applies: the session has lasted at least 5h
+
+    Flat fee
+      Sat 2027-03-27 23:00:00+01:00 to Sun 2027-03-28 06:00:00+02:00 (6h, 0 to 20 kWh)
+        Unpriced
+          - no element has a price of type FLAT
+
+    """
+  expect explain(tariff, session) == CommandResult { exit_code: 0, stdout: report + report_notes }
+}
+
+test "it explains restrictions that fail in turn, a stretch under a second and a reservation"
+    with scenarios {
+  tariff = samples.tariff([
+    element("ENERGY", "0.10", `"max_kwh": 5, "min_duration": 2700`),
+    element("FLAT", "2.50", `"reservation": "RESERVATION"`),
+    element_of(
+      [component("TIME", "9", `"step_size": 1`), component("TIME", "8", `"step_size": 1`)],
+      `"min_kwh": 5.001, "max_kwh": 5.002`,
+    ),
+  ])
+
+  session = friday([("17:00", "0", "charging"), ("18:00", "10", "ended")])
+  report = """
+    Session: Fri 2027-01-08 17:00:00 to 18:00:00 (1h, 10 kWh)
+    Warning: element 3 has more than one TIME price, and only the first is used
+
+    Energy
+      Fri 2027-01-08 17:00:00 to 18:00:00 (charging for 1h, 0 to 10 kWh)
+        Unpriced
+          - element 1 doesn't apply: at each moment, either the energy used is at least 5 kWh, or the session has lasted under 45m
+
+    Charging time
+      Fri 2027-01-08 17:00:00 to 17:30:00 (charging for 30m, 0 to 5.001 kWh)
+        Unpriced
+          - element 3 doesn't apply: the energy used is under 5.001 kWh
+      Fri 2027-01-08 17:30:00 to 17:30:00 (charging for under 1s, 5.001 to 5.002 kWh)
+        9 EUR per hour, from element 3
+          - element 3 applies: the energy used is at least 5.001 kWh, and the energy used is under 5.002 kWh
+      Fri 2027-01-08 17:30:00 to 18:00:00 (charging for 30m, 5.002 to 10 kWh)
+        Unpriced
+          - element 3 doesn't apply: the energy used is at least 5.002 kWh
+
+    Parking time
+      Fri 2027-01-08 17:00:00 to 18:00:00 (charging for 1h, 0 to 10 kWh)
+        Unpriced (not billed while charging)
+          - no element has a price of type PARKING_TIME
+
+    Flat fee
+      Fri 2027-01-08 17:00:00 to 18:00:00 (1h, 0 to 10 kWh)
+        Unpriced
+          - element 2 doesn't apply: it prices a reservation
+
+    """
+  expect explain(tariff, session) == CommandResult { exit_code: 0, stdout: report + report_notes }
+}
+
 // The bill
 
 test "--bill prints a bill in place of the dimensions, and drops the last note" with scenarios {
@@ -170,6 +294,28 @@ test "a bill applies min_price in place of warning of it, and keeps the other wa
     == CommandResult { exit_code: 0, stdout }
 }
 
+test "a bill shows its totals before each limit that changes them" with scenarios {
+  tariff = samples.tariff(
+    [element_of([component("ENERGY", "1.00", `"vat": 20, "step_size": 1`)])],
+    `, "min_price": {"excl_vat": 1, "incl_vat": 13}, "max_price": {"excl_vat": 9}`,
+  )
+
+  session = friday([("17:00", "0", "charging"), ("18:00", "10", "ended")])
+  stdout = """
+    Session: Fri 2027-01-08 17:00:00 to 18:00:00 (1h, 10 kWh)
+
+    Bill
+      Energy: 10 kWh at 1.00 EUR per kWh, from element 1: 10.0000 (12.0000 with 20% VAT)
+      Charging time: 1h unpriced
+      Flat fee: unpriced
+      Before min_price: 10.0000 EUR (12.0000 with VAT)
+      Before max_price: 10.0000 EUR (13.0000 with VAT)
+      Total: 9.0000 EUR (VAT unknown)
+
+    """
+  expect explain(tariff, session, "--bill --brief") == CommandResult { exit_code: 0, stdout }
+}
+
 test "--cents shows the bill in cents, wherever it comes among the options" with scenarios {
   terms = `"vat": 21, "step_size": 1`
   tariff = samples.tariff([
@@ -214,7 +360,79 @@ test "--cents shows the bill in cents, wherever it comes among the options" with
   expect explain(tariff, session, options) == CommandResult { exit_code: 0, stdout }
 }
 
+test "with --cents, a cost gives way so that the lines add up" with scenarios {
+  terms = `"vat": 21, "step_size": 1`
+  tariff = samples.tariff([
+    element_of([
+      component("ENERGY", "0.25", terms),
+      component("TIME", "0.507", terms),
+      component("FLAT", "0.356", terms),
+    ]),
+  ])
+
+  session = friday([("17:00", "0", "charging"), ("18:00", "10.1", "ended")])
+  stdout = """
+    Session: Fri 2027-01-08 17:00:00 to 18:00:00 (1h, 10.1 kWh)
+
+    Bill
+      Energy: 10.1 kWh at 0.25 EUR per kWh, from element 1: 2.52 (3.06 with 21% VAT)
+      Charging time: 1h at 0.507 EUR per hour, from element 1: 0.51 (0.61 with 21% VAT)
+      Flat fee: 0.356 EUR per session, from element 1: 0.36 (0.43 with 21% VAT)
+      Total: 3.39 EUR (4.10 with VAT)
+
+    """
+  expect explain(tariff, session, "--bill --cents --brief")
+    == CommandResult { exit_code: 0, stdout }
+}
+
+test "with --cents, a cent that no cost can take is shown as Rounding" with scenarios {
+  tariff = samples.tariff([
+    element_of([
+      component("ENERGY", "0.30", `"vat": 21, "step_size": 1`),
+      component("FLAT", "-3.205", `"step_size": 1`),
+    ]),
+  ])
+
+  session = friday([("17:00", "0", "charging"), ("18:00", "10", "ended")])
+  stdout = """
+    Session: Fri 2027-01-08 17:00:00 to 18:00:00 (1h, 10 kWh)
+
+    Bill
+      Energy: 10 kWh at 0.30 EUR per kWh, from element 1: 3.00 (3.63 with 21% VAT)
+      Charging time: 1h unpriced
+      Flat fee: -3.205 EUR per session, from element 1: -3.21 (no VAT)
+      Rounding: 0.00 (0.01 with VAT)
+      Total: -0.21 EUR (0.43 with VAT)
+
+    """
+  expect explain(tariff, session, "--bill --cents --brief")
+    == CommandResult { exit_code: 0, stdout }
+}
+
 // Warnings
+
+test "a session outside the tariff's dates gets warnings, whatever is in their brackets"
+    with scenarios {
+  tariff = samples.tariff(
+    [element("ENERGY", "0.30")],
+    `, "start_date_time": "2027-01-08T17:00:01+01:00[Asia/Tokyo]", "end_date_time": "2027-01-08T16:59:59Z"`,
+  )
+
+  session = friday([("17:00", "0", "charging"), ("18:00", "10", "ended")])
+  stdout = """
+    Session: Fri 2027-01-08 17:00:00 to 18:00:00 (1h, 10 kWh)
+    Warning: the session begins before the tariff's start_date_time, so another tariff may apply
+    Warning: the session ends after the tariff's end_date_time, so another tariff may apply
+
+    Bill
+      Energy: 10 kWh at 0.30 EUR per kWh, from element 1: 3.0000 (no VAT)
+      Charging time: 1h unpriced
+      Flat fee: unpriced
+      Total: 3.0000 EUR (3.0000 with VAT)
+
+    """
+  expect explain(tariff, session, "--bill --brief") == CommandResult { exit_code: 0, stdout }
+}
 
 test "a tariff's and an element's unknown fields are ignored, with a warning" with scenarios {
   elements: List<Text> = [
@@ -509,6 +727,31 @@ test "a time that happens twice is refused with its two offsets" with scenarios 
   expect explain(samples.tariff([element("ENERGY", "0.30")]), session) == CommandResult {
     exit_code: 1,
     stderr: "explain-tariff: session: readings[0].at: happens twice as the clocks go back, so add its offset, -04:00 or -05:00\n",
+  }
+}
+
+test "a time that the clocks skip is refused" with scenarios {
+  session = samples.timeline([
+    reading("2027-03-28 01:00", "0", "charging"),
+    reading("2027-03-28 02:30", "10", "ended"),
+  ])
+
+  expect explain(samples.tariff([element("ENERGY", "0.30")]), session) == CommandResult {
+    exit_code: 1,
+    stderr: "explain-tariff: session: readings[1].at: doesn't exist, because the clocks skip it\n",
+  }
+}
+
+test "if an offset has seconds, a time that happens twice is refused with both in UTC"
+    with scenarios {
+  session = samples.timeline(
+    [reading("1883-11-18 12:01", "0", "charging"), reading("1883-11-18 14:00", "10", "ended")],
+    "America/New_York",
+  )
+
+  expect explain(samples.tariff([element("ENERGY", "0.30")]), session) == CommandResult {
+    exit_code: 1,
+    stderr: "explain-tariff: session: readings[0].at: happens twice as the clocks go back, so write it in UTC, 1883-11-18T16:57:02.000Z or 1883-11-18T17:01:00.000Z\n",
   }
 }
 

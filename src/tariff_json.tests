@@ -325,3 +325,31 @@ test "a bad limit is refused for a bill alone, with its place" {
   expect refusal(with_limits(members)) == "accepted"
   expect refusal_of_bill(with_limits(members)) == reason
 }
+
+test "of several mistakes, the one that's read first is refused" {
+  // Each value is written as a mark, which is replaced by a bad value or a good one.
+  marked = `{"end_date_time": <j>, "start_date_time": <i>, "currency": <h>, "max_price": <g>,`
+    + `"min_price": <f>, "elements": [{"restrictions": <d>, "price_components": [`
+    + `{"step_size": <b>, "vat": <a>, "type": "TIME", "price": 1}, {"type": <c>, "price": 1}]},`
+    + `{"price_components": [{"type": "TIME", "price": 1, "vat": <e>}]}]}`
+  mistakes = [
+    ("<a>", "21", "elements[0].price_components[0].vat"),
+    ("<b>", "1", "elements[0].price_components[0].step_size"),
+    ("<c>", `"FLAT"`, "elements[0].price_components[1].type"),
+    ("<d>", "null", "elements[0].restrictions"),
+    ("<e>", "21", "elements[1].price_components[0].vat"),
+    ("<f>", "null", "min_price"),
+    ("<g>", "null", "max_price"),
+    ("<h>", `"EUR"`, "currency"),
+    ("<i>", "null", "start_date_time"),
+    ("<j>", "null", "end_date_time"),
+  ]
+
+  first = each(0..mistakes.size)
+  var source = marked
+  for at, (mark, good, _) in mistakes {
+    source = source.replace(mark, if at < first { good } else { "false" })
+  }
+
+  expect refusal_of_bill(source).cut(':').0 == mistakes[first].2
+}

@@ -1,9 +1,9 @@
 // The lines of the report's Bill section.
 part of report
 
-fn bill_lines(tariff: Tariff, statement: Statement) -> List<Text> {
+fn bill_lines(rated: RatedTariff, statement: Statement) -> List<Text> {
   places = statement.places
-  var lines = statement.rows.map(row => row_text(tariff, row, places))
+  var lines = statement.rows.map(row => row_text(rated, row, places))
   if statement.rounding != 0 {
     with_vat = decimal.text(statement.rounding, places)
     lines.push("Rounding: {decimal.text(0, places)} ({with_vat} with VAT)")
@@ -16,18 +16,18 @@ fn bill_lines(tariff: Tariff, statement: Statement) -> List<Text> {
     ("Total", some(settled.due)),
   ] {
     if shown is some(amounts) {
-      lines.push("{title}: {totals_text(tariff, amounts, places)}")
+      lines.push("{title}: {totals_text(rated.tariff, amounts, places)}")
     }
   }
 
   lines
 }
 
-fn row_text(tariff: Tariff, row: Row, places: Places) -> Text {
+fn row_text(rated: RatedTariff, row: Row, places: Places) -> Text {
   dimension = row.dimension
   quantity = if dimension == :flat_fee { "" } else { "{quantity_text(dimension, row.line)} " }
   purpose = if row.is_for_step { "for step_size " } else { "" }
-  "{dimension.title}: {quantity}{purpose}{charge_text(tariff, dimension, row.line, places)}"
+  "{dimension.title}: {quantity}{purpose}{charge_text(rated, dimension, row.line, places)}"
 }
 
 fn totals_text(tariff: Tariff, amounts: Totals, places: Places) -> Text {
@@ -45,7 +45,7 @@ fn quantity_text(dimension: Dimension, line: Line) -> Text {
   if dimension == :energy { "{wording.amount(quantity)} kWh" } else { wording.duration(quantity) }
 }
 
-fn charge_text(tariff: Tariff, dimension: Dimension, line: Line, places: Places) -> Text {
+fn charge_text(rated: RatedTariff, dimension: Dimension, line: Line, places: Places) -> Text {
   element = match line.share.pricing {
     :priced(position) => position
     :undecided => return "undecided"
@@ -53,11 +53,11 @@ fn charge_text(tariff: Tariff, dimension: Dimension, line: Line, places: Places)
   }
 
   cost = line.cost else panic("a priced line has a cost")
-  vat = match bills.rate_of(tariff, dimension, element).vat {
+  vat = match rated.rate_of(dimension, element).vat {
     some(rate) => "{decimal.text(cost.incl_vat, places)} with {rate.written}% VAT"
     none => "no VAT"
   }
 
   at = if dimension == :flat_fee { "" } else { "at " }
-  "{at}{price_from(tariff, dimension, element)}: {decimal.text(cost.excl_vat, places)} ({vat})"
+  "{at}{price_from(rated.tariff, dimension, element)}: {decimal.text(cost.excl_vat, places)} ({vat})"
 }

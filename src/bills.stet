@@ -1,9 +1,10 @@
 // Works out the bill: what each line costs, and the totals.
 
 import ./money { Cost }
+import ./rates { Rate, RatedTariff }
 import ./sessions { Session }
 import ./stretches
-import ./tariffs { Dimension, Rate, Tariff }
+import ./tariffs { Dimension }
 import ./totals { Settlement }
 import ./usage { Share, Usage }
 
@@ -18,24 +19,23 @@ pub data Section { dimension: Dimension, lines: List<Line>, step: Line? }
 // There's no settlement if the total is undecided.
 pub data Bill { sections: List<Section>, settlement: Settlement? }
 
-// The tariff has to have been read for a bill.
-pub fn make(tariff: Tariff, session: Session) -> Bill {
+pub fn make(rated: RatedTariff, session: Session) -> Bill {
   claim result.sections.size == Dimension.all.size
 
   // The lines have just the quantities and the prices of the report's stretches.
   claim every i, section in result.sections {
     dimension = Dimension.all[i]
-    found = stretches.find(tariff, session, dimension)
+    found = stretches.find(rated.tariff, session, dimension)
     section.dimension == dimension and usage.are_shares_of(section.shares(), dimension, found)
   }
 
   claim every i, section in result.sections {
     dimension = Dimension.all[i]
-    found = stretches.find(tariff, session, dimension)
+    found = stretches.find(rated.tariff, session, dimension)
     if may_be_stepped(result, dimension) {
       has_right_step(
         section,
-        tariff,
+        rated,
         usage.last_priced_winner(dimension, found),
         usage.priced_quantity(dimension, found),
       )
@@ -44,7 +44,7 @@ pub fn make(tariff: Tariff, session: Session) -> Bill {
     }
   }
 
-  claim every section in result.sections { has_right_costs(section, tariff) }
+  claim every section in result.sections { has_right_costs(section, rated) }
 
   // The lines add up exactly, and there's no total if any of them is in doubt.
   claim (result.settlement is none) == is_undecided(result)
@@ -53,23 +53,23 @@ pub fn make(tariff: Tariff, session: Session) -> Bill {
       settled,
       result.sections.sum(section => section.excl_vat()),
       result.sections.sum(section => section.incl_vat()),
-      tariff.min_price,
-      tariff.max_price,
+      rated.min_price,
+      rated.max_price,
     )
   }
 
   usages = Dimension.all.map(
-    dimension => usage.measure(dimension, stretches.find(tariff, session, dimension))
+    dimension => usage.measure(dimension, stretches.find(rated.tariff, session, dimension))
   )
   is_decided = usages.all(used => used.shares.all(share => share.pricing is not :undecided))
   is_parking_priced = usages[Int(Dimension.parking_time)].last_priced is not none
   sections = Dimension.all.map(dimension => {
     has_step = is_decided and is_stepped(dimension, is_parking_priced)
-    section_for(tariff, dimension, usages[Int(dimension)], has_step)
+    section_for(rated, dimension, usages[Int(dimension)], has_step)
   })
 
   if not is_decided { return Bill { sections, settlement: none } }
-  settlement = totals.settle(sum_of(sections), tariff.min_price, tariff.max_price)
+  settlement = totals.settle(sum_of(sections), rated.min_price, rated.max_price)
   Bill { sections, settlement }
 }
 
@@ -80,46 +80,40 @@ table is_stepped(dimension: Dimension, is_parking_priced: Bool) -> Bool {
   :flat_fee      | _ => false
 }
 
-fn section_for(tariff: Tariff, dimension: Dimension, used: Usage, has_step: Bool) -> Section {
+fn section_for(rated: RatedTariff, dimension: Dimension, used: Usage, has_step: Bool) -> Section {
   claim result.dimension == dimension and result.shares() == used.shares
-  claim has_right_costs(result, tariff)
+  claim has_right_costs(result, rated)
   claim if has_step {
-    has_right_step(result, tariff, used.last_priced, usage.priced_part(used.shares))
+    has_right_step(result, rated, used.last_priced, usage.priced_part(used.shares))
   } else {
     result.step is none
   }
 
   Section {
     dimension,
-    lines: used.shares.map(share => line_for(tariff, dimension, share)),
-    step: if has_step { step_line(tariff, dimension, used) } else { none },
+    lines: used.shares.map(share => line_for(rated, dimension, share)),
+    step: if has_step { step_line(rated, dimension, used) } else { none },
   }
 }
 
-fn step_line(tariff: Tariff, dimension: Dimension, used: Usage) -> Line? {
+fn step_line(rated: RatedTariff, dimension: Dimension, used: Usage) -> Line? {
   element = try used.last_priced
-  step_size = rate_of(tariff, dimension, element).step_size
+  step_size = rated.rate_of(dimension, element).step_size
   if step_size == 0 { return none }
 
   step = if dimension == :energy { step_size * units_per_wh } else { step_size }
   priced = used.shares.sum(share => if share.pricing is :priced(_) { share.quantity } else { 0 })
   extra = priced.round_up(step) - priced
   if extra == 0 { return none }
-  line_for(tariff, dimension, Share { pricing: :priced(element), quantity: extra })
+  line_for(rated, dimension, Share { pricing: :priced(element), quantity: extra })
 }
 
-fn line_for(tariff: Tariff, dimension: Dimension, share: Share) -> Line {
-  claim result.share == share and has_right_cost(result, tariff, dimension)
+fn line_for(rated: RatedTariff, dimension: Dimension, share: Share) -> Line {
+  claim result.share == share and has_right_cost(result, rated, dimension)
 
   :priced(element) = share.pricing else return Line { share, cost: none }
-  rate = rate_of(tariff, dimension, element)
+  rate = rated.rate_of(dimension, element)
   Line { share, cost: money.cost(share.quantity, dimension.per_price, rate.price, rate.vat) }
-}
-
-pub fn rate_of(tariff: Tariff, dimension: Dimension, element: Size) -> read Rate {
-  component =
-    tariff.elements[element].component(dimension) else panic("a winner prices its dimension")
-  component.rate else panic("the tariff was read for a bill")
 }
 
 fn sum_of(sections: [Section]) -> Cost {
@@ -168,16 +162,22 @@ spec fn may_be_stepped(bill: Bill, dimension: Dimension) -> Bool {
 }
 
 // The rate of the component whose price the report shows.
-spec fn shown_rate(tariff: Tariff, dimension: Dimension, element: Size) -> Rate? {
-  (try (try tariff.elements.get(element)).component(dimension)).rate
+spec fn shown_rate(rated: RatedTariff, dimension: Dimension, element: Size) -> Rate? {
+  at = try (try rated.tariff.elements.get(element)).find_component(dimension)
+  (try rated.rates.get(element)).get(at)
 }
 
 // Less than one step is added, at the last priced stretch's price, and that makes whole steps.
-spec fn has_right_step(section: Section, tariff: Tariff, last_priced: Size?, priced: Int) -> Bool {
+spec fn has_right_step(
+  section: Section,
+  rated: RatedTariff,
+  last_priced: Size?,
+  priced: Int,
+) -> Bool {
   opaque
   dimension = section.dimension
   element = last_priced else return section.step is none
-  rate = shown_rate(tariff, dimension, element) else return false
+  rate = shown_rate(rated, dimension, element) else return false
   step = rate.step_size * if dimension == :energy { 10 } else { 1 }
   match section.step {
     some(line) => line.share.pricing == :priced(element)
@@ -187,13 +187,13 @@ spec fn has_right_step(section: Section, tariff: Tariff, last_priced: Size?, pri
   }
 }
 
-spec fn has_right_costs(section: Section, tariff: Tariff) -> Bool {
+spec fn has_right_costs(section: Section, rated: RatedTariff) -> Bool {
   opaque
-  (every line in section.lines { has_right_cost(line, tariff, section.dimension) })
-    and if section.step is some(line) { has_right_cost(line, tariff, section.dimension) }
+  (every line in section.lines { has_right_cost(line, rated, section.dimension) })
+    and if section.step is some(line) { has_right_cost(line, rated, section.dimension) }
 }
 
-spec fn has_right_cost(line: Line, tariff: Tariff, dimension: Dimension) -> Bool {
+spec fn has_right_cost(line: Line, rated: RatedTariff, dimension: Dimension) -> Bool {
   :priced(element) = line.share.pricing else return line.cost is none
   per = match dimension {
     :energy => 10_000
@@ -201,7 +201,7 @@ spec fn has_right_cost(line: Line, tariff: Tariff, dimension: Dimension) -> Bool
     :flat_fee => 1
   }
 
-  shown_rate(tariff, dimension, element) is some(rate)
+  shown_rate(rated, dimension, element) is some(rate)
     and line.cost is some(cost)
     and money.is_cost_of(cost, line.share.quantity, per, rate.price, rate.vat)
 }

@@ -11,7 +11,7 @@ fn bill_of(
   more: Str = "",
   is_in_cents: Bool = false,
 ) -> Text {
-  tariff = tariff_json.parse(samples.tariff(elements, more), is_for_bill: true)
+  tariff = tariff_json.parse_for_bill(samples.tariff(elements, more))
   printed =
     report.write_bill(tariff, session_json.parse(session), is_brief: true, is_in_cents: is_in_cents)
   lines = (printed.cut_text("\nBill\n").1 else panic("there's a bill")).lines()

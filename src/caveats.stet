@@ -1,8 +1,9 @@
 // What a reader should know before comparing the report with a bill.
 
+import ./rates { PriceLimit, RatedTariff }
 import ./restrictions { Restriction }
 import ./sessions { Interval, Session }
-import ./tariffs { Dimension, Element, Tariff }
+import ./tariffs { Dimension, Element, Tariff, UnknownFields }
 import ./wording
 
 // These are true of every report.
@@ -17,7 +18,29 @@ pub const general: List<Text> = [
 pub const left_out =
   "Prices exclude VAT. Taxes, reservations, step_size rounding and totals are left out."
 
-pub fn warnings(tariff: Tariff, session: Session, is_for_bill: Bool = false) -> List<Text> {
+pub fn report_warnings(tariff: Tariff, session: Session) -> List<Text> {
+  has_parking = session.has_parking()
+  about_validity(tariff, session)
+    + about_limits_left_out(tariff)
+    + about_unknown_fields("the tariff", tariff.unknown_fields)
+    + about_each_element(tariff, element => oddities(element, has_parking))
+    + about_crossings(tariff, session)
+}
+
+// A bill applies the price limits, so it points out their unknown fields, where a report only says
+// that they're left out. It has no reasons, so it also warns of reservations.
+pub fn bill_warnings(rated: RatedTariff, session: Session) -> List<Text> {
+  tariff = rated.tariff
+  has_parking = session.has_parking()
+  about_validity(tariff, session)
+    + about_unknown_fields("the tariff", tariff.unknown_fields)
+    + about_limit("min_price", rated.min_price)
+    + about_limit("max_price", rated.max_price)
+    + about_each_element(tariff, element => oddities(element, has_parking) + reservation(element))
+    + about_crossings(tariff, session)
+}
+
+fn about_validity(tariff: Tariff, session: Session) -> List<Text> {
   var found = List<Text>()
   if tariff.valid_from is some(from) and session.began < from {
     found.push(
@@ -29,42 +52,42 @@ pub fn warnings(tariff: Tariff, session: Session, is_for_bill: Bool = false) -> 
     found.push("the session ends after the tariff's end_date_time, so another tariff may apply")
   }
 
-  if tariff.has_price_limits and not is_for_bill {
-    found.push("the tariff's min_price or max_price may change the total, and is left out")
-  }
+  found
+}
 
-  for name in tariff.unknown_fields { found.push("the tariff {unknown_field(name)}") }
-  for (title, given) in [("min_price", tariff.min_price), ("max_price", tariff.max_price)] {
-    limit = given else continue
-    for name in limit.unknown_fields { found.push("the tariff's {title} {unknown_field(name)}") }
-  }
+fn about_limits_left_out(tariff: Tariff) -> List<Text> {
+  if not tariff.has_price_limits { return [] }
+  ["the tariff's min_price or max_price may change the total, and is left out"]
+}
 
-  has_parking = session.legs.any(leg => leg.interval.activity == :parking)
+fn about_limit(name: Str, given: PriceLimit?) -> List<Text> {
+  limit = given else return []
+  about_unknown_fields("the tariff's {name}", limit.unknown_fields)
+}
+
+fn about_unknown_fields(owner: Str, names: UnknownFields) -> List<Text> {
+  names.map(name => "{owner} {unknown_field(name)}")
+}
+
+// Each remark is put after its element's name.
+fn about_each_element(tariff: Tariff, remarks: fn(Element) -> List<Text>) -> List<Text> {
+  var found = List<Text>()
   for position, element in tariff.elements {
     name = wording.element(position)
-    for oddity in oddities(element) { found.push("{name} {oddity}") }
-    if has_parking and is_swayed_by_parking(element) {
-      found.push(
-        "{name} limits power or current, which are 0 while parking unless the timeline gives them"
-      )
-    }
-
-    if is_for_bill and element.restrictions.has(:reservation) {
-      found.push("{name} prices a reservation, which the bill leaves out")
-    }
-  }
-
-  for limit in often_crossed(tariff, session) {
-    found.push(
-      "the average power keeps crossing {wording.amount(limit)} kW, so the meter may be too coarse: give kw"
-    )
+    for remark in remarks(element) { found.push("{name} {remark}") }
   }
 
   found
 }
 
+fn about_crossings(tariff: Tariff, session: Session) -> List<Text> {
+  often_crossed(tariff, session).map(limit => {
+    "the average power keeps crossing {wording.amount(limit)} kW, so the meter may be too coarse: give kw"
+  })
+}
+
 // What the tariff's author may not have meant, and other programs may read differently.
-fn oddities(element: Element) -> List<Text> {
+fn oddities(element: Element, has_parking: Bool) -> List<Text> {
   var found = List<Text>()
   for dimension in Dimension.all {
     if element.components.count(component => component.dimension == dimension) > 1 {
@@ -83,7 +106,16 @@ fn oddities(element: Element) -> List<Text> {
     }
   }
 
+  if has_parking and is_swayed_by_parking(element) {
+    found.push("limits power or current, which are 0 while parking unless the timeline gives them")
+  }
+
   found
+}
+
+fn reservation(element: Element) -> List<Text> {
+  if not element.restrictions.has(:reservation) { return [] }
+  ["prices a reservation, which the bill leaves out"]
 }
 
 fn unknown_field(name: Str, place: Str = "") -> Text {

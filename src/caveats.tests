@@ -7,7 +7,10 @@ import ./tariff_json
 
 // The session lasts from 16:00 to 19:00 UTC.
 fn warnings_for(elements: [Text], more: Str = "") -> List<Text> {
-  warnings(tariff_json.parse(samples.tariff(elements, more)), session_json.parse(samples.evening()))
+  report_warnings(
+    tariff_json.parse(samples.tariff(elements, more)),
+    session_json.parse(samples.evening()),
+  )
 }
 
 fn warnings_with(members: Str) -> List<Text> { warnings_for([element("FLAT", "1")], ", {members}") }
@@ -172,24 +175,25 @@ fn draw_tariff(edit rng: Rng, is_for_bill: Bool) -> Written {
   Written { ..own, warnings: expected + elements.warnings }
 }
 
-// The report or the bill, from the blank line that follows the warnings.
-fn below_warnings(tariff: Tariff, session: Session, is_for_bill: Bool) -> Text {
-  text = if is_for_bill {
-    report.write_bill(tariff, session, is_brief: false)
+// The warnings, and the report or the bill from the blank line that follows them.
+fn explained(source: Str, is_for_bill: Bool) -> (List<Text>, Text) {
+  session = session_json.parse(samples.evening())
+  (warnings, text) = if is_for_bill {
+    rated = tariff_json.parse_for_bill(source)
+    (bill_warnings(rated, session), report.write_bill(rated, session, is_brief: false))
   } else {
-    report.write(tariff, session, is_brief: false)
+    tariff = tariff_json.parse(source)
+    (report_warnings(tariff, session), report.write(tariff, session, is_brief: false))
   }
 
-  copy (text.cut_text("\n\n").1 else panic("there's a section"))
+  (warnings, copy (text.cut_text("\n\n").1 else panic("there's a section")))
 }
 
 test "each field, at any level, is either known or warned of and ignored, in the order written" {
   var rng = random.new(u64(each(0..300)))
   is_for_bill = each(false, true)
   written = draw_tariff(edit rng, is_for_bill)
-  tariff = tariff_json.parse(written.json, is_for_bill)
-  session = session_json.parse(samples.evening())
-  expect warnings(tariff, session, is_for_bill) == written.warnings
-  expect below_warnings(tariff, session, is_for_bill)
-    == below_warnings(tariff_json.parse(written.clean, is_for_bill), session, is_for_bill)
+  (warnings, rest) = explained(written.json, is_for_bill)
+  expect warnings == written.warnings
+  expect rest == explained(written.clean, is_for_bill).1
 }

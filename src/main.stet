@@ -6,6 +6,7 @@ import json
 import printf
 import ./report
 import ./session_json
+import ./sessions { Session }
 import ./tariff_json
 
 // Explains which price of an OCPI 2.2.1 tariff applies at each moment of a charging session.
@@ -36,13 +37,15 @@ fn load<T: Owned>(file: cli.File, parse: fn([u8]) -> T fails json.Error) -> T {
   }
 }
 
+fn load_session(file: cli.File) -> Session { load(file, source => session_json.parse(source)) }
+
 fn run(options: Options) {
-  tariff = load(options.tariff, source => tariff_json.parse(source, options.bill))
-  session = load(options.session, source => session_json.parse(source))
   text = if options.bill {
-    report.write_bill(tariff, session, options.brief, options.cents)
+    rated = load(options.tariff, source => tariff_json.parse_for_bill(source))
+    report.write_bill(rated, load_session(options.session), options.brief, options.cents)
   } else {
-    report.write(tariff, session, options.brief)
+    tariff = load(options.tariff, source => tariff_json.parse(source))
+    report.write(tariff, load_session(options.session), options.brief)
   }
 
   io.write_stdout(text) catch e {

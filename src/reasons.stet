@@ -49,7 +49,7 @@ pub fn find(tariff: Tariff, dimension: Dimension, stretch: Stretch) -> List<Find
   proof choices_agree_throughout(tariff, dimension, stretch)
   var findings = List<Finding>()
   for position, element in tariff.elements {
-    if element.component(dimension) is none { continue }
+    if element.find_component(dimension) is none { continue }
     if stretch.outcome.last_choice() is some(last) and last < position {
       if matches_somewhere(element, stretch) {
         findings.push(Finding { position, reason: :outranked })

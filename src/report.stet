@@ -7,6 +7,7 @@ import printf
 import zone
 import ./bills { Line }
 import ./caveats
+import ./rates { RatedTariff }
 import ./reasons
 import ./sessions { Elapsed, Session }
 import ./statements { Row, Statement }
@@ -70,7 +71,7 @@ fn Calendar.span(self, from: Elapsed, to: Elapsed) -> Text {
 
 pub fn write(tariff: Tariff, session: Session, is_brief: Bool) -> Text {
   calendar = Calendar(session)
-  var report = opening(calendar, caveats.warnings(tariff, session))
+  var report = opening(calendar, caveats.report_warnings(tariff, session))
   for dimension in Dimension.all {
     report.add("\n{dimension.title}\n")
     for stretch in stretches.find(tariff, session, dimension) {
@@ -95,15 +96,15 @@ pub fn write(tariff: Tariff, session: Session, is_brief: Bool) -> Text {
 }
 
 pub fn write_bill(
-  tariff: Tariff,
+  rated: RatedTariff,
   session: Session,
   is_brief: Bool,
   is_in_cents: Bool = false,
 ) -> Text {
-  var report = opening(Calendar(session), caveats.warnings(tariff, session, is_for_bill: true))
-  exact = statements.of(bills.make(tariff, session))
+  var report = opening(Calendar(session), caveats.bill_warnings(rated, session))
+  exact = statements.of(bills.make(rated, session))
   statement = if is_in_cents { statements.in_cents(exact) } else { exact }
-  report.add(titled("Bill", bill_lines(tariff, statement)))
+  report.add(titled("Bill", bill_lines(rated, statement)))
   if not is_brief { report.add(titled("Notes", caveats.general)) }
   report
 }
@@ -178,7 +179,7 @@ fn explanation(tariff: Tariff, dimension: Dimension, stretch: Stretch) -> List<T
 
 fn price(tariff: Tariff, dimension: Dimension, position: Size) -> Text {
   component =
-    tariff.elements[position].component(dimension) else panic("a winner prices its dimension")
+    tariff.elements[position].components[tariff.find_winning_component(dimension, position)]
   "{component.price} {currency(tariff)} {dimension.unit}"
 }
 

@@ -467,15 +467,14 @@ test "the bill is the one that the model works out from the printed report" {
     }
   }))
 
-  bill =
-    write_bill(tariff_json.parse(terms.tariff(case), is_for_bill: true), session, is_brief: true)
+  bill = write_bill(tariff_json.parse_for_bill(terms.tariff(case)), session, is_brief: true)
   expect bill.cut_text("\nBill\n").1 == terms.bill(case, shown).map(line => "  {line}\n").join("")
 }
 
 test "the bill in cents agrees with the one at four decimals, and adds up" {
   seed = u64(each(0..model.drawn_cases))
   case = model.Case.drawn(seed)
-  tariff = tariff_json.parse(Terms.drawn(seed, case).tariff(case), is_for_bill: true)
+  tariff = tariff_json.parse_for_bill(Terms.drawn(seed, case).tariff(case))
   session = session_json.parse(case.timeline())
   exact = write_bill(tariff, session, is_brief: true)
   in_cents = write_bill(tariff, session, is_brief: true, is_in_cents: true)
@@ -489,11 +488,7 @@ fn bill_section(report: Str) -> List<Text> {
 }
 
 fn bill_of(tariff: Str, session: Str) -> Text {
-  write_bill(
-    tariff_json.parse(tariff, is_for_bill: true),
-    session_json.parse(session),
-    is_brief: true,
-  )
+  write_bill(tariff_json.parse_for_bill(tariff), session_json.parse(session), is_brief: true)
 }
 
 fn warnings_in(report: Str) -> List<Text> {

@@ -252,6 +252,8 @@ pub fn Session.new(take zone: Zone, began: Moment, intervals: [Interval]) -> Ses
 
 pub fn Session.end(self) -> Point { @legs[@legs.size - 1].interval.to }
 
+pub fn Session.has_parking(self) -> Bool { @legs.any(leg => leg.interval.activity == :parking) }
+
 pub fn Session.moment_at(self, second: Elapsed) -> Moment { @began + Duration.from_seconds(second) }
 
 fn split_at_clock_changes(interval: Interval, zone: Zone, began: Moment) -> List<Leg> {

@@ -5,12 +5,11 @@ import json { Node }
 import time
 import zone { Zone }
 import ./money { Price, Vat, price_places }
+import ./rates { PriceLimit, Rate, RatedTariff, StepSize }
 import ./restrictions {
   Amount, Quantity, Restriction, SecondOfDay, Weekday, amount_places, max_amount,
 }
-import ./tariffs {
-  Component, Dimension, Element, PriceLimit, Rate, StepSize, Tariff, UnknownFields,
-}
+import ./tariffs { Component, Dimension, Element, Tariff, UnknownFields }
 
 const tariff_fields: [Str] = [
   "country_code", "party_id", "id", "currency", "type", "tariff_alt_text", "tariff_alt_url",
@@ -18,26 +17,49 @@ const tariff_fields: [Str] = [
   "last_updated",
 ]
 
-// What only a bill needs is read, and may be refused, only if `is_for_bill`.
-pub fn parse(source: [u8], is_for_bill: Bool = false) -> Tariff {
+pub fn parse(source: [u8]) -> Tariff {
   document = json.parse(source)
-  elements =
-    document.at("elements").list(min_items: 1, f: element => read_element(element, is_for_bill))
-  (min_price, max_price) = if is_for_bill {
-    read_price_limits(document.root())
-  } else {
-    (none, none)
-  }
+  elements = one_or_more(document.at("elements"), element => {
+    read_element(element, one_or_more(element.at("price_components"), each => read_component(each)))
+  })
 
+  read_tariff(document.root(), elements)
+}
+
+// Also reads, and may refuse, what only a bill needs. Each rate is read with its component, so that
+// a mistake in an earlier component is the one that's reported.
+pub fn parse_for_bill(source: [u8]) -> RatedTariff {
+  document = json.parse(source)
+  var all_rates = List<List<Rate>>()
+  elements = one_or_more(document.at("elements"), element => {
+    var own_rates = List<Rate>()
+    components = one_or_more(element.at("price_components"), each => {
+      component = read_component(each)
+      own_rates.push(read_rate(each, component.price))
+      component
+    })
+
+    all_rates.push(own_rates)
+    read_element(element, components)
+  })
+
+  (min_price, max_price) = read_price_limits(document.root())
+  tariff = read_tariff(document.root(), elements)
+  RatedTariff { tariff, rates: all_rates, min_price, max_price }
+}
+
+fn one_or_more<T: Owned>(node: Node, read_item: fn(Node) -> T fails json.Error) -> List<T> {
+  node.list(min_items: 1, f: read_item)
+}
+
+fn read_tariff(node: Node, take elements: List<Element>) -> Tariff {
   Tariff {
-    currency: document.at("currency").text(3, 3),
+    currency: node.at("currency").text(3, 3),
     elements,
-    valid_from: read_date_time(document.at("start_date_time")),
-    valid_until: read_date_time(document.at("end_date_time")),
-    has_price_limits: document.at("min_price").has_value() or document.at("max_price").has_value(),
-    min_price,
-    max_price,
-    unknown_fields: fields_other_than(tariff_fields, document.root()),
+    valid_from: read_date_time(node.at("start_date_time")),
+    valid_until: read_date_time(node.at("end_date_time")),
+    has_price_limits: node.at("min_price").has_value() or node.at("max_price").has_value(),
+    unknown_fields: fields_other_than(tariff_fields, node),
   }
 }
 
@@ -79,16 +101,15 @@ fn read_date_time(node: Node) -> Moment? {
   moment
 }
 
-fn read_element(node: Node, is_for_bill: Bool) -> Element {
+fn read_element(node: Node, take components: List<Component>) -> Element {
   Element {
-    components: node.at("price_components")
-      .list(min_items: 1, f: each => read_component(each, is_for_bill)),
+    components,
     restrictions: read_restrictions(node.at("restrictions")),
     unknown_fields: fields_other_than(["price_components", "restrictions"], node),
   }
 }
 
-fn read_component(node: Node, is_for_bill: Bool) -> Component {
+fn read_component(node: Node) -> Component {
   name = node.at("type").text()
   dimension = Dimension.all.first_where(each => each.ocpi_name == name)
     else fail node.at("type").error("must be ENERGY, TIME, PARKING_TIME or FLAT")
@@ -96,7 +117,6 @@ fn read_component(node: Node, is_for_bill: Bool) -> Component {
   Component {
     dimension,
     price,
-    rate: if is_for_bill { read_rate(node, price) } else { none },
     unknown_fields: fields_other_than(["type", "price", "vat", "step_size"], node),
   }
 }
@@ -139,7 +159,7 @@ fn read_vat(node: Node) -> Vat? {
 fn read_step_size(node: Node) -> StepSize {
   if not node.has_value() { return 0 }
   if node.as_text() is not none { fail node.error("must be a number") }
-  node.decimal(0, tariffs.max_step_size, 0)
+  node.decimal(0, rates.max_step_size, 0)
 }
 
 fn read_amount(node: Node) -> Amount { node.decimal(0, max_amount, amount_places) }

@@ -205,13 +205,10 @@ fn with_component(members: Str) -> Text {
   with_element(`{"price_components": [{"type": "ENERGY", ` + members + "}]}")
 }
 
-fn rate_of(members: Str) -> Rate {
-  parse(with_component(members), is_for_bill: true).elements[0].components[0].rate
-    else panic("it was read for a bill")
-}
+fn rate_of(members: Str) -> Rate { parse_for_bill(with_component(members)).rates[0][0] }
 
 fn refusal_of_bill(source: Str) -> Text {
-  _ = parse(source, is_for_bill: true) catch e { return "{e.path}: {e.reason}" }
+  _ = parse_for_bill(source) catch e { return "{e.path}: {e.reason}" }
   "accepted"
 }
 
@@ -292,15 +289,14 @@ fn with_limits(members: Str) -> Text {
 }
 
 test "a limit's amounts are only compared with the same amounts of the other" {
-  tariff = parse(
+  rated = parse_for_bill(
     with_limits(
       `"min_price": {"excl_vat": 1.5, "incl_vat": 9}, "max_price": {"excl_vat": 1.50, "incl_vat": null}`
-    ),
-    is_for_bill: true,
+    )
   )
 
-  expect tariff.min_price == PriceLimit { excl_vat: 15_000, incl_vat: 90_000 }
-  expect tariff.max_price == PriceLimit { excl_vat: 15_000, incl_vat: none }
+  expect rated.min_price == PriceLimit { excl_vat: 15_000, incl_vat: 90_000 }
+  expect rated.max_price == PriceLimit { excl_vat: 15_000, incl_vat: none }
 }
 
 test "a bad limit is refused for a bill alone, with its place" {

@@ -3,7 +3,6 @@
 part tariff_proofs
 
 import ./currents { Current, Currents, Span }
-import ./money { Price, Vat }
 import ./restrictions { Amount, Facts, Restriction, Verdict }
 
 // Quantities are in ten-thousandths of a kWh, seconds or sessions. A price is for `per_price` of
@@ -19,20 +18,7 @@ pub table Dimension | ocpi_name: Str | title: Str      | unit: Str     | per_pri
 pub type UnknownFields = List<Text>
 
 // `price` is shown, so it's kept as the tariff wrote it, with all of its digits.
-pub data Component {
-  dimension: Dimension,
-  price: Text,
-  rate: Rate? = none,  // only if the tariff was read for a bill
-  unknown_fields: UnknownFields = [],
-}
-
-pub const max_step_size = 100_000_000_000
-
-// In Wh or seconds. A step of 0 rounds nothing.
-pub type StepSize = Int where 0 <= it <= max_step_size
-
-// What a bill needs of a component.
-pub data Rate { price: Price, vat: Vat?, step_size: StepSize }
+pub data Component { dimension: Dimension, price: Text, unknown_fields: UnknownFields = [] }
 
 pub data Element {
   components: List<Component>,
@@ -40,17 +26,12 @@ pub data Element {
   unknown_fields: UnknownFields = [],
 }
 
-// In ten-thousandths of the currency.
-pub data PriceLimit { excl_vat: Amount, incl_vat: Amount?, unknown_fields: UnknownFields = [] }
-
 pub data Tariff {
   currency: Text,
   elements: List<Element>,
   valid_from: Moment? = none,
   valid_until: Moment? = none,
-  has_price_limits: Bool = false,  // on the session's total
-  min_price: PriceLimit? = none,   // These two are only read for a bill.
-  max_price: PriceLimit? = none,
+  has_price_limits: Bool = false,  // whether it gives a min_price or a max_price, even a bad one
   unknown_fields: UnknownFields = [],
 }
 
@@ -119,19 +100,27 @@ pub spec fn Outcome.is_settled_before(self, position: Int) -> Bool {
   @last_choice() is some(last) and last < position
 }
 
-pub fn Element.component(self, dimension: Dimension) -> read Component? {
+// Returns the position of the component that prices the dimension.
+pub fn Element.find_component(self, dimension: Dimension) -> Size? {
   claim (result is not none) == prices(self, dimension)
-  claim if result is some(found) { found.dimension == dimension and @components.has(found) }
+  claim if result is some(at) {
+    at < @components.size and @components[at].dimension == dimension
+  }
 
   // Of two prices for one dimension, the first is used.
   claim every i, component in @components {
     if component.dimension == dimension
         and every earlier in 0..i { @components[earlier].dimension != dimension } {
-      result is some(found) and found == component
+      result == i
     }
   }
 
-  @components.first_where(component => component.dimension == dimension)
+  @components.find_where(component => component.dimension == dimension)
+}
+
+// The same, for an element that an Outcome names.
+pub fn Tariff.find_winning_component(self, dimension: Dimension, winner: Size) -> Size {
+  @elements[winner].find_component(dimension) else panic("a winner prices its dimension")
 }
 
 // One unmet restriction rules an element out, even if another can't be tested.
@@ -176,7 +165,7 @@ pub fn Tariff.winner(self, dimension: Dimension, facts: Facts) -> Outcome {
     invariant are_doubtful(self, dimension, facts, doubtful, position)
 
     proof supposing_only_settles(element, facts)
-    if element.component(dimension) is none { continue }
+    if element.find_component(dimension) is none { continue }
     match element.verdict(facts) {
       :met => {
         proof nothing_is_left(self, dimension, facts, position + 1)

@@ -1,7 +1,7 @@
 // Keeps a bill's totals within the tariff's min_price and max_price.
 
 import ./money { Cost, Money }
-import ./tariffs { PriceLimit }
+import ./rates { PriceLimit }
 
 // The second is none if the VAT is unknown.
 pub data Totals { excl_vat: Money, incl_vat: Money? }

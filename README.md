@@ -228,9 +228,8 @@ Proved, for any tariff and list of readings, once they've been read from the fil
   add up, or if the total is undecided. Otherwise a cost may move by almost a cent, as from 1.2399 to
   1.23, and which ones move is only tested.
 
-The proofs begin after the JSON is read, and end before any text is written. They also leave out one
-step between: the bill's lines are gathered into one list for printing, and it's only proved that
-this keeps their sums. They trust Stet's libraries for the calendar and the zones' offsets. They
+The proofs begin after the JSON is read, and end before any text is written. They trust Stet's
+libraries for the calendar and the zones' offsets. They
 don't show that the program finishes, or that it never panics: ranges and indexes that aren't proved
 are checked as it runs.
 

@@ -1,15 +1,15 @@
 // The lines of the report's Bill section.
 part of report
 
-fn bill_lines(rated: RatedTariff, statement: Statement) -> List<Text> {
-  places = statement.places
-  var lines = statement.rows.map(row => row_text(rated, row, places))
-  if statement.rounding != 0 {
-    with_vat = decimal.text(statement.rounding, places)
+fn bill_lines(rated: RatedTariff, bill: Bill) -> List<Text> {
+  places = bill.places
+  var lines = bill.lines.map(line => line_text(rated, line, places))
+  if bill.rounding != 0 {
+    with_vat = decimal.text(bill.rounding, places)
     lines.push("Rounding: {decimal.text(0, places)} ({with_vat} with VAT)")
   }
 
-  settled = statement.settlement else return lines + ["Total: undecided"]
+  settled = bill.settlement else return lines + ["Total: undecided"]
   for (title, shown) in [
     ("Before min_price", settled.before_min),
     ("Before max_price", settled.before_max),
@@ -23,11 +23,10 @@ fn bill_lines(rated: RatedTariff, statement: Statement) -> List<Text> {
   lines
 }
 
-fn row_text(rated: RatedTariff, row: Row, places: Places) -> Text {
-  dimension = row.dimension
-  quantity = if dimension == :flat_fee { "" } else { "{quantity_text(dimension, row.line)} " }
-  purpose = if row.is_for_step { "for step_size " } else { "" }
-  "{dimension.title}: {quantity}{purpose}{charge_text(rated, dimension, row.line, places)}"
+fn line_text(rated: RatedTariff, line: Line, places: Places) -> Text {
+  quantity = if line.dimension == :flat_fee { "" } else { "{quantity_text(line)} " }
+  purpose = if line.is_for_step { "for step_size " } else { "" }
+  "{line.dimension.title}: {quantity}{purpose}{charge_text(rated, line, places)}"
 }
 
 fn totals_text(tariff: Tariff, amounts: Totals, places: Places) -> Text {
@@ -40,19 +39,23 @@ fn totals_text(tariff: Tariff, amounts: Totals, places: Places) -> Text {
   "{decimal.text(amounts.excl_vat, places)} {currency(tariff)} ({vat})"
 }
 
-fn quantity_text(dimension: Dimension, line: Line) -> Text {
+fn quantity_text(line: Line) -> Text {
   quantity = line.share.quantity
-  if dimension == :energy { "{wording.amount(quantity)} kWh" } else { wording.duration(quantity) }
+  if line.dimension == :energy {
+    "{wording.amount(quantity)} kWh"
+  } else {
+    wording.duration(quantity)
+  }
 }
 
-fn charge_text(rated: RatedTariff, dimension: Dimension, line: Line, places: Places) -> Text {
+fn charge_text(rated: RatedTariff, line: Line, places: Places) -> Text {
   element = match line.share.pricing {
     :priced(position) => position
     :undecided => return "undecided"
     :unpriced => return "unpriced"
   }
 
-  cost = line.cost else panic("a priced line has a cost")
+  (dimension, cost) = (line.dimension, line.cost)
   vat = match rated.rate_of(dimension, element).vat {
     some(rate) => "{decimal.text(cost.incl_vat, places)} with {rate.written}% VAT"
     none => "no VAT"

@@ -1,58 +1,70 @@
 // Works out the bill: what each line costs, and the totals.
 
-import ./money { Cost }
+part bill_in_cents
+
+import decimal { Places }
+import ./cents { Apportioned }
+import ./money { Cost, Money, excl_vat_of, incl_vat_of }
 import ./rates { Rate, RatedTariff }
+import ./restrictions { amount_places }
 import ./sessions { Session }
 import ./stretches
 import ./tariffs { Dimension }
-import ./totals { Settlement }
+import ./totals { Settlement, Totals }
 import ./usage { Share, Usage }
 
 const units_per_wh = 10
 
-// Only a priced line has a cost.
-pub data Line { share: Share, cost: Cost? }
+pub data Line {
+  dimension: Dimension,
+  share: Share,
+  is_for_step: Bool,  // whether the share is what step_size adds
+  cost: Cost,         // zero unless the share is priced
+}
 
-// `step` is what step_size adds.
-pub data Section { dimension: Dimension, lines: List<Line>, step: Line? }
-
-// There's no settlement if the total is undecided.
-pub data Bill { sections: List<Section>, settlement: Settlement? }
+pub data Bill {
+  lines: List<Line>,        // as they're printed
+  settlement: Settlement?,  // none if the total is undecided
+  rounding: Money = 0,      // what the lines lack of the total with VAT, which only cents can cause
+  places: Places,           // every amount is counted in this decimal place
+}
 
 pub fn make(rated: RatedTariff, session: Session) -> Bill {
-  claim result.sections.size == Dimension.all.size
+  claim result.places == 4 and result.rounding == 0
+  claim are_in_order(result.lines)
 
   // The lines have just the quantities and the prices of the report's stretches.
-  claim every i, section in result.sections {
-    dimension = Dimension.all[i]
+  claim every dimension in Dimension.all {
     found = stretches.find(rated.tariff, session, dimension)
-    section.dimension == dimension and usage.are_shares_of(section.shares(), dimension, found)
+    usage.are_shares_of(shares_in(result.lines, dimension), dimension, found)
   }
 
-  claim every i, section in result.sections {
-    dimension = Dimension.all[i]
+  claim every dimension in Dimension.all {
     found = stretches.find(rated.tariff, session, dimension)
+    step = step_in(result.lines, dimension)
     if may_be_stepped(result, dimension) {
-      has_right_step(
-        section,
+      is_right_step(
+        step,
         rated,
+        dimension,
         usage.last_priced_winner(dimension, found),
         usage.priced_quantity(dimension, found),
       )
     } else {
-      section.step is none
+      step is none
     }
   }
 
-  claim every section in result.sections { has_right_costs(section, rated) }
+  claim every line in result.lines { has_right_cost(line, rated) }
 
   // The lines add up exactly, and there's no total if any of them is in doubt.
   claim (result.settlement is none) == is_undecided(result)
+  claim result.adds_up()
   claim if result.settlement is some(settled) {
     totals.is_settlement(
       settled,
-      result.sections.sum(section => section.excl_vat()),
-      result.sections.sum(section => section.incl_vat()),
+      excl_vat_of(result.costs()),
+      incl_vat_of(result.costs()),
       rated.min_price,
       rated.max_price,
     )
@@ -63,14 +75,15 @@ pub fn make(rated: RatedTariff, session: Session) -> Bill {
   )
   is_decided = usages.all(used => used.shares.all(share => share.pricing is not :undecided))
   is_parking_priced = usages[Int(Dimension.parking_time)].last_priced is not none
-  sections = Dimension.all.map(dimension => {
-    has_step = is_decided and is_stepped(dimension, is_parking_priced)
-    section_for(rated, dimension, usages[Int(dimension)], has_step)
-  })
+  has_step = Dimension.all.map(dimension => is_decided and is_stepped(dimension, is_parking_priced))
+  lines = all_lines(rated, usages, has_step)
+  if not is_decided {
+    return Bill { lines, settlement: none, places: amount_places }
+  }
 
-  if not is_decided { return Bill { sections, settlement: none } }
-  settlement = totals.settle(sum_of(sections), rated.min_price, rated.max_price)
-  Bill { sections, settlement }
+  sum = money.total_of(lines.map(line => line.cost))
+  settlement = totals.settle(sum, rated.min_price, rated.max_price)
+  Bill { lines, settlement, places: amount_places }
 }
 
 table is_stepped(dimension: Dimension, is_parking_priced: Bool) -> Bool {
@@ -80,23 +93,48 @@ table is_stepped(dimension: Dimension, is_parking_priced: Bool) -> Bool {
   :flat_fee      | _ => false
 }
 
-fn section_for(rated: RatedTariff, dimension: Dimension, used: Usage, has_step: Bool) -> Section {
-  claim result.dimension == dimension and result.shares() == used.shares
-  claim has_right_costs(result, rated)
-  claim if has_step {
-    has_right_step(result, rated, used.last_priced, usage.priced_part(used.shares))
-  } else {
-    result.step is none
+// Both lists have an item for each dimension.
+fn all_lines(rated: RatedTariff, usages: [Usage], has_step: [Bool]) -> List<Line> {
+  proved require usages.size == Dimension.all.size, has_step.size == Dimension.all.size
+  claim are_in_order(result) and every line in result { has_right_cost(line, rated) }
+  claim every i, dimension in Dimension.all {
+    has_lines_for(result, rated, dimension, usages[i], has_step[i])
   }
 
-  Section {
-    dimension,
-    lines: used.shares.map(share => line_for(rated, dimension, share)),
-    step: if has_step { step_line(rated, dimension, used) } else { none },
+  var lines = List<Line>()
+  for done, dimension in Dimension.all {
+    invariant are_in_order(lines)
+    invariant every line in lines { Int(line.dimension) < done and has_right_cost(line, rated) }
+    invariant every i in 0..done {
+      has_lines_for(lines, rated, Dimension.all[i], usages[i], has_step[i])
+    }
+
+    more = lines_for(rated, dimension, usages[done], has_step[done])
+    proof dimensions_stay_apart(lines, more, dimension)
+    lines += more
   }
+
+  lines
 }
 
-fn step_line(rated: RatedTariff, dimension: Dimension, used: Usage) -> Line? {
+fn lines_for(rated: RatedTariff, dimension: Dimension, used: Usage, has_step: Bool) -> List<Line> {
+  claim every line in result { line.dimension == dimension and has_right_cost(line, rated) }
+  claim are_in_order(result) and has_lines_for(result, rated, dimension, used, has_step)
+
+  var lines = used.shares.map(share => line_for(rated, dimension, share, is_for_step: false))
+  proof filter_all(lines, line => line.dimension == dimension and not line.is_for_step)
+  prove shares_in(lines, dimension) == used.shares
+  if has_step and step_share(rated, dimension, used) is some(share) {
+    lines.push(line_for(rated, dimension, share, is_for_step: true))
+  }
+
+  lines
+}
+
+// What step_size adds, if anything.
+fn step_share(rated: RatedTariff, dimension: Dimension, used: Usage) -> Share? {
+  claim is_right_step(result, rated, dimension, used.last_priced, usage.priced_part(used.shares))
+
   element = try used.last_priced
   step_size = rated.rate_of(dimension, element).step_size
   if step_size == 0 { return none }
@@ -104,57 +142,75 @@ fn step_line(rated: RatedTariff, dimension: Dimension, used: Usage) -> Line? {
   step = if dimension == :energy { step_size * units_per_wh } else { step_size }
   priced = used.shares.sum(share => if share.pricing is :priced(_) { share.quantity } else { 0 })
   extra = priced.round_up(step) - priced
-  if extra == 0 { return none }
-  line_for(rated, dimension, Share { pricing: :priced(element), quantity: extra })
+  if extra == 0 { none } else { Share { pricing: :priced(element), quantity: extra } }
 }
 
-fn line_for(rated: RatedTariff, dimension: Dimension, share: Share) -> Line {
-  claim result.share == share and has_right_cost(result, rated, dimension)
+fn line_for(rated: RatedTariff, dimension: Dimension, share: Share, is_for_step: Bool) -> Line {
+  claim result.dimension == dimension and result.share == share
+  claim result.is_for_step == is_for_step and has_right_cost(result, rated)
 
-  :priced(element) = share.pricing else return Line { share, cost: none }
-  rate = rated.rate_of(dimension, element)
-  Line { share, cost: money.cost(share.quantity, dimension.per_price, rate.price, rate.vat) }
-}
-
-fn sum_of(sections: [Section]) -> Cost {
-  claim result.excl_vat == sections.sum(section => section.excl_vat())
-  claim result.incl_vat == sections.sum(section => section.incl_vat())
-
-  var sum = Cost { excl_vat: 0, incl_vat: 0 }
-  for section in sections {
-    for line in section.lines { add_line(edit sum, line) }
-    if section.step is some(line) { add_line(edit sum, line) }
+  cost = if share.pricing is :priced(element) {
+    rate = rated.rate_of(dimension, element)
+    money.cost(share.quantity, dimension.per_price, rate.price, rate.vat)
+  } else {
+    Cost { excl_vat: 0, incl_vat: 0 }
   }
 
-  sum
+  Line { dimension, share, is_for_step, cost }
 }
 
-fn add_line(edit sum: Cost, line: Line) {
-  cost = line.cost else return
-  sum.excl_vat += cost.excl_vat
-  sum.incl_vat += cost.incl_vat
+spec fn Bill.costs(self) -> [Cost] { @lines.map(line => line.cost) }
+
+// Before any limit, the lines add up exactly to the totals.
+pub spec fn Bill.adds_up(self) -> Bool {
+  if @settlement is some(settled) {
+    settled.starts_from(excl_vat_of(@costs()), incl_vat_of(@costs()) + @rounding)
+  }
 }
 
-spec fn Section.shares(self) -> [Share] { @lines.map(line => line.share) }
-
-pub spec fn Section.excl_vat(self) -> Int {
-  @lines.sum(line => line.cost?.excl_vat else 0) + (@step?.cost?.excl_vat else 0)
+// The dimensions are in the report's order, and a line for step_size ends its dimension.
+spec fn are_in_order(lines: [Line]) -> Bool {
+  every i in 1..lines.size {
+    (before, after) = (lines[i - 1], lines[i])
+    Int(before.dimension) < Int(after.dimension)
+      or (before.dimension == after.dimension and not before.is_for_step)
+  }
 }
 
-pub spec fn Section.incl_vat(self) -> Int {
-  @lines.sum(line => line.cost?.incl_vat else 0) + (@step?.cost?.incl_vat else 0)
+// The shares on a dimension's lines, apart from step_size's.
+spec fn shares_in(lines: [Line], dimension: Dimension) -> [Share] {
+  lines.filter(line => line.dimension == dimension and not line.is_for_step).map(line => line.share)
+}
+
+spec fn step_in(lines: [Line], dimension: Dimension) -> Share? {
+  lines.first_where(line => line.dimension == dimension and line.is_for_step)?.share
+}
+
+spec fn has_lines_for(
+  lines: [Line],
+  rated: RatedTariff,
+  dimension: Dimension,
+  used: Usage,
+  has_step: Bool,
+) -> Bool {
+  step = step_in(lines, dimension)
+  shares_in(lines, dimension) == used.shares
+    and if has_step {
+      is_right_step(step, rated, dimension, used.last_priced, usage.priced_part(used.shares))
+    } else {
+      step is none
+    }
 }
 
 spec fn is_undecided(bill: Bill) -> Bool {
-  any section in bill.sections {
-    any share in section.shares() { share.pricing is :undecided }
+  any dimension in Dimension.all {
+    any share in shares_in(bill.lines, dimension) { share.pricing is :undecided }
   }
 }
 
 spec fn may_be_stepped(bill: Bill, dimension: Dimension) -> Bool {
-  has_priced_parking = any section in bill.sections {
-    section.dimension == :parking_time
-      and any share in section.shares() { share.pricing is :priced(_) }
+  has_priced_parking = any share in shares_in(bill.lines, :parking_time) {
+    share.pricing is :priced(_)
   }
 
   time: Dimension = if has_priced_parking { :parking_time } else { :charging_time }
@@ -168,40 +224,50 @@ spec fn shown_rate(rated: RatedTariff, dimension: Dimension, element: Size) -> R
 }
 
 // Less than one step is added, at the last priced stretch's price, and that makes whole steps.
-spec fn has_right_step(
-  section: Section,
+spec fn is_right_step(
+  added: Share?,
   rated: RatedTariff,
+  dimension: Dimension,
   last_priced: Size?,
   priced: Int,
 ) -> Bool {
   opaque
-  dimension = section.dimension
-  element = last_priced else return section.step is none
+  element = last_priced else return added is none
   rate = shown_rate(rated, dimension, element) else return false
   step = rate.step_size * if dimension == :energy { 10 } else { 1 }
-  match section.step {
-    some(line) => line.share.pricing == :priced(element)
-      and 0 < line.share.quantity < step
-      and (priced + line.share.quantity) % step == 0
+  match added {
+    some(share) => share.pricing == :priced(element)
+      and 0 < share.quantity < step
+      and (priced + share.quantity) % step == 0
     none => step == 0 or priced % step == 0
   }
 }
 
-spec fn has_right_costs(section: Section, rated: RatedTariff) -> Bool {
+spec fn has_right_cost(line: Line, rated: RatedTariff) -> Bool {
   opaque
-  (every line in section.lines { has_right_cost(line, rated, section.dimension) })
-    and if section.step is some(line) { has_right_cost(line, rated, section.dimension) }
-}
-
-spec fn has_right_cost(line: Line, rated: RatedTariff, dimension: Dimension) -> Bool {
-  :priced(element) = line.share.pricing else return line.cost is none
-  per = match dimension {
+  :priced(element) =
+    line.share.pricing else return line.cost.excl_vat == 0 and line.cost.incl_vat == 0
+  per = match line.dimension {
     :energy => 10_000
     :charging_time | :parking_time => 60 * 60
     :flat_fee => 1
   }
 
-  shown_rate(rated, dimension, element) is some(rate)
-    and line.cost is some(cost)
-    and money.is_cost_of(cost, line.share.quantity, per, rate.price, rate.vat)
+  shown_rate(rated, line.dimension, element) is some(rate)
+    and money.is_cost_of(line.cost, line.share.quantity, per, rate.price, rate.vat)
+}
+
+// Adding the lines of a new dimension changes no other dimension's shares or step.
+proof fn dimensions_stay_apart(earlier: [Line], added: [Line], dimension: Dimension) {
+  require every line in earlier { line.dimension != dimension }
+  require every line in added { line.dimension == dimension }
+  claim every each: Dimension {
+    own = if each == dimension { added } else { earlier }
+    shares_in(earlier + added, each) == shares_in(own, each)
+      and step_in(earlier + added, each) == step_in(own, each)
+  } by {
+    filter_join(earlier, added, line => line.dimension == each and not line.is_for_step)
+    other = if each == dimension { earlier } else { added }
+    filter_none(other, line => line.dimension == each and not line.is_for_step)
+  }
 }

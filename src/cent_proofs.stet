@@ -22,10 +22,6 @@ pub spec fn is_rounding_of(shown: Cost, exact: Cost) -> Bool {
     and (exact.incl_vat > exact.excl_vat or shown.incl_vat <= shown.excl_vat)
 }
 
-pub spec fn excl_vat_of(costs: [Cost]) -> Int { costs.sum(cost => cost.excl_vat) }
-
-pub spec fn incl_vat_of(costs: [Cost]) -> Int { costs.sum(cost => cost.incl_vat) }
-
 pub spec fn nearest_cents_add_up(costs: [Cost]) -> Bool {
   costs.sum(cost => nearest_cent(cost.excl_vat)) == nearest_cent(excl_vat_of(costs))
     and costs.sum(cost => nearest_cent(cost.incl_vat)) == nearest_cent(incl_vat_of(costs))

@@ -5,7 +5,7 @@
 
 part cent_proofs
 
-import ./money { Cost, Money }
+import ./money { Cost, Money, excl_vat_of, incl_vat_of, total_of }
 
 pub const places = 2
 
@@ -117,10 +117,6 @@ fn Plan.finish(self, costs: [Cost]) -> List<Cost> {
   }
 
   @leeways.map(leeway => Cost { excl_vat: leeway.excl_vat.low, incl_vat: leeway.incl_vat.low })
-}
-
-fn total_of(costs: [Cost]) -> Cost {
-  Cost { excl_vat: costs.sum(cost => cost.excl_vat), incl_vat: costs.sum(cost => cost.incl_vat) }
 }
 
 type Column = excl_vat | incl_vat

@@ -21,6 +21,16 @@ const hundred_percent = 1_000_000
 
 pub data Cost { excl_vat: Money, incl_vat: Money }
 
+pub fn total_of(costs: [Cost]) -> Cost {
+  claim result.excl_vat == excl_vat_of(costs) and result.incl_vat == incl_vat_of(costs)
+
+  Cost { excl_vat: costs.sum(each => each.excl_vat), incl_vat: costs.sum(each => each.incl_vat) }
+}
+
+pub spec fn excl_vat_of(costs: [Cost]) -> Int { costs.sum(each => each.excl_vat) }
+
+pub spec fn incl_vat_of(costs: [Cost]) -> Int { costs.sum(each => each.incl_vat) }
+
 // The price is for `per` of the quantity, such as 3,600 seconds.
 pub fn cost(quantity: Int, per: Int, price: Price, vat: Vat?) -> Cost {
   require per > 0

@@ -5,12 +5,11 @@ part bill_text
 import decimal { Places }
 import printf
 import zone
-import ./bills { Line }
+import ./bills { Bill, Line }
 import ./caveats
 import ./rates { RatedTariff }
 import ./reasons
 import ./sessions { Elapsed, Session }
-import ./statements { Row, Statement }
 import ./stretches { Stretch }
 import ./tariffs { Dimension, Outcome, Tariff }
 import ./totals { Totals }
@@ -102,9 +101,9 @@ pub fn write_bill(
   is_in_cents: Bool = false,
 ) -> Text {
   var report = opening(Calendar(session), caveats.bill_warnings(rated, session))
-  exact = statements.of(bills.make(rated, session))
-  statement = if is_in_cents { statements.in_cents(exact) } else { exact }
-  report.add(titled("Bill", bill_lines(rated, statement)))
+  exact = bills.make(rated, session)
+  bill = if is_in_cents { exact.in_cents() } else { exact }
+  report.add(titled("Bill", bill_lines(rated, bill)))
   if not is_brief { report.add(titled("Notes", caveats.general)) }
   report
 }

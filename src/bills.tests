@@ -1,26 +1,21 @@
 // These tests read the bill as it's printed.
-import ./report
+import ./printed { bill_of, bill_section }
 import ./samples { component, element, element_of, evening, friday, reading, timeline }
-import ./session_json
-import ./tariff_json
 
 // All that follows the session's line and the warnings.
-fn bill_of(
+fn bill_lines(
   elements: [Text],
   session: Text = evening(),
   more: Str = "",
   is_in_cents: Bool = false,
 ) -> Text {
-  tariff = tariff_json.parse_for_bill(samples.tariff(elements, more))
-  printed =
-    report.write_bill(tariff, session_json.parse(session), is_brief: true, is_in_cents: is_in_cents)
-  lines = (printed.cut_text("\nBill\n").1 else panic("there's a bill")).lines()
-  lines.map(line => line.trim()).join("\n")
+  bill_section(bill_of(samples.tariff(elements, more), session, is_in_cents: is_in_cents))
+    .join("\n")
 }
 
 test "a line is rounded once, and not for each of its stretches" {
   elements = [element("ENERGY", "0", `"min_kwh": 1, "max_kwh": 2`), element("ENERGY", "0.00005")]
-  expect bill_of(elements, friday([("17:00", "0", "charging"), ("18:00", "3", "ended")])) == """
+  expect bill_lines(elements, friday([("17:00", "0", "charging"), ("18:00", "3", "ended")])) == """
     Energy: 2 kWh at 0.00005 EUR per kWh, from element 2: 0.0001 (no VAT)
     Energy: 1 kWh at 0 EUR per kWh, from element 1: 0.0000 (no VAT)
     Charging time: 1h unpriced
@@ -30,7 +25,7 @@ test "a line is rounded once, and not for each of its stretches" {
 }
 
 test "a refund that rounds to nothing has no sign" {
-  expect bill_of([element_of([component("FLAT", "-4e-5", `"vat": 21.0`)])]).ends_with("""
+  expect bill_lines([element_of([component("FLAT", "-4e-5", `"vat": 21.0`)])]).ends_with("""
     Flat fee: -4e-5 EUR per session, from element 1: 0.0000 (0.0000 with 21.0% VAT)
     Total: 0.0000 EUR (0.0000 with VAT)
     """)
@@ -38,11 +33,11 @@ test "a refund that rounds to nothing has no sign" {
 
 test "of two prices for one dimension, the first is billed with its own VAT" {
   components = [component("FLAT", "1", `"vat": 9`), component("FLAT", "2", `"vat": 21`)]
-  expect bill_of([element_of(components)]).ends_with("Total: 1.0000 EUR (1.0900 with VAT)")
+  expect bill_lines([element_of(components)]).ends_with("Total: 1.0000 EUR (1.0900 with VAT)")
 }
 
 test "an undecided flat fee leaves the total undecided" {
-  expect bill_of([element("FLAT", "1", `"max_current": 16`), element("ENERGY", "0.50")]) == """
+  expect bill_lines([element("FLAT", "1", `"max_current": 16`), element("ENERGY", "0.50")]) == """
     Energy: 22 kWh at 0.50 EUR per kWh, from element 2: 11.0000 (no VAT)
     Charging time: 2h unpriced
     Parking time: 1h unpriced
@@ -71,7 +66,7 @@ test "step_size rounds all priced energy together, and parking time in place of 
     ("17:41", "105.4", "ended"),
   ])
 
-  expect bill_of(elements, session) == """
+  expect bill_lines(elements, session) == """
     Energy: 4.3 kWh at 0.20 EUR per kWh, from element 1: 0.8600 (1.0406 with 21% VAT)
     Energy: 1.1 kWh at 0.27 EUR per kWh, from element 2: 0.2970 (0.3594 with 21% VAT)
     Energy: 0.1 kWh for step_size at 0.27 EUR per kWh, from element 2: 0.0270 (0.0327 with 21% VAT)
@@ -109,7 +104,7 @@ test "the step is that of the last priced stretch, which needn't be the last lin
     ("15:00", "15.0004", "ended"),
   ])
 
-  expect bill_of(elements, session) == """
+  expect bill_lines(elements, session) == """
     Energy: 8.0004 kWh at 0.30 EUR per kWh, from element 4: 2.4001 (2.9041 with 21% VAT)
     Energy: 7 kWh at -0.01235 EUR per kWh, from element 1: -0.0865 (-0.0865 with 0% VAT)
     Energy: 0.0006 kWh for step_size at 0.30 EUR per kWh, from element 4: 0.0002 (0.0002 with 21% VAT)
@@ -125,15 +120,15 @@ test "the step is that of the last priced stretch, which needn't be the last lin
 test "priced parking stops charging time being stepped, even if it's free or has no step" {
   time = element_of([component("TIME", "1", `"step_size": 7000`)])
   parking = element_of([component("PARKING_TIME", "0", `"step_size": null`)])
-  expect not bill_of([time, parking]).contains("step_size")
+  expect not bill_lines([time, parking]).contains("step_size")
 
   // Here the price of parking is never billed.
-  expect bill_of([time, parking], friday([("17:00", "0", "charging"), ("18:00", "3", "ended")]))
+  expect bill_lines([time, parking], friday([("17:00", "0", "charging"), ("18:00", "3", "ended")]))
     .contains("Charging time: 56m 40s for step_size at 1 EUR per hour")
 }
 
 test "a flat fee is never stepped" {
-  expect bill_of([element_of([component("FLAT", "2", `"step_size": 5`)])]).ends_with("""
+  expect bill_lines([element_of([component("FLAT", "2", `"step_size": 5`)])]).ends_with("""
     Flat fee: 2 EUR per session, from element 1: 2.0000 (no VAT)
     Total: 2.0000 EUR (2.0000 with VAT)
     """)
@@ -156,7 +151,7 @@ test "an undecided bill has no step and no limit" {
   ])
 
   limit = `, "min_price": {"excl_vat": 20.00, "incl_vat": 24.20}`
-  expect bill_of(tiers_and_parking(), session, limit) == """
+  expect bill_lines(tiers_and_parking(), session, limit) == """
     Energy: 3.7 kWh at 0.25 EUR per kWh, from element 1: 0.9250 (1.1193 with 21% VAT)
     Energy: 7.3 kWh undecided
     Charging time: 2h unpriced
@@ -174,7 +169,7 @@ test "a limit bounds each total by itself" {
   ])
 
   limit = `, "max_price": {"excl_vat": 10.00, "incl_vat": 11.00}`
-  expect bill_of(tiers_and_parking(), session, limit) == """
+  expect bill_lines(tiers_and_parking(), session, limit) == """
     Energy: 27.2 kWh at 0.35 EUR per kWh, from element 2: 9.5200 (11.5192 with 21% VAT)
     Energy: 0.8 kWh for step_size at 0.35 EUR per kWh, from element 2: 0.2800 (0.3388 with 21% VAT)
     Charging time: 2h 35m unpriced
@@ -187,7 +182,7 @@ test "a limit bounds each total by itself" {
 // What follows a flat fee of 10 EUR, which is 12 with VAT.
 fn totals_with(min_price: Str, max_price: Str) -> Text {
   fee = element_of([component("FLAT", "10", `"vat": 20`)])
-  bill = bill_of([fee], more: ", \"min_price\": {min_price}, \"max_price\": {max_price}")
+  bill = bill_lines([fee], more: ", \"min_price\": {min_price}, \"max_price\": {max_price}")
   bill.lines()[4..].join("\n")
 }
 
@@ -212,13 +207,13 @@ test "unknown VAT stays unknown" {
 }
 
 // The bill for an hour of charging.
-fn cents_of(elements: [Text], kwh: Str, more: Str = "") -> Text {
+fn lines_in_cents(elements: [Text], kwh: Str, more: Str = "") -> Text {
   session = friday([("17:00", "0", "charging"), ("18:00", kwh, "ended")])
-  bill_of(elements, session, more, is_in_cents: true)
+  bill_lines(elements, session, more, is_in_cents: true)
 }
 
 test "in cents, a half goes away from zero, and nothing has no sign" {
-  expect cents_of([element_of([component("ENERGY", "0.25", `"vat": 21`)])], "0.5") == """
+  expect lines_in_cents([element_of([component("ENERGY", "0.25", `"vat": 21`)])], "0.5") == """
     Energy: 0.5 kWh at 0.25 EUR per kWh, from element 1: 0.13 (0.15 with 21% VAT)
     Charging time: 1h unpriced
     Flat fee: unpriced
@@ -229,14 +224,15 @@ test "in cents, a half goes away from zero, and nothing has no sign" {
     component("ENERGY", "-0.05", `"step_size": 1`),
     component("TIME", "-0.004", `"step_size": 1`),
   ]
-  expect cents_of([element_of(refunds)], "2.5") == """
+  expect lines_in_cents([element_of(refunds)], "2.5") == """
     Energy: 2.5 kWh at -0.05 EUR per kWh, from element 1: -0.13 (no VAT)
     Charging time: 1h at -0.004 EUR per hour, from element 1: 0.00 (no VAT)
     Flat fee: unpriced
     Total: -0.13 EUR (-0.13 with VAT)
     """
 
-  expect cents_of([element("FLAT", "-0.0049")], "1").ends_with("Total: 0.00 EUR (0.00 with VAT)")
+  expect lines_in_cents([element("FLAT", "-0.0049")], "1")
+    .ends_with("Total: 0.00 EUR (0.00 with VAT)")
 }
 
 test "in cents, VAT isn't worked out again" {
@@ -244,7 +240,7 @@ test "in cents, VAT isn't worked out again" {
     component("ENERGY", "0.333", `"vat": 5.5`),
     component("FLAT", "9", `"step_size": 1`),
   ]
-  expect cents_of([element_of(components)], "3") == """
+  expect lines_in_cents([element_of(components)], "3") == """
     Energy: 3 kWh at 0.333 EUR per kWh, from element 1: 1.00 (1.05 with 5.5% VAT)
     Charging time: 1h unpriced
     Flat fee: 9 EUR per session, from element 1: 9.00 (no VAT)
@@ -254,7 +250,7 @@ test "in cents, VAT isn't worked out again" {
 
 test "in cents, unknown VAT stays unknown" {
   energy = element_of([component("ENERGY", "0.27", `"vat": 21`)])
-  expect cents_of([energy], "1.1", `, "min_price": {"excl_vat": 0.8264}`) == """
+  expect lines_in_cents([energy], "1.1", `, "min_price": {"excl_vat": 0.8264}`) == """
     Energy: 1.1 kWh at 0.27 EUR per kWh, from element 1: 0.30 (0.36 with 21% VAT)
     Charging time: 1h unpriced
     Flat fee: unpriced
@@ -265,13 +261,14 @@ test "in cents, unknown VAT stays unknown" {
 
 test "in cents, a Before line stays though it reads the same as the total" {
   energy = element_of([component("ENERGY", "0.50", `"vat": 20`)])
-  expect cents_of([energy], "20.004", `, "max_price": {"excl_vat": 10, "incl_vat": 12}`) == """
-    Energy: 20.004 kWh at 0.50 EUR per kWh, from element 1: 10.00 (12.00 with 20% VAT)
-    Charging time: 1h unpriced
-    Flat fee: unpriced
-    Before max_price: 10.00 EUR (12.00 with VAT)
-    Total: 10.00 EUR (12.00 with VAT)
-    """
+  expect lines_in_cents([energy], "20.004", `, "max_price": {"excl_vat": 10, "incl_vat": 12}`)
+    == """
+      Energy: 20.004 kWh at 0.50 EUR per kWh, from element 1: 10.00 (12.00 with 20% VAT)
+      Charging time: 1h unpriced
+      Flat fee: unpriced
+      Before max_price: 10.00 EUR (12.00 with VAT)
+      Total: 10.00 EUR (12.00 with VAT)
+      """
 }
 
 test "in cents, an undecided bill has each cost's nearest cent" {
@@ -280,7 +277,7 @@ test "in cents, an undecided bill has each cost's nearest cent" {
     element_of([component("TIME", "1.00", `"vat": 21`)], `"max_current": 32`),
   ]
 
-  expect cents_of(elements, "11") == """
+  expect lines_in_cents(elements, "11") == """
     Energy: 11 kWh at 0.4132 EUR per kWh, from element 1: 4.55 (5.50 with 21% VAT)
     Charging time: 1h undecided
     Flat fee: unpriced
@@ -288,7 +285,7 @@ test "in cents, an undecided bill has each cost's nearest cent" {
     """
 
   // With a total to meet, one of 4.5452 and 0.005 would be rounded down.
-  bill = cents_of(elements + [element("FLAT", "0.005")], "11")
+  bill = lines_in_cents(elements + [element("FLAT", "0.005")], "11")
   expect bill.contains(": 4.55 (5.50 with 21% VAT)") and bill.contains(": 0.01 (no VAT)")
 }
 
@@ -300,7 +297,7 @@ test "in cents, the lines add up to the totals before any limit" {
   ]
 
   // The costs are 0.1250 (0.1513), 0.1260 (0.1525) and 0.5070.
-  expect cents_of([element_of(components)], "0.5", `, "min_price": {"excl_vat": 1}`) == """
+  expect lines_in_cents([element_of(components)], "0.5", `, "min_price": {"excl_vat": 1}`) == """
     Energy: 0.5 kWh at 0.25 EUR per kWh, from element 1: 0.12 (0.15 with 21% VAT)
     Charging time: 1h at 0.126 EUR per hour, from element 1: 0.13 (0.15 with 21% VAT)
     Flat fee: 0.507 EUR per session, from element 1: 0.51 (no VAT)
@@ -311,7 +308,7 @@ test "in cents, the lines add up to the totals before any limit" {
 
 test "in cents, a cent that no line can take has a line of its own" {
   elements = [element_of([component("ENERGY", "1", `"vat": 21`)]), element("FLAT", "-1.105")]
-  expect cents_of(elements, "1") == """
+  expect lines_in_cents(elements, "1") == """
     Energy: 1 kWh at 1 EUR per kWh, from element 1: 1.00 (1.21 with 21% VAT)
     Charging time: 1h unpriced
     Flat fee: -1.105 EUR per session, from element 2: -1.11 (no VAT)

@@ -1,6 +1,6 @@
 import json
 import random { Rng }
-import ./report
+import ./printed { bill_of, report_of, warnings_in }
 import ./samples { element }
 import ./session_json
 import ./tariff_json
@@ -176,17 +176,14 @@ fn draw_tariff(edit rng: Rng, is_for_bill: Bool) -> Written {
 }
 
 // The warnings, and the report or the bill from the blank line that follows them.
-fn explained(source: Str, is_for_bill: Bool) -> (List<Text>, Text) {
-  session = session_json.parse(samples.evening())
-  (warnings, text) = if is_for_bill {
-    rated = tariff_json.parse_for_bill(source)
-    (bill_warnings(rated, session), report.write_bill(rated, session, is_brief: false))
+fn explained(tariff: Str, is_for_bill: Bool) -> (List<Text>, Text) {
+  output = if is_for_bill {
+    bill_of(tariff, samples.evening(), is_brief: false)
   } else {
-    tariff = tariff_json.parse(source)
-    (report_warnings(tariff, session), report.write(tariff, session, is_brief: false))
+    report_of(tariff, samples.evening(), is_brief: false)
   }
 
-  (warnings, copy (text.cut_text("\n\n").1 else panic("there's a section")))
+  (warnings_in(output), copy (output.cut_text("\n\n").1 else panic("there's a section")))
 }
 
 test "each field, at any level, is either known or warned of and ignored, in the order written" {

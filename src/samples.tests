@@ -1,4 +1,6 @@
-// Short ways for tests to write a tariff and a session.
+// Short ways for tests to write a tariff and a session, and to see why one is refused.
+
+import json
 
 // An element with one component, such as `element("ENERGY", "0.30", `"max_kwh": 10`)`.
 pub fn element(dimension: Str, price: Str, restrictions: Str = "") -> Text {
@@ -52,4 +54,10 @@ pub fn steady_hour(kw: Int, seconds_apart: Int, more: Str = "") -> Text {
     state = if second < 3600 { "charging" } else { "ended" }
     reading("2027-01-08 {clock.join(":")}", "{tenths / 10}.{tenths % 10}", state, more)
   }))
+}
+
+// The place of the mistake that a reader refuses, and its reason.
+pub fn refusal<T: Owned>(parse: fn([u8]) -> T fails json.Error, source: Str) -> Text {
+  _ = parse(source) catch e { return "{e.path}: {e.reason}" }
+  "accepted"
 }

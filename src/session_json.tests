@@ -1,14 +1,9 @@
 import random { Rng }
-import ./samples { reading, timeline }
-
-fn refusal(source: Str) -> Text {
-  _ = parse(source) catch e { return "{e.path}: {e.reason}" }
-  "accepted"
-}
+import ./samples { reading, refusal, timeline }
 
 // The refusal of a session that begins at 17:00 with 5 kWh on the meter, and then has this reading.
 fn refusal_after(state: Str, next: Text) -> Text {
-  refusal(timeline([reading("2027-01-08 17:00", "5", state), next]))
+  refusal(parse, timeline([reading("2027-01-08 17:00", "5", state), next]))
 }
 
 test "time and energy are counted from the first reading" {
@@ -121,15 +116,15 @@ test "readings that contradict each other are refused" {
 
 test "a session needs a start and an end" {
   unfinished = "readings: must have two or more, and the last one's state is ended"
-  expect refusal(timeline([])) == unfinished
-  expect refusal(timeline([reading("2027-01-08 17:00", "5", "ended")])) == unfinished
+  expect refusal(parse, timeline([])) == unfinished
+  expect refusal(parse, timeline([reading("2027-01-08 17:00", "5", "ended")])) == unfinished
   expect refusal_after("charging", reading("2027-01-08 18:00", "6", "parking")) == unfinished
 }
 
 test "a misspelled word is refused" {
-  expect refusal(`{"time_zone": "Amsterdam", "readings": []}`)
+  expect refusal(parse, `{"time_zone": "Amsterdam", "readings": []}`)
     == "time_zone: must name a time zone, such as Europe/Amsterdam"
-  expect refusal(`{"time_zone": "UTC", "readings": [], "kw": 11}`).starts_with("kw: ")
+  expect refusal(parse, `{"time_zone": "UTC", "readings": [], "kw": 11}`).starts_with("kw: ")
   expect refusal_after("idle", reading("2027-01-08 18:00", "5", "ended"))
     == "readings[0].state: must be charging, parking or ended"
   expect refusal_after("charging", reading("2027-01-08 18:00", "5", "ended", `, "amp": 1`))
@@ -159,7 +154,7 @@ test "an accepted reading is at the local time that it shows, unless it's in UTC
       if quarters == 0 or shown == local_zone.format("%F %T", moment) {
         expect parse(source).began == moment
       } else {
-        expect "{at} {refusal(source)}".starts_with("{at} readings[0].at: ")
+        expect "{at} {refusal(parse, source)}".starts_with("{at} readings[0].at: ")
       }
     }
   }
@@ -177,7 +172,7 @@ test "an offset of zero is advised like any other, and UTC in place of one with 
     ),
   )
 
-  expect refusal(beginning(at, time_zone))
+  expect refusal(parse, beginning(at, time_zone))
     == "readings[0].at: happens twice as the clocks go back, so {advised}"
 }
 
@@ -192,7 +187,7 @@ fn check_advice(name: Str, local_zone: Zone, moments: [Moment]) {
   can_write = moments.all(moment => local_zone.offset_at(moment).seconds % 60 == 0)
   opening = "readings[0].at: happens twice as the clocks go back, so "
     + if can_write { "add its offset, " } else { "write it in UTC, " }
-  answer = refusal(beginning(at, name))
+  answer = refusal(parse, beginning(at, name))
   expect answer.starts_with(opening)
 
   advice = answer.trim_prefix(opening).split_text(" or ").list()
@@ -229,7 +224,7 @@ test "a time is accepted with brackets just if they're [UTC], or the time_zone a
       if brackets == "[UTC]" or brackets == "[{name}]" {
         expect parse(source).began == parse(beginning(bare, name)).began
       } else {
-        expect "{brackets} {refusal(source)}".starts_with("{brackets} readings[0].at: ")
+        expect "{brackets} {refusal(parse, source)}".starts_with("{brackets} readings[0].at: ")
       }
     }
   }

@@ -1,30 +1,26 @@
-fn with_element(element: Str) -> Text { `{"currency": "EUR", "elements": [` + element + "]}" }
+import ./samples { element, element_of, refusal }
+
+fn with_components(components: [Text]) -> Text { samples.tariff([element_of(components)]) }
 
 fn with_restrictions(members: Str) -> Text {
-  with_element(
-    `{"price_components": [{"type": "FLAT", "price": 1}], "restrictions": ` + members + "}"
-  )
+  samples.tariff([
+    `{"price_components": [{"type": "FLAT", "price": 1}], "restrictions": ` + members + "}",
+  ])
 }
 
 fn restrictions_of(members: Str) -> List<Restriction> {
   parse(with_restrictions(members)).elements[0].restrictions
 }
 
-fn refusal(source: Str) -> Text {
-  _ = parse(source) catch e { return "{e.path}: {e.reason}" }
-  "accepted"
-}
-
 test "each dimension is read, and its price keeps its digits" {
-  tariff = parse(
-    with_element(
-      `{"price_components": [`
-        + `{"type": "ENERGY", "price": 0.20661157, "vat": 21, "step_size": 1},`
-        + `{"type": "TIME", "price": 2.50}, {"type": "PARKING_TIME", "price": 0},`
-        + `{"type": "FLAT", "price": -1}]}`
-    )
-  )
+  components: List<Text> = [
+    `{"type": "ENERGY", "price": 0.20661157, "vat": 21, "step_size": 1}`,
+    `{"type": "TIME", "price": 2.50}`,
+    `{"type": "PARKING_TIME", "price": 0}`,
+    `{"type": "FLAT", "price": -1}`,
+  ]
 
+  tariff = parse(with_components(components))
   expect tariff.currency == "EUR"
   expect tariff.elements[0].components.map(each => (each.dimension, each.price))
     == [(:energy, "0.20661157"), (:charging_time, "2.50"), (:parking_time, "0"), (:flat_fee, "-1")]
@@ -122,9 +118,8 @@ test "a long tariff keeps all of its elements and prices, in order" {
     `{"price_components": [` + components.join(", ") + "]}"
   })
 
-  tariff = parse(with_element(elements.join(", ")))
-  expect tariff.elements.map(element => element.components.map(component => component.price))
-    == prices
+  tariff = parse(samples.tariff(elements))
+  expect tariff.elements.map(each => each.components.map(component => component.price)) == prices
 }
 
 test "a member that restricts nothing doesn't hide those after it" {
@@ -157,7 +152,7 @@ test "a bad restriction is refused, with its place" {
     (`[]`, ": must be an object"),
   )
 
-  expect refusal(with_restrictions(members)) == "elements[0].restrictions{reason}"
+  expect refusal(parse, with_restrictions(members)) == "elements[0].restrictions{reason}"
 }
 
 test "each of OCPI's restrictions takes values of its own type, and no others" {
@@ -181,7 +176,7 @@ test "each of OCPI's restrictions takes values of its own type, and no others" {
     for name in names {
       for value in types.flat_map(each => copy each.1) + copy others[..] {
         members = "\{\"{name}\": {value}}"
-        answer = refusal(with_restrictions(members))
+        answer = refusal(parse, with_restrictions(members))
         if allowed.has(value) {
           expect (members, answer) == (members, "accepted")
         } else {
@@ -193,23 +188,16 @@ test "each of OCPI's restrictions takes values of its own type, and no others" {
 }
 
 test "a bad tariff is refused, with its place" {
-  expect refusal(`{"currency": "EUR"}`) == "elements: is needed"
-  expect refusal(with_element("")) == "elements: must have 1 or more items"
-  expect refusal(with_element(`{"price_components": [{"type": "IDLE", "price": 1}]}`))
+  expect refusal(parse, `{"currency": "EUR"}`) == "elements: is needed"
+  expect refusal(parse, samples.tariff([])) == "elements: must have 1 or more items"
+  expect refusal(parse, samples.tariff([element("IDLE", "1")]))
     == "elements[0].price_components[0].type: must be ENERGY, TIME, PARKING_TIME or FLAT"
-  expect refusal(with_element(`{"price_components": [{"type": "TIME", "price": "1"}]}`))
+  expect refusal(parse, samples.tariff([element("TIME", `"1"`)]))
     == "elements[0].price_components[0].price: must be a number"
 }
 
-fn with_component(members: Str) -> Text {
-  with_element(`{"price_components": [{"type": "ENERGY", ` + members + "}]}")
-}
-
-fn rate_of(members: Str) -> Rate { parse_for_bill(with_component(members)).rates[0][0] }
-
-fn refusal_of_bill(source: Str) -> Text {
-  _ = parse_for_bill(source) catch e { return "{e.path}: {e.reason}" }
-  "accepted"
+fn rate_of(members: Str) -> Rate {
+  parse_for_bill(with_components([`{"type": "ENERGY", ` + members + "}"])).rates[0][0]
 }
 
 test "for a bill, a price is read to its 20th decimal" (price: Price) {
@@ -268,25 +256,18 @@ test "a bad price, VAT rate or step is refused for a bill alone, even if it's ne
   for (name, values) in bad {
     for value in values {
       price = if name == "price" { "" } else { `"price": 1, ` }
-      tariff = with_element(
-        `{"price_components": [{"type": "FLAT", "price": 1}]}, `
-          + `{"price_components": [{"type": "FLAT", "price": 1}, {"type": "FLAT", `
-          + "{price}\"{name}\": {value}}]}"
-      )
-
-      expect (value, refusal(tariff)) == (value, "accepted")
-      expect "{value} {refusal_of_bill(tariff)}".starts_with(
+      fee: Text = `{"type": "FLAT", "price": 1}`
+      unused = "\{\"type\": \"FLAT\", {price}\"{name}\": {value}}"
+      tariff = samples.tariff([element_of([fee]), element_of([fee, unused])])
+      expect (value, refusal(parse, tariff)) == (value, "accepted")
+      expect "{value} {refusal(parse_for_bill, tariff)}".starts_with(
         "{value} elements[1].price_components[1].{name}: must be "
       )
     }
   }
 }
 
-fn with_limits(members: Str) -> Text {
-  `{"currency": "EUR", "elements": [{"price_components": [{"type": "FLAT", "price": 1}]}], `
-    + members
-    + "}"
-}
+fn with_limits(members: Str) -> Text { samples.tariff([element("FLAT", "1")], ", {members}") }
 
 test "a limit's amounts are only compared with the same amounts of the other" {
   rated = parse_for_bill(
@@ -318,8 +299,8 @@ test "a bad limit is refused for a bill alone, with its place" {
     ),
   )
 
-  expect refusal(with_limits(members)) == "accepted"
-  expect refusal_of_bill(with_limits(members)) == reason
+  expect refusal(parse, with_limits(members)) == "accepted"
+  expect refusal(parse_for_bill, with_limits(members)) == reason
 }
 
 test "of several mistakes, the one that's read first is refused" {
@@ -347,5 +328,5 @@ test "of several mistakes, the one that's read first is refused" {
     source = source.replace(mark, if at < first { good } else { "false" })
   }
 
-  expect refusal_of_bill(source).cut(':').0 == mistakes[first].2
+  expect refusal(parse_for_bill, source).cut(':').0 == mistakes[first].2
 }

@@ -4,7 +4,7 @@ import error { Sentence }
 import json { Node }
 import time
 import tzdata
-import zone { Zone }
+import zone { ParsedTime, Zone }
 import ./restrictions { Amount, amount_places, max_amount }
 import ./sessions { Activity, Interval, Point, Session }
 
@@ -91,6 +91,28 @@ fn read_state(node: Node) -> Activity? {
 }
 
 fn read_moment(node: Node, local_zone: Zone) -> Moment {
+  written = read_written_time(node)
+  moment = only_moment(written.time, local_zone, node)
+  local_offset = local_zone.offset_at(moment).seconds
+  if not has_four_digit_year(moment, local_offset) {
+    fail node.error("must be in the years 0 to 9999")
+  }
+
+  if not written.allows_offset(local_offset) {
+    fail node.error("has an offset that the time zone doesn't have at that moment")
+  }
+
+  if not written.allows_zone(local_zone) {
+    fail node.error("can only have UTC or the time_zone in brackets")
+  }
+
+  moment
+}
+
+// A reading's time as the file has it, before it's compared with the time zone.
+data WrittenTime { time: ParsedTime, in_brackets: Text? }
+
+fn read_written_time(node: Node) -> WrittenTime {
   text = node.text()
 
   // The parser would take a date by itself for midnight.
@@ -100,33 +122,34 @@ fn read_moment(node: Node, local_zone: Zone) -> Moment {
     fail node.error("can't have a fraction of a second")
   }
 
-  moment = match parsed.moment_in(local_zone) {
+  // The parser skips what's in brackets.
+  WrittenTime { time: parsed, in_brackets: text.cut('[').1.map(rest => copy rest.trim_suffix("]")) }
+}
+
+// A time in UTC suits any zone.
+fn WrittenTime.allows_offset(self, local_offset: Int) -> Bool {
+  offset = @time.offset else return true
+  offset == 0 or offset == local_offset
+}
+
+fn WrittenTime.allows_zone(self, local_zone: Zone) -> Bool {
+  name = @in_brackets else return true
+  name == "UTC" or local_zone.name() == name
+}
+
+fn has_four_digit_year(moment: Moment, local_offset: Int) -> Bool {
+  time.min_millis <= moment.ms() + local_offset * 1000 <= time.max_millis
+}
+
+// Refuses a time that the clocks show twice, or never. `node` is where it came from.
+fn only_moment(parsed: ParsedTime, local_zone: Zone, node: Node) -> Moment {
+  match parsed.moment_in(local_zone) {
     :unique(only) => only
     :ambiguous(earlier, later) => fail node.error(
       "happens twice as the clocks go back, so {advice(local_zone, earlier, later)}"
     )
     :skipped(_, _) => fail node.error("doesn't exist, because the clocks skip it")
   }
-
-  local_offset = local_zone.offset_at(moment).seconds
-  local_ms = moment.ms() + local_offset * 1000
-  if not time.min_millis <= local_ms <= time.max_millis {
-    fail node.error("must be in the years 0 to 9999")
-  }
-
-  if parsed.offset is some(written) and written != 0 and written != local_offset {
-    fail node.error("has an offset that the time zone doesn't have at that moment")
-  }
-
-  // The parser skips what's in brackets.
-  if text.cut('[').1 is some(rest) {
-    tag = rest.trim_suffix("]")
-    if tag != "UTC" and local_zone.name() != tag {
-      fail node.error("can only have UTC or the time_zone in brackets")
-    }
-  }
-
-  moment
 }
 
 // How to tell apart two moments that have the same local time.

@@ -3,10 +3,10 @@
 part bill_in_cents
 
 import decimal { Places }
+import ./amounts { amount_places }
 import ./cents { Apportioned }
 import ./money { Cost, Money, excl_vat_of, incl_vat_of }
 import ./rates { Rate, RatedTariff }
-import ./restrictions { amount_places }
 import ./sessions { Session }
 import ./stretches
 import ./tariffs { Dimension }

@@ -1,6 +1,6 @@
 // What a quantity costs at a component's price, without and with VAT.
 
-import ./restrictions { Amount }
+import ./amounts { Amount }
 
 // Money is counted in ten-thousandths of the currency. The largest bill is under 10^36 of them.
 pub type Money = i128
@@ -8,9 +8,9 @@ pub type Money = i128
 pub const price_places = 20
 
 // A price is counted in its 20th decimal place, so this is 100 billion.
-pub const max_price: i128 = 10_000_000_000_000_000_000_000_000_000_000
+pub const max_unit_price: i128 = 10_000_000_000_000_000_000_000_000_000_000
 
-pub type Price = i128 where -max_price <= it <= max_price
+pub type Price = i128 where -max_unit_price <= it <= max_unit_price
 
 const price_units_per_money_unit: i128 = 10_000_000_000_000_000
 

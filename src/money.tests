@@ -32,6 +32,6 @@ test "without VAT, both costs are the same" {
 test "the most energy at the highest price and VAT is exact" {
   sign = each(1, -1)
   excl_vat = sign * one * 1_000_000
-  expect cost(restrictions.max_amount, 10_000, sign * max_price, percent(100_000_000_000))
+  expect cost(amounts.max_amount, 10_000, sign * max_unit_price, percent(100_000_000_000))
     == Cost { excl_vat, incl_vat: excl_vat * 1_000_000_001 }
 }

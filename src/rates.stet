@@ -1,7 +1,7 @@
 // What only a bill needs of a tariff: exact prices, VAT, steps and the limits on the total.
 
+import ./amounts { Amount }
 import ./money { Price, Vat }
-import ./restrictions { Amount }
 import ./tariffs { Dimension, Tariff, UnknownFields }
 
 pub const max_step_size = 100_000_000_000

@@ -5,14 +5,6 @@ import ./currents { Current }
 
 pub const seconds_per_day = 86_400
 
-// OCPI's numbers have four decimal places, so kWh, kW and amperes are counted in ten-thousandths.
-pub const amount_places = 4
-
-// This is 100 billion kWh. It only keeps the arithmetic in range.
-pub const max_amount = 1_000_000_000_000_000
-
-pub type Amount = Int where 0 <= it <= max_amount
-
 pub type SecondOfDay = Int where 0 <= it < seconds_per_day
 
 pub table Weekday | title: Str {

@@ -5,7 +5,8 @@ import json { Node }
 import time
 import tzdata
 import zone { ParsedTime, Zone }
-import ./restrictions { Amount, amount_places, max_amount }
+import ./amount_json { read_amount, read_optional_amount }
+import ./amounts { Amount }
 import ./sessions { Activity, Interval, Point, Session }
 
 // The activity, the power and the current last until the next reading.
@@ -77,12 +78,10 @@ fn read_reading(node: Node, local_zone: Zone) -> Reading {
     at: read_moment(node.at("at"), local_zone),
     meter: read_amount(node.at("kwh")),
     activity: read_state(node.at("state")),
-    power: if node.at("kw").has_value() { read_amount(node.at("kw")) } else { none },
-    current: if node.at("amps").has_value() { read_amount(node.at("amps")) } else { none },
+    power: read_optional_amount(node.at("kw")),
+    current: read_optional_amount(node.at("amps")),
   }
 }
-
-fn read_amount(node: Node) -> Amount { node.decimal(0, max_amount, amount_places) }
 
 fn read_state(node: Node) -> Activity? {
   state = node.text()

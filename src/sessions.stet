@@ -1,7 +1,8 @@
 // A charging session, and what is true at each moment between its meter readings.
 
 import zone { Zone }
-import ./restrictions { Amount, Facts, Headroom, is_within }
+import ./amounts { Amount }
+import ./restrictions { Facts, Headroom, is_within }
 
 // Seconds since the session began. The range is wider than the years 0 to 9999.
 pub type Elapsed = Int where 0 <= it <= 1 << 40

@@ -1,4 +1,5 @@
-import ./restrictions { Amount, Restriction, max_amount }
+import ./amounts { Amount, max_amount }
+import ./restrictions { Restriction }
 import ./sessions { Elapsed, Interval }
 import ./tariffs { Element }
 

@@ -4,11 +4,10 @@ import decimal
 import json { Node }
 import time
 import zone { Zone }
+import ./amount_json { read_amount, read_optional_amount }
 import ./money { Price, Vat, price_places }
 import ./rates { PriceLimit, Rate, RatedTariff, StepSize }
-import ./restrictions {
-  Amount, Quantity, Restriction, SecondOfDay, Weekday, amount_places, max_amount,
-}
+import ./restrictions { Quantity, Restriction, SecondOfDay, Weekday }
 import ./tariffs { Component, Dimension, Element, Tariff, UnknownFields }
 
 const tariff_fields: [Str] = [
@@ -87,7 +86,7 @@ fn read_price_limit(node: Node) -> PriceLimit? {
   if not node.has_value() { return none }
   PriceLimit {
     excl_vat: read_amount(node.at("excl_vat")),
-    incl_vat: if node.at("incl_vat").has_value() { read_amount(node.at("incl_vat")) } else { none },
+    incl_vat: read_optional_amount(node.at("incl_vat")),
     unknown_fields: fields_other_than(["excl_vat", "incl_vat"], node),
   }
 }
@@ -149,8 +148,7 @@ fn exact_price(written: Str) -> Price? {
 }
 
 fn read_vat(node: Node) -> Vat? {
-  if not node.has_value() { return none }
-  percent = read_amount(node)
+  percent = try read_optional_amount(node)
 
   // As with a kWh limit, a number of many digits may be in quotes.
   Vat { percent, written: node.as_text() else node.as_written() }
@@ -161,8 +159,6 @@ fn read_step_size(node: Node) -> StepSize {
   if node.as_text() is not none { fail node.error("must be a number") }
   node.decimal(0, rates.max_step_size, 0)
 }
-
-fn read_amount(node: Node) -> Amount { node.decimal(0, max_amount, amount_places) }
 
 fn read_restrictions(node: Node) -> List<Restriction> {
   var found = List<Restriction>()

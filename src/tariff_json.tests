@@ -1,3 +1,4 @@
+import ./amounts { Amount, max_amount }
 import ./samples { element, element_of, refusal }
 
 fn with_components(components: [Text]) -> Text { samples.tariff([element_of(components)]) }
@@ -69,11 +70,7 @@ test "every day of the week is read" {
   ) == [:weekdays([:monday, :tuesday, :wednesday, :thursday, :friday, :saturday, :sunday])]
 }
 
-test "a limit is read with all of its digits" (
-  units: restrictions.Amount,
-  seconds: Size,
-  date: time.Date,
-) {
+test "a limit is read with all of its digits" (units: Amount, seconds: Size, date: time.Date) {
   number = "{units / 10_000}.{(units % 10_000).zero_pad(4)}"
   for (lower, upper, written, quantity, limit) in [
     ("start_date", "end_date", "\"{date}\"", Quantity.date, Int(date.day_number())),
@@ -210,9 +207,9 @@ test "for a bill, a price is read to its 20th decimal" (price: Price) {
 }
 
 test "a price may be at its limits, and be written in any way that JSON allows" {
-  expect rate_of(`"price": 100000000000`).price == money.max_price
-  expect rate_of(`"price": -1E+11`).price == -money.max_price
-  expect rate_of(`"price": 99999999999.99999999999999999999`).price == money.max_price - 1
+  expect rate_of(`"price": 100000000000`).price == money.max_unit_price
+  expect rate_of(`"price": -1E+11`).price == -money.max_unit_price
+  expect rate_of(`"price": 99999999999.99999999999999999999`).price == money.max_unit_price - 1
   expect rate_of(`"price": 0.00000000000000000001`).price == 1
   for zero in ["0", "-0.0", "0e99999999999999999999", "0e-99999999999999999999"] {
     expect rate_of("\"price\": {zero}").price == 0

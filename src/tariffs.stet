@@ -2,8 +2,9 @@
 
 part tariff_proofs
 
+import ./amounts { Amount }
 import ./currents { Current, Currents, Span }
-import ./restrictions { Amount, Facts, Restriction, Verdict }
+import ./restrictions { Facts, Restriction, Verdict }
 
 // Quantities are in ten-thousandths of a kWh, seconds or sessions. A price is for `per_price` of
 // them.

@@ -3,8 +3,9 @@
 import decimal
 import printf
 import time
+import ./amounts { amount_places }
 import ./reasons { Finding }
-import ./restrictions { Quantity, Restriction, SecondOfDay, Verdict, amount_places }
+import ./restrictions { Quantity, Restriction, SecondOfDay, Verdict }
 
 pub fn amount(units: Int) -> Text { decimal.text(units, amount_places).without_trailing_zeros() }
 

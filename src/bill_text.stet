@@ -1,5 +1,29 @@
-// The lines of the report's Bill section.
-part of report
+// Lays out the bill, which --bill prints in place of the report.
+
+import decimal { Places }
+import ./bills { Bill, Line }
+import ./calendars { Calendar }
+import ./caveats
+import ./layout
+import ./rates { RatedTariff }
+import ./sessions { Session }
+import ./tariffs { Tariff }
+import ./totals { Totals }
+import ./wording
+
+pub fn write(
+  rated: RatedTariff,
+  session: Session,
+  is_brief: Bool,
+  is_in_cents: Bool = false,
+) -> Text {
+  var text = layout.opening(Calendar(session), caveats.bill_warnings(rated, session))
+  exact = bills.make(rated, session)
+  bill = if is_in_cents { exact.in_cents() } else { exact }
+  text.add(layout.titled("Bill", bill_lines(rated, bill)))
+  if not is_brief { text.add(layout.titled("Notes", caveats.general)) }
+  text
+}
 
 fn bill_lines(rated: RatedTariff, bill: Bill) -> List<Text> {
   places = bill.places
@@ -36,7 +60,7 @@ fn totals_text(tariff: Tariff, amounts: Totals, places: Places) -> Text {
     "VAT unknown"
   }
 
-  "{decimal.text(amounts.excl_vat, places)} {currency(tariff)} ({vat})"
+  "{decimal.text(amounts.excl_vat, places)} {wording.currency(tariff)} ({vat})"
 }
 
 fn quantity_text(line: Line) -> Text {
@@ -62,5 +86,5 @@ fn charge_text(rated: RatedTariff, line: Line, places: Places) -> Text {
   }
 
   at = if dimension == :flat_fee { "" } else { "at " }
-  "{at}{price_from(rated.tariff, dimension, element)}: {decimal.text(cost.excl_vat, places)} ({vat})"
+  "{at}{wording.price_from(rated.tariff, dimension, element)}: {decimal.text(cost.excl_vat, places)} ({vat})"
 }

@@ -4,6 +4,7 @@ import cli
 import io
 import json
 import printf
+import ./bill_text
 import ./report
 import ./session_json
 import ./sessions { Session }
@@ -42,7 +43,7 @@ fn load_session(file: cli.File) -> Session { load(file, source => session_json.p
 fn run(options: Options) {
   text = if options.bill {
     rated = load(options.tariff, source => tariff_json.parse_for_bill(source))
-    report.write_bill(rated, load_session(options.session), options.brief, options.cents)
+    bill_text.write(rated, load_session(options.session), options.brief, options.cents)
   } else {
     tariff = load(options.tariff, source => tariff_json.parse(source))
     report.write(tariff, load_session(options.session), options.brief)

@@ -1,4 +1,5 @@
 // Runs the program's code from the text of its two files to what it prints, and reads that back.
+import ./bill_text
 import ./report
 import ./session_json
 import ./tariff_json
@@ -14,7 +15,7 @@ pub fn bill_of(
   is_in_cents: Bool = false,
 ) -> Text {
   rated = tariff_json.parse_for_bill(tariff)
-  report.write_bill(rated, session_json.parse(session), is_brief, is_in_cents)
+  bill_text.write(rated, session_json.parse(session), is_brief, is_in_cents)
 }
 
 pub fn warnings_in(output: Str) -> List<Text> {

@@ -1,4 +1,4 @@
-// How the report writes numbers, names and reasons.
+// How the report and the bill write numbers, names, prices and reasons.
 
 import decimal
 import printf
@@ -6,6 +6,7 @@ import time
 import ./amounts { amount_places }
 import ./reasons { Finding }
 import ./restrictions { Quantity, Restriction, SecondOfDay, Verdict }
+import ./tariffs { Dimension, Outcome, Tariff }
 
 pub fn amount(units: Int) -> Text { decimal.text(units, amount_places).without_trailing_zeros() }
 
@@ -20,6 +21,38 @@ pub fn element(position: Size) -> Text { "element {position + 1}" }
 
 // A name from the tariff, which may have any characters.
 pub fn quoted(name: Str) -> Text { "\"{printf.replace_control_chars(name)}\"" }
+
+pub fn outcome(tariff: Tariff, dimension: Dimension, found: Outcome) -> Text {
+  match found {
+    :priced(position) => price_from(tariff, dimension, position)
+    :undecided(doubtful, fallback) => {
+      var choices = doubtful.map(position => {
+        "{price(tariff, dimension, position)} if {element(position)} applies"
+      })
+
+      match fallback {
+        :element(position) => choices.push(price_from(tariff, dimension, position))
+        :unpriced => choices.push("unpriced")
+        :not_needed => {}
+      }
+
+      "Undecided: {choices.join(", or else ")}"
+    }
+    :unpriced => "Unpriced"
+  }
+}
+
+pub fn price_from(tariff: Tariff, dimension: Dimension, position: Size) -> Text {
+  "{price(tariff, dimension, position)}, from {element(position)}"
+}
+
+fn price(tariff: Tariff, dimension: Dimension, position: Size) -> Text {
+  component =
+    tariff.elements[position].components[tariff.find_winning_component(dimension, position)]
+  "{component.price} {currency(tariff)} {dimension.unit}"
+}
+
+pub fn currency(tariff: Tariff) -> Text { printf.replace_control_chars(tariff.currency) }
 
 pub fn finding(found: Finding) -> Text {
   why = match found.reason {

@@ -1,5 +1,7 @@
 #!/bin/sh
-# Runs the built program on a price for each quarter of an hour, and 30 days of readings 10 s apart.
+# Runs the built program on 30 days of readings 10 s apart, with four tariffs of 96 elements each:
+# a price for each quarter of an hour, the same with costs that end in half a cent, tiers of a
+# current that isn't given, and tiers of power on a coarse meter.
 set -eu
 
 awk 'BEGIN {

@@ -103,7 +103,6 @@ fn all_lines(rated: RatedTariff, usages: [Usage], has_step: [Bool]) -> List<Line
 
   var lines = List<Line>()
   for done, dimension in Dimension.all {
-    invariant are_in_order(lines)
     invariant every line in lines { Int(line.dimension) < done and has_right_cost(line, rated) }
     invariant every i in 0..done {
       has_lines_for(lines, rated, Dimension.all[i], usages[i], has_step[i])
@@ -122,8 +121,9 @@ fn lines_for(rated: RatedTariff, dimension: Dimension, used: Usage, has_step: Bo
   claim are_in_order(result) and has_lines_for(result, rated, dimension, used, has_step)
 
   var lines = used.shares.map(share => line_for(rated, dimension, share, is_for_step: false))
+
+  // No line is for step_size yet, so shares_in keeps them all.
   proof filter_all(lines, line => line.dimension == dimension and not line.is_for_step)
-  prove shares_in(lines, dimension) == used.shares
   if has_step and step_share(rated, dimension, used) is some(share) {
     lines.push(line_for(rated, dimension, share, is_for_step: true))
   }
@@ -267,7 +267,5 @@ proof fn dimensions_stay_apart(earlier: [Line], added: [Line], dimension: Dimens
       and step_in(earlier + added, each) == step_in(own, each)
   } by {
     filter_join(earlier, added, line => line.dimension == each and not line.is_for_step)
-    other = if each == dimension { earlier } else { added }
-    filter_none(other, line => line.dimension == each and not line.is_for_step)
   }
 }

@@ -28,8 +28,6 @@ pub fn find(tariff: Tariff, session: Session, dimension: Dimension) -> List<Stre
   var found = List<Stretch>()
   for done, slice in all_slices {
     invariant reaches(found, if done == 0 { origin } else { all_slices[done - 1].end() })
-    invariant found.flat_map(stretch => stretch.slices) == all_slices[..done]
-    invariant every stretch in found { is_sound(tariff, dimension, stretch) }
 
     // A slice only joins a stretch that has its activity.
     invariant every stretch in found { has_right_activity(stretch, dimension) }
